@@ -1,0 +1,84 @@
+// The grid that all bins lie on.
+//
+// Every finite F64 is a whole number of units, where a unit is 2^-1074. At level n the bins are 2^n
+// units wide and start from zero, so a value's bin has the number floor(units / 2^n). Bins 2k and
+// 2k + 1 of one level are bin k of the next, which is why they only ever combine whole.
+
+// At the last level, one bin holds every negative value and another holds the rest.
+pub const last_level = 2098
+
+pub type Level = Int where 0 <= it <= last_level
+
+const fraction_bits = 52
+const largest_cell = 0x7fef_ffff_ffff_ffff
+
+// The number of a bin that some F64 falls in. It may be over 2,000 bits long, but only its first 53
+// can be set, so it's packed as an F64's bits are, and negated if it's negative. Cells compare as
+// their numbers do, and a value is the same thing as its cell at level 0.
+pub type Cell = Int where -largest_cell <= it <= largest_cell
+
+// Returns none for a NaN or an infinity. Both zeros have the same cell.
+pub fn cell_of(value: F64) -> Cell? {
+  magnitude = try Cell.of(Int(value.bits() & 0x7fff_ffff_ffff_ffff))
+  if value < 0.0 { -magnitude } else { magnitude }
+}
+
+// The value that has this cell at level 0.
+pub fn value_of(cell: Cell) -> F64 { unpack_float(cell) }
+
+// The bin that contains this one, some levels further up.
+pub fn widen(cell: Cell, levels: Level) -> Cell {
+  zeros = zeros_of(cell)
+  if levels <= zeros { return without_zeros(cell, levels) }
+
+  // Shifting any further would leave the same 0 or -1.
+  without_zeros(cell, zeros) >> min(levels - zeros, 63)
+}
+
+// How many bins further along `to` is than `from`, or none if that's too many for a Size.
+pub fn distance(from: Cell, to: Cell) -> Size? {
+  require from <= to
+
+  if from == to { return 0 }
+
+  // A number that ends in this many zeros is further than any Size from its nearest neighbor.
+  if max(zeros_of(from), zeros_of(to)) > 60 { return none }
+  Size.of(unpack_small(to) - unpack_small(from))
+}
+
+// The least F64 that isn't below the bin. It's minus infinity if the bin starts below all of them.
+pub fn lower_edge(cell: Cell, level: Level) -> F64 { unpack_float(cell).ldexp(level) }
+
+// The least F64 that's above the bin, which may be infinity.
+pub fn upper_edge(cell: Cell, level: Level) -> F64 { unpack_float(cell + 1).ldexp(level) }
+
+pub fn width_at(level: Level) -> F64 { upper_edge(0, level) }
+
+// Returns none unless the width is a finite power of two.
+pub fn level_of(width: F64) -> Level? {
+  (fraction, exponent) = width.frexp()
+  if fraction == 0.5 { Level.of(exponent + 1073) } else { none }
+}
+
+// How many zeros the packing leaves off the end of a cell's number.
+fn zeros_of(cell: Cell) -> Int { max((cell.abs() >> fraction_bits) - 1, 0) }
+
+// Divides a cell's number by 2^count, by dropping that many of the zeros that it leaves off.
+fn without_zeros(cell: Cell, count: Int) -> Cell {
+  require 0 <= count <= zeros_of(cell)
+
+  if cell < 0 { cell + (count << fraction_bits) } else { cell - (count << fraction_bits) }
+}
+
+fn unpack_small(cell: Cell) -> i128 {
+  require zeros_of(cell) <= 60
+
+  zeros = zeros_of(cell)
+  i128(without_zeros(cell, zeros)) * (1 << zeros)
+}
+
+// Reads a packed number as that many units. One step past the largest cell is infinity.
+fn unpack_float(packed: Int) -> F64 {
+  magnitude = F64.from_bits(u64(packed.abs()))
+  if packed < 0 { -magnitude } else { magnitude }
+}
