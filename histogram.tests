@@ -1,0 +1,96 @@
+const largest = F64.max_value()
+
+fn histogram_of(
+  values: [F64],
+  max_bins: BinCount,
+  max_strays: Size,
+  start_width: Width = 1.0,
+) -> Histogram {
+  var histogram = Histogram.new(max_bins, max_strays, start_width)
+  for value in values { histogram.add(value) }
+  histogram
+}
+
+fn Histogram.counts(self) -> List<Int> { @bins().map(bin => bin.count) }
+
+test "a new histogram shows nothing" {
+  histogram = Histogram.new(start_width: 0.5)
+  expect histogram.count == 0 and histogram.width() == 0.5
+  expect histogram.bins().is_empty() and histogram.strays().is_empty()
+}
+
+test "a bin includes its low edge and not its high one" {
+  expect histogram_of([-1.0, -0.5, 1.0], 4, 0).bins() == [
+    Bin { low: -1.0, high: 0.0, count: 2 },
+    Bin { low: 0.0, high: 1.0, count: 0 },
+    Bin { low: 1.0, high: 2.0, count: 1 },
+  ]
+}
+
+test "neighbors combine when the values outgrow the budget" {
+  var histogram = histogram_of([0.0, 1.0, 1.5, 3.9], 4, 0)
+  expect histogram.width() == 1.0 and histogram.counts() == [1, 2, 0, 1]
+  histogram.add(4.0)
+  expect histogram.width() == 2.0 and histogram.counts() == [3, 1, 1]
+}
+
+test "a wild value is a stray whenever it arrives" {
+  var values: List<F64> = [10.5, 11.0, 11.5, 13.5]
+  wild = each(9000.0, -9000.0, largest, -largest)
+  values.insert(each(0..=4), wild)
+  histogram = histogram_of(values, 4, 1, narrowest_width)
+  expect histogram.width() == 1.0 and histogram.counts() == [1, 2, 0, 1]
+  expect histogram.strays() == [wild]
+}
+
+test "the bins move, and don't widen, when the crowd turns out to be elsewhere" {
+  histogram = histogram_of([1.0, 2.0, 500.0, 501.0, 501.0], 4, 2)
+  expect histogram.width() == 1.0 and histogram.counts() == [1, 2]
+  expect histogram.strays() == [1.0, 2.0]
+}
+
+test "strays join the bins that widen to reach them" {
+  var histogram = histogram_of([0.0, 1.0, 2.0, 6.0, 900.0], 4, 2)
+  expect histogram.width() == 1.0 and histogram.strays() == [6.0, 900.0]
+  histogram.add(7.0)
+  expect histogram.width() == 2.0 and histogram.counts() == [2, 1, 0, 2]
+  expect histogram.strays() == [900.0]
+}
+
+test "each repeat of a stray takes a place in the side list" {
+  var histogram = histogram_of([0.0, 0.0, 0.0, 9.0, 9.0], 2, 2)
+  expect histogram.strays() == [9.0, 9.0]
+  histogram.add(9.0)
+  expect histogram.width() == 8.0 and histogram.counts() == [3, 3]
+}
+
+test "two bins can hold the whole range of F64" {
+  histogram = histogram_of([largest, -largest], 2, 0)
+  expect histogram.width() == F64.infinity()
+  expect histogram.bins() == [
+    Bin { low: -F64.infinity(), high: 0.0, count: 1 },
+    Bin { low: 0.0, high: F64.infinity(), count: 1 },
+  ]
+}
+
+test "a bin that no F64 can fall in is listed with equal edges" {
+  start = F64(1 << 53)
+  expect histogram_of([start, start + 2.0], 4, 0).bins() == [
+    Bin { low: start, high: start + 2.0, count: 1 },
+    Bin { low: start + 2.0, high: start + 2.0, count: 0 },
+    Bin { low: start + 2.0, high: start + 4.0, count: 1 },
+  ]
+}
+
+test "a value that isn't finite is refused, and changes nothing" {
+  var histogram = histogram_of([1.0, 50.0], 4, 1)
+  before = histogram
+  expect histogram.add(each(F64.nan(), F64.infinity(), -F64.infinity())) fails :not_finite
+  expect histogram == before
+}
+
+test "the largest budgets cost nothing until they're used" {
+  expect histogram_of([1.0, 3.0], 1 << 56, 1 << 56).counts() == [1, 0, 1]
+}
+
+expect Width.of(each(0.1, 3.0, 0.0, -2.0, F64.infinity(), F64.nan())) is none
