@@ -1,0 +1,142 @@
+// Checks a histogram against the spec's words, using a plain list of its values and big integers.
+
+import big { Integer }
+import histogram { Histogram }
+import random
+
+type FewBins = Int where 2 <= it <= 9
+type FewStrays = Int where 0 <= it <= 4
+type Exponent = Int where -1074 <= it <= 1023
+
+data Settings { max_bins: FewBins, max_strays: FewStrays, start_exponent: Exponent }
+
+fn empty_histogram(settings: Settings) -> Histogram {
+  Histogram.new(settings.max_bins, settings.max_strays, F64(1).ldexp(settings.start_exponent))
+}
+
+// floor(value / 2^exponent), without any rounding.
+fn bin_number(value: F64, exponent: Int) -> Integer {
+  (fraction, value_exponent) = value.frexp()
+  digits = Integer.from_float(fraction.ldexp(53)) else panic("not finite")
+  shift = value_exponent - 53 - exponent
+  if shift >= 0 { digits.shl(shift) } else { digits.shr(-shift) }
+}
+
+// The fewest values that have to be left out if the bins are 2^exponent wide.
+fn fewest_left_out(values: [F64], exponent: Int, max_bins: Int) -> Int {
+  numbers = values.map(value => bin_number(value, exponent))
+  left_out = numbers.map(first => {
+    end = first.add_int(max_bins)
+    numbers.count(number => number.compare(first) < 0 or number.compare(end) >= 0)
+  })
+
+  left_out.min() else 0
+}
+
+fn expect_to_show(shown: Histogram, values: [F64], settings: Settings) {
+  bins = shown.bins()
+  strays = shown.strays()
+  exponent = if shown.width().is_finite() { shown.width().frexp().1 - 1 } else { 1024 }
+
+  // Nothing is lost, and the budgets are kept.
+  expect shown.count == values.size
+  expect bins.sum(bin => bin.count) + strays.size == values.size
+  expect bins.size <= settings.max_bins and strays.size <= settings.max_strays
+
+  // The bins couldn't be narrower, and couldn't hold more.
+  expect exponent >= settings.start_exponent
+  if exponent > settings.start_exponent {
+    expect fewest_left_out(values, exponent - 1, settings.max_bins) > settings.max_strays
+  }
+
+  expect strays.size == fewest_left_out(values, exponent, settings.max_bins)
+  if values.is_empty() { return }
+
+  // The counts and the strays are exact, by the edges that are shown.
+  (first, last) = (bins[0], bins[bins.size - 1])
+  expect first.count > 0 and last.count > 0
+  expect every_edge_is_shared(shown)
+  expect strays == values.filter(value => not first.low <= value < last.high).sorted()
+  for bin in bins {
+    expect bin.count == values.count(value => bin.low <= value < bin.high)
+  }
+
+  // They're also exact by the grid, so the bins are of equal width.
+  least = values.filter(value => value >= first.low).min() else panic("the first bin is empty")
+  numbers = values.map(value => bin_number(value, exponent))
+  for at, bin in bins {
+    wanted = bin_number(least, exponent).add_int(at)
+    expect bin.count == numbers.count(number => number == wanted)
+  }
+}
+
+fn every_edge_is_shared(shown: Histogram) -> Bool {
+  bins = shown.bins()
+  (bins.size - 1).all_below(at => bins[at].high == bins[at + 1].low)
+}
+
+fn expect_each_step(values: [F64], settings: Settings) {
+  var shown = empty_histogram(settings)
+  for at, value in values {
+    shown.add(value)
+    expect_to_show(shown, values[..at + 1], settings)
+  }
+}
+
+fn any_finite(edit rng: random.Rng) -> F64 {
+  loop {
+    value = F64.from_bits(rng.next())
+    if value.is_finite() { return value }
+  }
+}
+
+// Generated floats seldom land near each other. These crowd around a few centers, some of them only
+// a few F64s apart, and the centers include the places where F64's spacing changes.
+fn crowded_values(edit rng: random.Rng) -> List<F64> {
+  power = F64(1).ldexp(rng.between(-1074, 1023))
+  centers =
+    rng.sample([0.0, power, -power, F64.max_value(), F64.min_value(), any_finite(edit rng)], 2)
+  spread = 1 << rng.below(53)
+  var values = List<F64>()
+  for _ in 0..rng.below(20) {
+    center = centers[Int(rng.chance(0.15))].ordered_bits()
+    near = F64.from_ordered_bits(u64(i128(center) + rng.below(2 * spread + 1) - spread))
+    value = if rng.chance(0.1) { any_finite(edit rng) } else { near }
+    if value.is_finite() { values.push(value) }
+  }
+
+  values
+}
+
+type Few<T: Owned> = List<T> where it.size <= 20
+
+test "it's right after each of any floats" (values: Few<F64>, settings: Settings) {
+  expect_each_step(values.filter(value => value.is_finite()), settings)
+}
+
+test "it's right after each of some everyday values" (quarters: Few<i8>, settings: Settings) {
+  values = quarters.map(count => F64(count) / 4.0)
+  expect_each_step(values, Settings { ..settings, start_exponent: each(-1074, -2, 1) })
+}
+
+test "it's right after each of some crowded values" (seed: Int, settings: Settings) {
+  var rng = random.new(seed)
+  values = crowded_values(edit rng)
+  expect_each_step(values, Settings {
+    ..settings,
+    start_exponent: each(-1074, settings.start_exponent),
+  })
+}
+
+test "it's right for every short stream of a few values" {
+  choices = [-9.0, -1.0, 0.0, 1.0, 2.0, 30.0]
+  for max_bins in 2..=3 {
+    for max_strays in 0..=2 {
+      settings = Settings { max_bins, max_strays, start_exponent: 0 }
+      for stream in 0..choices.size.pow(4) {
+        values = List.filled_by(4, at => choices[stream / choices.size.pow(at) % choices.size])
+        expect_each_step(values, settings)
+      }
+    }
+  }
+}
