@@ -92,3 +92,12 @@ pub fn Histogram.strays(self) -> List<F64> {
   window = @ends.window_at(@tally.level) else return []
   @ends.outside(window, @tally.level).map(grid.value_of)
 }
+
+// Up to `limit` of the bins that hold a value, fullest first. Of equally full bins, the lower is
+// first.
+pub fn Histogram.fullest_bins(self, limit: Size = 1) -> List<Bin> {
+  var ranked = @bins().filter(bin => bin.count > 0)
+  ranked.sort_by(bin => -bin.count)
+  ranked.truncate(limit)
+  ranked
+}

@@ -64,6 +64,19 @@ test "each repeat of a stray takes a place in the side list" {
   expect histogram.width() == 8.0 and histogram.counts() == [3, 3]
 }
 
+test "the fullest bins come first, and ties go to the lower" {
+  histogram = histogram_of([5.0, 5.0, 3.0, 3.0, 3.0, 1.0, 1.0, 0.0], 8, 0)
+  expect histogram.fullest_bins() == [Bin { low: 3.0, high: 4.0, count: 3 }]
+  expect histogram.fullest_bins(3).map(bin => bin.low) == [3.0, 1.0, 5.0]
+  expect histogram.fullest_bins(0).is_empty()
+}
+
+test "neither an empty bin nor a heap of strays is among the fullest" {
+  histogram = histogram_of([0.0, 1.0, 3.0, 70.0, 70.0], 4, 2)
+  expect histogram.fullest_bins(9).map(bin => bin.low) == [0.0, 1.0, 3.0]
+  expect Histogram.new().fullest_bins().is_empty()
+}
+
 test "two bins can hold the whole range of F64" {
   histogram = histogram_of([largest, -largest], 2, 0)
   expect histogram.width() == F64.infinity()

@@ -1,7 +1,7 @@
 // Checks a histogram against the spec's words, using a plain list of its values and big integers.
 
 import big { Integer }
-import histogram { Histogram }
+import histogram { Bin, Histogram }
 import random
 
 type FewBins = Int where 2 <= it <= 9
@@ -50,6 +50,7 @@ fn expect_to_show(shown: Histogram, values: [F64], settings: Settings) {
   }
 
   expect strays.size == fewest_left_out(values, exponent, settings.max_bins)
+  expect_fullest(shown, 3)
   if values.is_empty() { return }
 
   // The counts and the strays are exact, by the edges that are shown.
@@ -68,6 +69,17 @@ fn expect_to_show(shown: Histogram, values: [F64], settings: Settings) {
     wanted = bin_number(least, exponent).add_int(at)
     expect bin.count == numbers.count(number => number == wanted)
   }
+}
+
+// Takes out the first of the fullest bins, again and again.
+fn expect_fullest(shown: Histogram, limit: Size) {
+  var left = shown.bins(), wanted = List<Bin>()
+  while wanted.size < limit and left.any(bin => bin.count > 0) {
+    at = left.find_where(bin => left.all(other => other.count <= bin.count)) else panic("no bins")
+    wanted.push(left.remove(at))
+  }
+
+  expect shown.fullest_bins(limit) == wanted
 }
 
 fn every_edge_is_shared(shown: Histogram) -> Bool {
