@@ -29,6 +29,13 @@ pub fn Ends.offer(edit self, value: Cell) -> Bool {
   is_low or is_high
 }
 
+pub fn Ends.merge(edit self, other: Ends) {
+  require other.budget == @budget
+
+  @lowest.merge(other.lowest)
+  @highest.merge(other.highest)
+}
+
 // The first level, from `start` on, at which the values fit the budget.
 pub fn Ends.level_needed(self, start: Level) -> Level {
   if @fit_at(start) { return start }

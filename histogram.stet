@@ -24,13 +24,15 @@ pub const narrowest_width: F64 = F64.from_bits(1)
 // `count` of the values were at least `low` and less than `high`.
 pub data Bin { low: F64, high: F64, count: Int }
 
-pub type Problem = not_finite | too_many_values
+pub type Problem = not_finite | too_many_values | different_settings
 
 Problem is Shown {
   fn text(self) -> Text {
     match self {
       :not_finite => "a histogram can't hold a NaN or an infinity"
       :too_many_values => "a histogram can't count more than 2^63 - 1 values"
+      :different_settings =>
+        "histograms must have the same max_bins, max_strays and start_width to merge"
     }
   }
 }
@@ -40,6 +42,7 @@ Problem is Shown {
 pub type Histogram {
   // How many values have been accepted.
   pub readonly count: Int,
+  start_level: Level,
   tally: Tally,
   ends: Ends,
 }
@@ -53,6 +56,7 @@ pub fn Histogram.new(
   start_level = grid.level_of(start_width) else panic("every Width has a level")
   Histogram {
     count: 0,
+    start_level,
     tally: Tally.new(start_level),
     ends: Ends.new(Budget { max_bins, max_strays }),
   }
@@ -64,6 +68,20 @@ pub fn Histogram.add(edit self, value: F64) fails Problem {
   @count = @count.checked_add(1) else fail :too_many_values
   if @ends.offer(cell) { @tally.widen_to(@ends.level_needed(@tally.level)) }
   @tally.add(cell)
+}
+
+// Takes in another histogram's values, with the same result as adding them one at a time. The two
+// may have reached any widths. A call that fails changes nothing.
+pub fn Histogram.merge(edit self, other: Histogram) fails Problem {
+  // With other settings, it may have forgotten strays or narrow bins that this one would show.
+  if other.ends.budget != @ends.budget or other.start_level != @start_level {
+    fail :different_settings
+  }
+
+  @count = @count.checked_add(other.count) else fail :too_many_values
+  @ends.merge(other.ends)
+  @tally.widen_to(@ends.level_needed(max(@tally.level, other.tally.level)))
+  @tally.absorb(other.tally)
 }
 
 // How wide each bin is now.

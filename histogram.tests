@@ -77,6 +77,51 @@ test "neither an empty bin nor a heap of strays is among the fullest" {
   expect Histogram.new().fullest_bins().is_empty()
 }
 
+test "histograms of different widths merge, either way round" {
+  narrow = histogram_of([0.0, 1.0, 2.0, 3.0, -700.0], 4, 1)
+  wide = histogram_of([0.0, 5.0, 9.0, 14.0, 15.0], 4, 1)
+  expect narrow.width() == 1.0 and wide.width() == 4.0
+  (first, second) = each((narrow, wide), (wide, narrow))
+  var merged = copy first
+  merged.merge(second)
+  expect merged.count == 10 and merged.width() == 4.0 and merged.counts() == [5, 1, 1, 2]
+  expect merged.strays() == [-700.0]
+}
+
+test "a merge widens past both histograms if their values need it" {
+  var merged = histogram_of([0.0, 1.0], 4, 1)
+  merged.merge(histogram_of([30.0, 31.0], 4, 1))
+  expect merged.width() == 8.0 and merged.counts() == [2, 0, 0, 2]
+}
+
+test "a small histogram's binned values can become strays in a merge" {
+  var merged = histogram_of([500.0, 501.5], 4, 2)
+  merged.merge(histogram_of([1.0, 2.0, 2.0], 4, 2))
+  expect merged.width() == 1.0 and merged.strays() == [500.0, 501.5]
+}
+
+test "a merge with different settings is refused, and changes nothing" {
+  var histogram = histogram_of([1.0], 4, 1)
+  before = histogram
+  other = each(histogram_of([2.0], 5, 1), histogram_of([2.0], 4, 2), histogram_of([2.0], 4, 1, 2.0))
+  expect histogram.merge(other) fails :different_settings
+  expect histogram == before
+}
+
+test "a count that would overflow is refused, and changes nothing" {
+  var histogram = histogram_of([1.0], 4, 1)
+  for _ in 0..62 {
+    histogram.merge(histogram)
+    histogram.add(1.0)
+  }
+
+  expect histogram.counts() == [Int.max_value()]
+  before = histogram
+  expect histogram.add(90.0) fails :too_many_values
+  expect histogram.merge(histogram_of([90.0], 4, 1)) fails :too_many_values
+  expect histogram == before
+}
+
 test "two bins can hold the whole range of F64" {
   histogram = histogram_of([largest, -largest], 2, 0)
   expect histogram.width() == F64.infinity()

@@ -21,3 +21,12 @@ pub fn Smallest.offer(edit self, cell: Cell) -> Bool {
   @cells.insert(@cells.partition_point(kept => kept <= cell), cell)
   true
 }
+
+// Whatever the other one has dropped is no smaller than all that it kept, so it isn't missed.
+pub fn Smallest.merge(edit self, other: Smallest) {
+  require other.capacity == @capacity
+
+  @cells.extend(other.cells)
+  @cells.sort()
+  @cells.truncate(@capacity)
+}

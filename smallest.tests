@@ -10,6 +10,14 @@ test "it keeps the start of the sorted list" (capacity: Capacity, cells: List<Ce
   }
 }
 
+test "a merge keeps the smallest of both" (capacity: Capacity, a: List<Cell>, b: List<Cell>) {
+  var first = Smallest.new(capacity), second = Smallest.new(capacity)
+  for cell in a { _ = first.offer(cell) }
+  for cell in b { _ = second.offer(cell) }
+  first.merge(second)
+  expect first.cells == (a + b).sorted().first_items(capacity)
+}
+
 test "a repeated cell takes up a place each time" {
   var smallest = Smallest.new(3)
   for cell in [7, 2, 2, 9, 2, 2] { _ = smallest.offer(cell) }

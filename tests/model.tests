@@ -152,3 +152,43 @@ test "it's right for every short stream of a few values" {
     }
   }
 }
+
+// Deals the values out to three histograms, and now and then merges one into another.
+fn expect_merges(values: [F64], settings: Settings, edit rng: random.Rng) {
+  var shown = List.filled(3, empty_histogram(settings)), held = List.filled(3, List<F64>())
+  for value in values {
+    to = rng.below(3)
+    shown[to].add(value)
+    held[to].push(value)
+    from = rng.below(3)
+    if rng.chance(0.3) and held[to].size + held[from].size <= 40 {
+      shown[to].merge(copy shown[from])
+      held[to] = held[to] + held[from]
+    }
+
+    expect_to_show(shown[to], held[to], settings)
+  }
+}
+
+test "it's right after any mix of adds and merges" (
+  seed: Int,
+  quarters: Few<i8>,
+  settings: Settings,
+) {
+  var rng = random.new(seed)
+  values = each(crowded_values(edit rng), quarters.map(count => F64(count) / 4.0))
+  expect_merges(values, Settings { ..settings, start_exponent: each(-1074, 0) }, edit rng)
+}
+
+test "neither order nor merging changes what's shown" (seed: Int, settings: Settings) {
+  var rng = random.new(seed)
+  var values = crowded_values(edit rng)
+  var whole = empty_histogram(settings), halves = List.filled(2, empty_histogram(settings))
+  for value in values { whole.add(value) }
+  rng.shuffle(edit values)
+  for value in values { halves[rng.below(2)].add(value) }
+  var merged = copy halves[0]
+  merged.merge(halves[1])
+  expect merged.width() == whole.width()
+  expect merged.bins() == whole.bins() and merged.strays() == whole.strays()
+}
