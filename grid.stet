@@ -4,6 +4,8 @@
 // units wide and start from zero, so a value's bin has the number floor(units / 2^n). Bins 2k and
 // 2k + 1 of one level are bin k of the next, which is why they only ever combine whole.
 
+part proofs/grid
+
 // At the last level, one bin holds every negative value and another holds the rest.
 pub const last_level = 2098
 
@@ -17,6 +19,27 @@ const largest_cell = 0x7fef_ffff_ffff_ffff
 // their numbers do, and a value is the same thing as its cell at level 0.
 pub type Cell = Int where -largest_cell <= it <= largest_cell
 
+// The number that a cell stands for.
+pub spec fn number(cell: Int) -> Int {
+  opaque
+
+  digits(cell) * (1 << zeros(cell))
+}
+
+// The number of the bin that a value falls in.
+pub spec fn bin_number(value: Int, level: Int) -> Int { halved(number(value), level) }
+
+// floor(n / 2^times).
+pub spec fn halved(n: Int, times: Int) -> Int {
+  if times <= 0 { n } else { halved(n, times - 1) >> 1 }
+}
+
+spec fn zeros(cell: Int) -> Int { max(max(cell, -cell) / (1 << 52) - 1, 0) }
+
+spec fn digits(cell: Int) -> Int {
+  if cell < 0 { cell + zeros(cell) * (1 << 52) } else { cell - zeros(cell) * (1 << 52) }
+}
+
 // Returns none for a NaN or an infinity. Both zeros have the same cell.
 pub fn cell_of(value: F64) -> Cell? {
   magnitude = try Cell.of(Int(value.bits() & 0x7fff_ffff_ffff_ffff))
@@ -28,17 +51,27 @@ pub fn value_of(cell: Cell) -> F64 { unpack_float(cell) }
 
 // The bin that contains this one, some levels further up.
 pub fn widen(cell: Cell, levels: Level) -> Cell {
-  zeros = zeros_of(cell)
-  if levels <= zeros { return without_zeros(cell, levels) }
+  claim number(result) == bin_number(cell, levels)
+
+  proof widening(cell, levels)
+  spare = zeros_of(cell)
+  if levels <= spare { return without_zeros(cell, levels) }
 
   // Shifting any further would leave the same 0 or -1.
-  without_zeros(cell, zeros) >> min(levels - zeros, 63)
+  without_zeros(cell, spare) >> min(levels - spare, 63)
 }
 
 // How many bins further along `to` is than `from`, or none if that's too many for a Size.
 pub fn distance(from: Cell, to: Cell) -> Size? {
   require from <= to
 
+  claim if result is some(steps) {
+    steps == number(to) - number(from)
+  } else {
+    number(to) - number(from) > 1 << 56
+  }
+
+  proof far_apart(from, to)
   if from == to { return 0 }
 
   // A number that ends in this many zeros is further than any Size from its nearest neighbor.
@@ -73,8 +106,10 @@ fn without_zeros(cell: Cell, count: Int) -> Cell {
 fn unpack_small(cell: Cell) -> i128 {
   require zeros_of(cell) <= 60
 
-  zeros = zeros_of(cell)
-  i128(without_zeros(cell, zeros)) * (1 << zeros)
+  claim result == number(cell)
+
+  spare = zeros_of(cell)
+  i128(without_zeros(cell, spare)) * (1 << spare)
 }
 
 // Reads a packed number as that many units. One step past the largest cell is infinity.
