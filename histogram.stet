@@ -64,6 +64,8 @@ pub fn Histogram.new(
 
 // Accepts any finite value. A call that fails changes nothing.
 pub fn Histogram.add(edit self, value: F64) fails Problem {
+  claim if fails { identical(self, old self) }
+
   cell = grid.cell_of(value) else fail :not_finite
   @count = @count.checked_add(1) else fail :too_many_values
   if @ends.offer(cell) { @tally.widen_to(@ends.level_needed(@tally.level)) }
@@ -73,6 +75,8 @@ pub fn Histogram.add(edit self, value: F64) fails Problem {
 // Takes in another histogram's values, with the same result as adding them one at a time. The two
 // may have reached any widths. A call that fails changes nothing.
 pub fn Histogram.merge(edit self, other: Histogram) fails Problem {
+  claim if fails { identical(self, old self) }
+
   // With other settings, it may have forgotten strays or narrow bins that this one would show.
   if other.ends.budget != @ends.budget or other.start_level != @start_level {
     fail :different_settings

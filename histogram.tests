@@ -13,6 +13,10 @@ fn histogram_of(
 
 fn Histogram.counts(self) -> List<Int> { @bins().map(bin => bin.count) }
 
+fn Histogram.shown(self) -> (Int, F64, List<Bin>, List<F64>) {
+  (@count, @width(), @bins(), @strays())
+}
+
 test "a new histogram shows nothing" {
   histogram = Histogram.new(start_width: 0.5)
   expect histogram.count == 0 and histogram.width() == 0.5
@@ -102,10 +106,10 @@ test "a small histogram's binned values can become strays in a merge" {
 
 test "a merge with different settings is refused, and changes nothing" {
   var histogram = histogram_of([1.0], 4, 1)
-  before = histogram
+  before = histogram.shown()
   other = each(histogram_of([2.0], 5, 1), histogram_of([2.0], 4, 2), histogram_of([2.0], 4, 1, 2.0))
   expect histogram.merge(other) fails :different_settings
-  expect histogram == before
+  expect histogram.shown() == before
 }
 
 test "a count that would overflow is refused, and changes nothing" {
@@ -116,10 +120,10 @@ test "a count that would overflow is refused, and changes nothing" {
   }
 
   expect histogram.counts() == [Int.max_value()]
-  before = histogram
+  before = histogram.shown()
   expect histogram.add(90.0) fails :too_many_values
   expect histogram.merge(histogram_of([90.0], 4, 1)) fails :too_many_values
-  expect histogram == before
+  expect histogram.shown() == before
 }
 
 test "two bins can hold the whole range of F64" {
@@ -142,9 +146,9 @@ test "a bin that no F64 can fall in is listed with equal edges" {
 
 test "a value that isn't finite is refused, and changes nothing" {
   var histogram = histogram_of([1.0, 50.0], 4, 1)
-  before = histogram
+  before = histogram.shown()
   expect histogram.add(each(F64.nan(), F64.infinity(), -F64.infinity())) fails :not_finite
-  expect histogram == before
+  expect histogram.shown() == before
 }
 
 test "the largest budgets cost nothing until they're used" {

@@ -3,26 +3,73 @@
 import ./grid { Cell, Level }
 
 // Only bins that hold a value have an entry, so a far-off value costs no more than a near one.
-pub type Tally { pub readonly level: Level, counts: Map<Cell, Int> }
+pub type Tally {
+  pub readonly level: Level,
+  counts: Map<Cell, Int>,
+  // Every value that has been counted. Only proofs use it, and it takes no memory.
+  pub readonly values: ProofOnly<List<Cell>>,
+}
+  claim every bin: Cell {
+    (@counts.get(bin) else 0) == @values.count(value => grid.widen(value, @level) == bin)
+  }
 
-pub fn Tally.new(level: Level) -> Tally { Tally { level, counts: Map() } }
+pub fn Tally.new(level: Level) -> Tally {
+  claim result.level == level and result.values.size == 0
 
-pub fn Tally.count_in(self, bin: Cell) -> Int { @counts.get(bin) else 0 }
+  Tally { level, counts: Map(), values: proof_only([]) }
+}
+
+pub fn Tally.count_in(self, bin: Cell) -> Int {
+  claim result == @values.count(value => grid.bin_number(value, @level) == grid.number(bin))
+
+  prove every value in @values {
+    (grid.widen(value, @level) == bin) == (grid.bin_number(value, @level) == grid.number(bin))
+  } by {
+    grid.same_order(grid.widen(value, @level), bin)
+  }
+
+  @counts.get(bin) else 0
+}
 
 pub fn Tally.add(edit self, value: Cell) {
+  claim @values == old @values + [value] and @level == old @level
+
   @counts.get_or_insert(grid.widen(value, @level), 0) += 1
+  @values = proof_only(@values + [value])
 }
 
 // Adds the counts of a tally whose bins are no wider than this one's.
 pub fn Tally.absorb(edit self, other: Tally) {
   require other.level <= @level
 
+  claim @values == old @values + other.values and @level == old @level
+
   levels = @level - other.level
-  for bin, count in other.counts { @counts.get_or_insert(grid.widen(bin, levels), 0) += count }
+  prove every value in other.values {
+    grid.widen(grid.widen(value, other.level), levels) == grid.widen(value, @level)
+  } by {
+    grid.widening_twice(value, other.level, @level)
+  }
+
+  prove every value in other.values { other.counts.has(grid.widen(value, other.level)) }
+  for bin, count in other.counts {
+    invariant every wide: Cell {
+      (@counts.get(wide) else 0)
+        == (old @counts.get(wide) else 0) + other.values.count(value => {
+          grid.widen(value, @level) == wide and not _rest.has(grid.widen(value, other.level))
+        })
+    }
+
+    @counts.get_or_insert(grid.widen(bin, levels), 0) += count
+  }
+
+  @values = proof_only(@values + other.values)
 }
 
 pub fn Tally.widen_to(edit self, level: Level) {
   require level >= @level
+
+  claim @values == old @values and @level == level
 
   if level == @level { return }
   var wider = Tally.new(level)

@@ -108,3 +108,11 @@ proof fn widening(cell: Int, levels: Int) {
     prove zeros(shorter) == zeros(cell) - levels and digits(shorter) == digits(cell)
   }
 }
+
+pub proof fn widening_twice(value: Cell, low: Level, high: Level) {
+  require low <= high
+  claim widen(widen(value, low), high - low) == widen(value, high)
+
+  halving_twice(number(value), low, high - low)
+  same_order(widen(widen(value, low), high - low), widen(value, high))
+}
