@@ -4,8 +4,10 @@
 // values or the n highest. Keeping those exactly lets a value that was counted in a bin become a
 // stray later, as a wild first value has to. One more at each end marks where the bins then stop.
 
-import ./grid { Cell, Level }
-import ./smallest { Smallest }
+import ./grid { Cell, Level, bin_number, number }
+import ./smallest { Smallest, up_to }
+
+part proofs/ends
 
 pub type BinCount = Int where 2 <= it <= 1 << 56
 
@@ -16,21 +18,79 @@ pub data Window { first: Cell, last: Cell }
 
 // The highest values are kept negated. While there are few values, some are in both lists.
 pub type Ends { pub readonly budget: Budget, lowest: Smallest, highest: Smallest }
+  claim @lowest.capacity == @budget.max_strays + 1 and @highest.capacity == @lowest.capacity
+  claim @highest.offered.size == @lowest.offered.size
+  claim every limit: Int {
+    up_to(@highest.offered, limit) == @lowest.offered.count(value => -value <= limit)
+  }
+
+// Every value that has been offered.
+pub spec fn Ends.values(self) -> [Cell] { @lowest.offered }
+
+// A run of bins may start at any bin number, even one that no Int can hold.
+pub spec data Start { bin: Int }
+
+// Whether some run of `max_bins` bins leaves out no more values than the side list can hold.
+pub spec fn fits(values: [Cell], level: Int, budget: Budget) -> Bool {
+  opaque
+
+  any start: Start {
+    left_out(values, level, start.bin, start.bin + budget.max_bins) <= budget.max_strays
+  }
+}
+
+// How many of the values aren't in the bins that are numbered `from..to`.
+pub spec fn left_out(values: [Cell], level: Int, from: Int, to: Int) -> Int {
+  values.count(value => not from <= bin_number(value, level) < to)
+}
+
+// Whether a window's bins, and the values that it leaves out, are both within the budget.
+pub spec fn Window.suits(self, values: [Cell], level: Int, budget: Budget) -> Bool {
+  @first <= @last
+    and number(@last) - number(@first) < budget.max_bins
+    and left_out(values, level, number(@first), number(@last) + 1) <= budget.max_strays
+}
+
+pub spec fn Window.has(self, value: Cell, level: Int) -> Bool {
+  number(@first) <= bin_number(value, level) <= number(@last)
+}
 
 pub fn Ends.new(budget: Budget) -> Ends {
+  claim result.budget == budget and result.values().size == 0
+
   capacity = budget.max_strays + 1
   Ends { budget, lowest: Smallest.new(capacity), highest: Smallest.new(capacity) }
 }
 
 // Returns whether either end changed. If not, the values fit wherever they did before.
 pub fn Ends.offer(edit self, value: Cell) -> Bool {
+  claim @values() == old @values() + [value] and @budget == old @budget
+  claim result or every level: Level {
+    fits(@values(), level, @budget) == fits(old @values(), level, @budget)
+  }
+
+  spec before = self
   is_low = @lowest.offer(value)
   is_high = @highest.offer(-value)
+  prove if not is_low and not is_high {
+    every level: Level {
+      fits(@values(), level, @budget) == fits(before.values(), level, @budget)
+    }
+  } by {
+    prove every level: Level {
+      fits(@values(), level, @budget) == fits(before.values(), level, @budget)
+    } by {
+      same_ends_fit_alike(before, self, level)
+    }
+  }
+
   is_low or is_high
 }
 
 pub fn Ends.merge(edit self, other: Ends) {
   require other.budget == @budget
+
+  claim @values() == old @values() + other.values() and @budget == old @budget
 
   @lowest.merge(other.lowest)
   @highest.merge(other.highest)
@@ -38,7 +98,11 @@ pub fn Ends.merge(edit self, other: Ends) {
 
 // The first level, from `start` on, at which the values fit the budget.
 pub fn Ends.level_needed(self, start: Level) -> Level {
+  claim result >= start and fits(@values(), result, @budget)
+  claim result == start or not fits(@values(), result - 1, @budget)
+
   if @fit_at(start) { return start }
+  proof all_fit_at_last(@values(), @budget)
 
   // Whatever fits at one level fits at the next, and everything fits at the last.
   start + (grid.last_level - start).partition_point(step => not @fit_at(start + step))
@@ -46,20 +110,36 @@ pub fn Ends.level_needed(self, start: Level) -> Level {
 
 // Tries each way of sharing the side list between the two ends.
 fn Ends.fit_at(self, level: Level) -> Bool {
-  strays = @budget.max_strays
-  if @lowest.cells.size <= strays { return true }
-  (strays + 1).any_below(below => {
-    @reaches(@low_bin(below, level), @high_bin(strays - below, level))
+  claim result == fits(@values(), level, @budget)
+
+  proof ends_decide(self, level)
+  kept = @lowest.cells.size
+  kept == 0 or kept.any_below(below => {
+    @reaches(@low_bin(below, level), @high_bin(kept - 1 - below, level))
   })
 }
 
 // The window that leaves out the fewest values, or the lowest such. It's none if there are no
 // values.
 pub fn Ends.window_at(self, level: Level) -> Window? {
+  proved require fits(@values(), level, @budget)
+  claim if result is some(window) {
+    window.suits(@values(), level, @budget)
+  } else {
+    @values().size == 0
+  }
+
   if @lowest.cells.is_empty() { return none }
 
   var best_below = 0, best_above = @count_beyond(@low_bin(0, level), level)
   for below in 1..@lowest.cells.size {
+    invariant 0 <= best_below < below and 0 <= best_above <= @highest.cells.size
+    invariant best_above == @highest.cells.size or @spans(best_below, best_above, level)
+    invariant every tried in 0..below {
+      best_below + best_above < @lowest.cells.size
+        or not @spans(tried, @lowest.cells.size - 1 - tried, level)
+    }
+
     above = @count_beyond(@low_bin(below, level), level)
     if below + above < best_below + best_above {
       best_below = below
@@ -67,23 +147,43 @@ pub fn Ends.window_at(self, level: Level) -> Window? {
     }
   }
 
+  proof ends_decide(self, level)
+  prove best_below + best_above < @lowest.cells.size
+  proof trimming(self, best_below, best_above, level)
+  proof grid.same_order(@low_bin(best_below, level), @high_bin(best_above, level))
   Window { first: @low_bin(best_below, level), last: @high_bin(best_above, level) }
 }
 
 // The values that the window leaves out, in ascending order.
 pub fn Ends.outside(self, window: Window, level: Level) -> List<Cell> {
+  proved require window.suits(@values(), level, @budget)
+  claim is_permutation(result, @values().filter(value => not window.has(value, level)))
+
   below = @lowest.cells.filter(value => grid.widen(value, level) < window.first)
   highest: List<Cell> = @highest.cells.reversed().map(negated => -negated)
-  below + highest.filter(value => grid.widen(value, level) > window.last)
+  above = highest.filter(value => grid.widen(value, level) > window.last)
+  proof strays_are_kept(self, window, level, below, highest, above)
+  below + above
 }
 
 // How many of the highest values are past the end of a full run of bins that starts at `first`.
 fn Ends.count_beyond(self, first: Cell, level: Level) -> Int {
+  claim 0 <= result <= @highest.cells.size
+  claim result == @highest.cells.size
+    or @high_number(result, level) - number(first) < @budget.max_bins
+  claim every rank in 0..result {
+    @high_number(rank, level) - number(first) >= @budget.max_bins
+  }
+
+  proof highest_fall(self, level)
   @highest.cells.size.partition_point(rank => not @reaches(first, @high_bin(rank, level)))
 }
 
 // Whether a full run of bins that starts at `first` goes at least as far as `bin`.
 fn Ends.reaches(self, first: Cell, bin: Cell) -> Bool {
+  claim result == (number(bin) - number(first) < @budget.max_bins)
+
+  proof grid.same_order(first, bin)
   bin <= first or grid.distance(first, bin) is some(distance) and distance < @budget.max_bins
 }
 

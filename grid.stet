@@ -42,6 +42,8 @@ spec fn digits(cell: Int) -> Int {
 
 // Returns none for a NaN or an infinity. Both zeros have the same cell.
 pub fn cell_of(value: F64) -> Cell? {
+  claim (result is not none) == value.is_finite()
+
   magnitude = try Cell.of(Int(value.bits() & 0x7fff_ffff_ffff_ffff))
   if value < 0.0 { -magnitude } else { magnitude }
 }

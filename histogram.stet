@@ -8,8 +8,8 @@
 
 pub module
 
-import ./ends { Budget, Ends }
-import ./grid { Level }
+import ./ends { Budget, Ends, fits }
+import ./grid { Cell, Level }
 import ./tally { Tally }
 
 // At least two bins are needed, since no bin holds both negative and positive values.
@@ -46,6 +46,14 @@ pub type Histogram {
   tally: Tally,
   ends: Ends,
 }
+  claim @count == @ends.values().size and @tally.values == @ends.values()
+
+  // The bins are wide enough, and they've only widened as far as they had to.
+  claim @tally.level >= @start_level and fits(@ends.values(), @tally.level, @ends.budget)
+  claim @tally.level == @start_level or not fits(@ends.values(), @tally.level - 1, @ends.budget)
+
+// Every value that has been accepted, which only proofs can see.
+spec fn Histogram.values(self) -> [Cell] { @ends.values() }
 
 // For whole numbers, pass a `start_width` of 1.0, or there may be empty bins between them.
 pub fn Histogram.new(
@@ -53,7 +61,11 @@ pub fn Histogram.new(
   max_strays: Size = 8,
   start_width: Width = narrowest_width,
 ) -> Histogram {
+  claim result.count == 0 and result.ends.budget == Budget { max_bins, max_strays }
+  claim result.start_level == grid.level_of(start_width)
+
   start_level = grid.level_of(start_width) else panic("every Width has a level")
+  proof ends.empty_list_fits(start_level, Budget { max_bins, max_strays })
   Histogram {
     count: 0,
     start_level,
@@ -64,10 +76,17 @@ pub fn Histogram.new(
 
 // Accepts any finite value. A call that fails changes nothing.
 pub fn Histogram.add(edit self, value: F64) fails Problem {
+  claim fails == (not value.is_finite() or old @count == Int.max_value())
   claim if fails { identical(self, old self) }
+  claim if succeeds {
+    grid.cell_of(value) is some(added) and @values() == old @values() + [added]
+  }
+
+  claim @has_settings_of(old self)
 
   cell = grid.cell_of(value) else fail :not_finite
   @count = @count.checked_add(1) else fail :too_many_values
+  proof ends.parts_fit(@ends.values(), [cell], @tally.level - 1, @ends.budget)
   if @ends.offer(cell) { @tally.widen_to(@ends.level_needed(@tally.level)) }
   @tally.add(cell)
 }
@@ -75,17 +94,26 @@ pub fn Histogram.add(edit self, value: F64) fails Problem {
 // Takes in another histogram's values, with the same result as adding them one at a time. The two
 // may have reached any widths. A call that fails changes nothing.
 pub fn Histogram.merge(edit self, other: Histogram) fails Problem {
-  claim if fails { identical(self, old self) }
+  claim fails == (not other.has_settings_of(old self) or old @count + other.count > Int.max_value())
+  claim if fails { identical(self, old self) } else { @values() == old @values() + other.values() }
+  claim @has_settings_of(old self)
 
   // With other settings, it may have forgotten strays or narrow bins that this one would show.
-  if other.ends.budget != @ends.budget or other.start_level != @start_level {
-    fail :different_settings
-  }
-
+  if not @has_settings_of(other) { fail :different_settings }
   @count = @count.checked_add(other.count) else fail :too_many_values
+  proof ends.parts_fit(
+    @ends.values(),
+    other.values(),
+    max(@tally.level, other.tally.level) - 1,
+    @ends.budget,
+  )
   @ends.merge(other.ends)
   @tally.widen_to(@ends.level_needed(max(@tally.level, other.tally.level)))
   @tally.absorb(other.tally)
+}
+
+fn Histogram.has_settings_of(self, other: Histogram) -> Bool {
+  @ends.budget == other.ends.budget and @start_level == other.start_level
 }
 
 // How wide each bin is now.

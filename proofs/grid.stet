@@ -116,3 +116,20 @@ pub proof fn widening_twice(value: Cell, low: Level, high: Level) {
   halving_twice(number(value), low, high - low)
   same_order(widen(widen(value, low), high - low), widen(value, high))
 }
+
+pub proof fn bins_keep_order(a: Int, b: Int, level: Int) {
+  claim if a <= b { bin_number(a, level) <= bin_number(b, level) }
+
+  if a <= b {
+    numbers_rise(a, b)
+    halving_keeps_order(number(a), number(b), level)
+  }
+}
+
+pub proof fn two_bins_at_last(value: Cell) {
+  claim -1 <= bin_number(value, last_level) <= 0
+
+  widening(value, last_level)
+  prove -1 <= digits(value) >> min(last_level - zeros(value), 63) <= 0
+  prove number(0) == 0 and number(-1) == -1
+}

@@ -1,0 +1,296 @@
+part of ends
+
+spec fn Ends.low_number(self, rank: Int, level: Int) -> Int {
+  bin_number(@lowest.cells.get(rank) else 0, level)
+}
+
+spec fn Ends.high_number(self, rank: Int, level: Int) -> Int {
+  bin_number(-(@highest.cells.get(rank) else 0), level)
+}
+
+// Whether the bin budget covers what's left once this many values are left out at each end.
+spec fn Ends.spans(self, below: Int, above: Int, level: Int) -> Bool {
+  @high_number(above, level) - @low_number(below, level) < @budget.max_bins
+}
+
+spec fn Ends.some_share_spans(self, level: Int) -> Bool {
+  kept = @lowest.cells.size
+  kept == 0 or any below in 0..kept { @spans(below, kept - 1 - below, level) }
+}
+
+spec fn count_below(values: [Cell], level: Int, bin: Int) -> Int {
+  values.count(value => bin_number(value, level) < bin)
+}
+
+spec fn count_above(values: [Cell], level: Int, bin: Int) -> Int {
+  values.count(value => bin_number(value, level) > bin)
+}
+
+proof fn left_out_at_each_end(values: [Cell], level: Int, from: Int, to: Int) {
+  claim left_out(values, level, from, to)
+    == min(count_below(values, level, from) + count_above(values, level, to - 1), values.size)
+  claim from <= to
+    or count_below(values, level, from) + count_above(values, level, to - 1) >= values.size
+  claim from != to
+    or count_below(values, level, from) + count_above(values, level, to - 1) == values.size
+  claim from > to
+    or count_below(values, level, from) + count_above(values, level, to - 1) <= values.size
+}
+
+proof fn low_rank(ends: Ends, rank: Int, level: Int, bin: Int) {
+  require 0 <= rank < ends.lowest.cells.size
+  claim (count_below(ends.values(), level, bin) <= rank) == (ends.low_number(rank, level) >= bin)
+
+  kept = ends.lowest.cells[rank]
+  smallest.has_rank(ends.lowest, rank)
+  if ends.low_number(rank, level) >= bin {
+    prove every value in ends.values() { bin_number(value, level) >= bin or value <= kept - 1 } by {
+      grid.bins_keep_order(kept, value, level)
+    }
+
+    prove count_below(ends.values(), level, bin) <= up_to(ends.values(), kept - 1)
+  } else {
+    prove every value in ends.values() { value > kept or bin_number(value, level) < bin } by {
+      grid.bins_keep_order(value, kept, level)
+    }
+
+    prove count_below(ends.values(), level, bin) >= up_to(ends.values(), kept)
+  }
+}
+
+proof fn high_rank(ends: Ends, rank: Int, level: Int, bin: Int) {
+  require 0 <= rank < ends.highest.cells.size
+  claim (count_above(ends.values(), level, bin) <= rank) == (ends.high_number(rank, level) <= bin)
+
+  kept = ends.highest.cells[rank]
+  smallest.has_rank(ends.highest, rank)
+  if ends.high_number(rank, level) <= bin {
+    prove every value in ends.values() {
+      bin_number(value, level) <= bin or -value <= kept - 1
+    } by {
+      grid.bins_keep_order(value, -kept, level)
+    }
+
+    prove count_above(ends.values(), level, bin) <= ends.values().count(value => -value <= kept - 1)
+  } else {
+    prove every value in ends.values() { -value > kept or bin_number(value, level) > bin } by {
+      grid.bins_keep_order(-kept, value, level)
+    }
+
+    prove count_above(ends.values(), level, bin) >= ends.values().count(value => -value <= kept)
+  }
+}
+
+proof fn highest_fall(ends: Ends, level: Int) {
+  claim every j in 0..ends.highest.cells.size {
+    every i in 0..j { ends.high_number(i, level) >= ends.high_number(j, level) }
+  }
+
+  prove every j in 0..ends.highest.cells.size {
+    every i in 0..j { ends.high_number(i, level) >= ends.high_number(j, level) }
+  } by {
+    grid.bins_keep_order(-ends.highest.cells[j], -ends.highest.cells[i], level)
+  }
+}
+
+// The bins from one kept value to another leave out only the values that rank outside those two.
+proof fn trimming(ends: Ends, below: Int, above: Int, level: Int) {
+  require below >= 0, above >= 0, below + above < ends.lowest.cells.size
+  claim ends.low_number(below, level) <= ends.high_number(above, level)
+  claim left_out(
+    ends.values(),
+    level,
+    ends.low_number(below, level),
+    ends.high_number(above, level) + 1,
+  ) <= below + above
+
+  (first, last) = (ends.low_number(below, level), ends.high_number(above, level))
+  low_rank(ends, below, level, first)
+  high_rank(ends, above, level, last)
+  left_out_at_each_end(ends.values(), level, first, last + 1)
+}
+
+proof fn fits_from(values: [Cell], level: Int, budget: Budget, start: Start) {
+  require left_out(values, level, start.bin, start.bin + budget.max_bins) <= budget.max_strays
+  claim fits(values, level, budget)
+}
+
+proof fn span_fits(ends: Ends, below: Int, level: Int) {
+  require 0 <= below < ends.lowest.cells.size,
+    ends.spans(below, ends.lowest.cells.size - 1 - below, level)
+  claim fits(ends.values(), level, ends.budget)
+
+  above = ends.lowest.cells.size - 1 - below
+  first = ends.low_number(below, level)
+  trimming(ends, below, above, level)
+  prove left_out(ends.values(), level, first, first + ends.budget.max_bins)
+    <= left_out(ends.values(), level, first, ends.high_number(above, level) + 1)
+  fits_from(ends.values(), level, ends.budget, Start { bin: first })
+}
+
+proof fn fit_spans(ends: Ends, first: Int, level: Int) {
+  require left_out(ends.values(), level, first, first + ends.budget.max_bins)
+    <= ends.budget.max_strays
+  claim ends.some_share_spans(level)
+
+  kept = ends.lowest.cells.size
+  if kept == ends.values().size and kept > 0 {
+    // With so few values, all but the lowest can be strays.
+    lowest = ends.low_number(0, level)
+    low_rank(ends, 0, level, lowest + 1)
+    high_rank(ends, kept - 1, level, lowest)
+    left_out_at_each_end(ends.values(), level, lowest + 1, lowest + 1)
+    prove ends.spans(0, kept - 1, level)
+  } else if kept > 0 {
+    below = count_below(ends.values(), level, first)
+    left_out_at_each_end(ends.values(), level, first, first + ends.budget.max_bins)
+    low_rank(ends, below, level, first)
+    high_rank(ends, kept - 1 - below, level, first + ends.budget.max_bins - 1)
+    prove ends.spans(below, kept - 1 - below, level)
+  }
+}
+
+// The two ends are enough to tell whether all of the values fit.
+proof fn ends_decide(ends: Ends, level: Int) {
+  claim fits(ends.values(), level, ends.budget) == ends.some_share_spans(level)
+
+  kept = ends.lowest.cells.size
+  if kept == 0 {
+    fits_from(ends.values(), level, ends.budget, Start { bin: 0 })
+  }
+
+  prove every below in 0..kept {
+    if ends.spans(below, kept - 1 - below, level) { fits(ends.values(), level, ends.budget) }
+  } by {
+    span_fits(ends, below, level)
+  }
+
+  prove every start: Start {
+    if left_out(ends.values(), level, start.bin, start.bin + ends.budget.max_bins)
+        <= ends.budget.max_strays {
+      ends.some_share_spans(level)
+    }
+  } by {
+    fit_spans(ends, start.bin, level)
+  }
+}
+
+proof fn same_ends_fit_alike(a: Ends, b: Ends, level: Int) {
+  require a.budget == b.budget, a.lowest.cells == b.lowest.cells, a.highest.cells == b.highest.cells
+  claim fits(a.values(), level, a.budget) == fits(b.values(), level, b.budget)
+
+  ends_decide(a, level)
+  ends_decide(b, level)
+}
+
+proof fn all_fit_at_last(values: [Cell], budget: Budget) {
+  claim fits(values, grid.last_level, budget)
+
+  prove every value in values { -1 <= bin_number(value, grid.last_level) <= 0 } by {
+    grid.two_bins_at_last(value)
+  }
+
+  fits_from(values, grid.last_level, budget, Start { bin: -1 })
+}
+
+proof fn low_stray_is_kept(ends: Ends, window: Window, level: Int, cell: Cell) {
+  require window.suits(ends.values(), level, ends.budget),
+    bin_number(cell, level) < number(window.first)
+  claim ends.lowest.cells.count_of(cell) == ends.values().count_of(cell)
+
+  prove every value in ends.values() { value > cell or not window.has(value, level) } by {
+    grid.bins_keep_order(value, cell, level)
+  }
+
+  prove up_to(ends.values(), cell)
+    <= left_out(ends.values(), level, number(window.first), number(window.last) + 1)
+
+  smallest.keeps_repeats(ends.lowest, cell)
+}
+
+proof fn high_stray_is_kept(ends: Ends, window: Window, level: Int, cell: Cell) {
+  require window.suits(ends.values(), level, ends.budget),
+    bin_number(cell, level) > number(window.last)
+  claim ends.highest.cells.count_of(-cell) == ends.values().count_of(cell)
+
+  prove every value in ends.values() { value < cell or not window.has(value, level) } by {
+    grid.bins_keep_order(cell, value, level)
+  }
+
+  prove ends.values().count(value => -value <= -cell)
+    <= left_out(ends.values(), level, number(window.first), number(window.last) + 1)
+
+  smallest.keeps_repeats(ends.highest, -cell)
+  smallest.repeats_between(ends.highest.offered, -cell)
+  negated_repeats(ends.values(), cell)
+}
+
+proof fn negated_repeats(values: [Cell], cell: Cell) {
+  claim values.count_of(cell)
+    == values.count(value => -value <= -cell) - values.count(value => -value <= -cell - 1)
+}
+
+proof fn mirrored_repeats(cells: [Cell], cell: Cell) {
+  claim cells.map(negated => -negated).count_of(cell) == cells.count_of(-cell)
+}
+
+proof fn filtered_repeats(cells: [Cell], keep: fn(Cell) -> Bool, cell: Cell) {
+  claim cells.filter(keep).count_of(cell) == if keep(cell) { cells.count_of(cell) } else { 0 }
+}
+
+proof fn strays_are_kept(
+  ends: Ends,
+  window: Window,
+  level: Level,
+  below: [Cell],
+  highest: [Cell],
+  above: [Cell],
+) {
+  require window.suits(ends.values(), level, ends.budget)
+  require below == ends.lowest.cells.filter(value => grid.widen(value, level) < window.first)
+  require highest == ends.highest.cells.reversed().map(negated => -negated)
+  require above == highest.filter(value => grid.widen(value, level) > window.last)
+  claim is_permutation(below + above, ends.values().filter(value => not window.has(value, level)))
+
+  prove every cell: Cell {
+    (below + above).count_of(cell)
+      == ends.values().filter(value => not window.has(value, level)).count_of(cell)
+  } by {
+    grid.same_order(grid.widen(cell, level), window.first)
+    grid.same_order(window.last, grid.widen(cell, level))
+    filtered_repeats(ends.lowest.cells, value => grid.widen(value, level) < window.first, cell)
+    filtered_repeats(highest, value => grid.widen(value, level) > window.last, cell)
+    filtered_repeats(ends.values(), value => not window.has(value, level), cell)
+    mirrored_repeats(ends.highest.cells.reversed(), cell)
+    if grid.widen(cell, level) < window.first { low_stray_is_kept(ends, window, level, cell) }
+    if grid.widen(cell, level) > window.last { high_stray_is_kept(ends, window, level, cell) }
+    prove ends.highest.cells.reversed().count_of(-cell) == ends.highest.cells.count_of(-cell)
+    prove highest.count_of(cell) == ends.highest.cells.count_of(-cell)
+    prove below.count_of(cell)
+      == if grid.widen(cell, level) < window.first { ends.values().count_of(cell) } else { 0 }
+    prove above.count_of(cell)
+      == if grid.widen(cell, level) > window.last { ends.values().count_of(cell) } else { 0 }
+    prove window.has(cell, level) == (window.first <= grid.widen(cell, level) <= window.last)
+    count_of_concat(below, above, cell)
+  }
+}
+
+// If some values don't fit, then they don't with more values beside them.
+pub proof fn parts_fit(a: [Cell], b: [Cell], level: Int, budget: Budget) {
+  claim if fits(a + b, level, budget) { fits(a, level, budget) and fits(b, level, budget) }
+
+  prove every start: Start {
+    if left_out(a + b, level, start.bin, start.bin + budget.max_bins) <= budget.max_strays {
+      fits(a, level, budget) and fits(b, level, budget)
+    }
+  } by {
+    fits_from(a, level, budget, start)
+    fits_from(b, level, budget, start)
+  }
+}
+
+pub proof fn empty_list_fits(level: Int, budget: Budget) {
+  claim fits([], level, budget)
+
+  fits_from([], level, budget, Start { bin: 0 })
+}
