@@ -27,14 +27,14 @@ pub type Ends { pub readonly budget: Budget, lowest: Smallest, highest: Smallest
 // Every value that has been offered.
 pub spec fn Ends.values(self) -> [Cell] { @lowest.offered }
 
-// A run of bins may start at any bin number, even one that no Int can hold.
-pub spec data Start { bin: Int }
+// Any bin number, even one that no Int can hold.
+pub spec data Position { bin: Int }
 
 // Whether some run of `max_bins` bins leaves out no more values than the side list can hold.
 pub spec fn fits(values: [Cell], level: Int, budget: Budget) -> Bool {
   opaque
 
-  any start: Start {
+  any start: Position {
     left_out(values, level, start.bin, start.bin + budget.max_bins) <= budget.max_strays
   }
 }
@@ -158,6 +158,7 @@ pub fn Ends.window_at(self, level: Level) -> Window? {
 pub fn Ends.outside(self, window: Window, level: Level) -> List<Cell> {
   proved require window.suits(@values(), level, @budget)
   claim is_permutation(result, @values().filter(value => not window.has(value, level)))
+  claim result.size == left_out(@values(), level, number(window.first), number(window.last) + 1)
 
   below = @lowest.cells.filter(value => grid.widen(value, level) < window.first)
   highest: List<Cell> = @highest.cells.reversed().map(negated => -negated)

@@ -9,8 +9,10 @@
 pub module
 
 import ./ends { Budget, Ends, fits }
-import ./grid { Cell, Level }
+import ./grid { Cell, Level, bin_number, number }
 import ./tally { Tally }
+
+part proofs/histogram
 
 // At least two bins are needed, since no bin holds both negative and positive values.
 pub type BinCount = ends.BinCount
@@ -54,6 +56,11 @@ pub type Histogram {
 
 // Every value that has been accepted, which only proofs can see.
 spec fn Histogram.values(self) -> [Cell] { @ends.values() }
+
+// How many of those values are in the bin that has this number.
+spec fn Histogram.true_count(self, bin: Int) -> Int {
+  @values().count(value => bin_number(value, @tally.level) == bin)
+}
 
 // For whole numbers, pass a `start_width` of 1.0, or there may be empty bins between them.
 pub fn Histogram.new(
@@ -122,10 +129,23 @@ pub fn Histogram.width(self) -> F64 { grid.width_at(@tally.level) }
 // The bins in ascending order, from the first that holds a value to the last, including the empty
 // ones between them.
 pub fn Histogram.bins(self) -> List<Bin> {
+  claim result.size <= @ends.budget.max_bins
+  claim result.sum(bin => bin.count) + @strays().size == @count
+  claim if @ends.window_at(@tally.level) is some(shown) {
+    result.size == number(shown.last) - number(shown.first) + 1
+      and every at, bin in result { bin.count == @true_count(number(shown.first) + at) }
+  }
+
   level = @tally.level
   window = @ends.window_at(level) else return []
   var bins = List<Bin>()
   for cell in window.first..window.last + 1 {
+    invariant bins.size
+      == if cell == window.first { 0 } else { number(cell - 1) + 1 - number(window.first) }
+    invariant every at, bin in bins { bin.count == @true_count(number(window.first) + at) }
+
+    proof empty_between(self, cell)
+    proof grid.same_order(cell - 1, cell)
     low = grid.lower_edge(cell, level)
 
     // Where bins are narrower than the gaps between F64s, most can't hold one, and have no cell.
@@ -134,11 +154,19 @@ pub fn Histogram.bins(self) -> List<Bin> {
     bins.push(Bin { low, high: grid.upper_edge(cell, level), count: @tally.count_in(cell) })
   }
 
+  proof counts_add_up(self, bins, number(window.first))
   bins
 }
 
 // The values that are in no bin, in ascending order.
 pub fn Histogram.strays(self) -> List<F64> {
+  claim result.size <= @ends.budget.max_strays
+  claim if @ends.window_at(@tally.level) is some(shown) {
+    cells = @ends.outside(shown, @tally.level)
+    is_permutation(cells, @values().filter(value => not shown.has(value, @tally.level)))
+      and identical(result, cells.map(grid.value_of))
+  }
+
   window = @ends.window_at(@tally.level) else return []
   @ends.outside(window, @tally.level).map(grid.value_of)
 }

@@ -110,7 +110,7 @@ proof fn trimming(ends: Ends, below: Int, above: Int, level: Int) {
   left_out_at_each_end(ends.values(), level, first, last + 1)
 }
 
-proof fn fits_from(values: [Cell], level: Int, budget: Budget, start: Start) {
+proof fn fits_from(values: [Cell], level: Int, budget: Budget, start: Position) {
   require left_out(values, level, start.bin, start.bin + budget.max_bins) <= budget.max_strays
   claim fits(values, level, budget)
 }
@@ -125,7 +125,7 @@ proof fn span_fits(ends: Ends, below: Int, level: Int) {
   trimming(ends, below, above, level)
   prove left_out(ends.values(), level, first, first + ends.budget.max_bins)
     <= left_out(ends.values(), level, first, ends.high_number(above, level) + 1)
-  fits_from(ends.values(), level, ends.budget, Start { bin: first })
+  fits_from(ends.values(), level, ends.budget, Position { bin: first })
 }
 
 proof fn fit_spans(ends: Ends, first: Int, level: Int) {
@@ -156,7 +156,7 @@ proof fn ends_decide(ends: Ends, level: Int) {
 
   kept = ends.lowest.cells.size
   if kept == 0 {
-    fits_from(ends.values(), level, ends.budget, Start { bin: 0 })
+    fits_from(ends.values(), level, ends.budget, Position { bin: 0 })
   }
 
   prove every below in 0..kept {
@@ -165,7 +165,7 @@ proof fn ends_decide(ends: Ends, level: Int) {
     span_fits(ends, below, level)
   }
 
-  prove every start: Start {
+  prove every start: Position {
     if left_out(ends.values(), level, start.bin, start.bin + ends.budget.max_bins)
         <= ends.budget.max_strays {
       ends.some_share_spans(level)
@@ -190,7 +190,7 @@ proof fn all_fit_at_last(values: [Cell], budget: Budget) {
     grid.two_bins_at_last(value)
   }
 
-  fits_from(values, grid.last_level, budget, Start { bin: -1 })
+  fits_from(values, grid.last_level, budget, Position { bin: -1 })
 }
 
 proof fn low_stray_is_kept(ends: Ends, window: Window, level: Int, cell: Cell) {
@@ -251,6 +251,8 @@ proof fn strays_are_kept(
   require highest == ends.highest.cells.reversed().map(negated => -negated)
   require above == highest.filter(value => grid.widen(value, level) > window.last)
   claim is_permutation(below + above, ends.values().filter(value => not window.has(value, level)))
+  claim below.size + above.size
+    == left_out(ends.values(), level, number(window.first), number(window.last) + 1)
 
   prove every cell: Cell {
     (below + above).count_of(cell)
@@ -273,13 +275,21 @@ proof fn strays_are_kept(
     prove window.has(cell, level) == (window.first <= grid.widen(cell, level) <= window.last)
     count_of_concat(below, above, cell)
   }
+
+  permutation_size(below + above, ends.values().filter(value => not window.has(value, level)))
+  filter_is(ends.values(), value => not window.has(value, level))
+  count_same(
+    ends.values(),
+    value => not window.has(value, level),
+    value => not number(window.first) <= bin_number(value, level) < number(window.last) + 1,
+  )
 }
 
 // If some values don't fit, then they don't with more values beside them.
 pub proof fn parts_fit(a: [Cell], b: [Cell], level: Int, budget: Budget) {
   claim if fits(a + b, level, budget) { fits(a, level, budget) and fits(b, level, budget) }
 
-  prove every start: Start {
+  prove every start: Position {
     if left_out(a + b, level, start.bin, start.bin + budget.max_bins) <= budget.max_strays {
       fits(a, level, budget) and fits(b, level, budget)
     }
@@ -292,5 +302,31 @@ pub proof fn parts_fit(a: [Cell], b: [Cell], level: Int, budget: Budget) {
 pub proof fn empty_list_fits(level: Int, budget: Budget) {
   claim fits([], level, budget)
 
-  fits_from([], level, budget, Start { bin: 0 })
+  fits_from([], level, budget, Position { bin: 0 })
+}
+
+// Whatever fits at one level fits at every later one.
+pub proof fn wider_bins_fit(values: [Cell], narrow: Int, wide: Int, budget: Budget) {
+  require 0 <= narrow <= wide
+  claim if fits(values, narrow, budget) { fits(values, wide, budget) }
+
+  prove every start: Position {
+    if left_out(values, narrow, start.bin, start.bin + budget.max_bins) <= budget.max_strays {
+      fits(values, wide, budget)
+    }
+  } by {
+    first = grid.halved(start.bin, wide - narrow)
+    prove every value in values {
+      if start.bin <= bin_number(value, narrow) < start.bin + budget.max_bins {
+        first <= bin_number(value, wide) < first + budget.max_bins
+      }
+    } by {
+      grid.halving_twice(number(value), narrow, wide - narrow)
+      grid.halving_keeps_order(start.bin, bin_number(value, narrow), wide - narrow)
+    }
+
+    prove left_out(values, wide, first, first + budget.max_bins)
+      <= left_out(values, narrow, start.bin, start.bin + budget.max_bins)
+    fits_from(values, wide, budget, Position { bin: first })
+  }
 }
