@@ -133,7 +133,6 @@ pub fn Ends.window_at(self, level: Level) -> Window? {
 
   var best_below = 0, best_above = @count_beyond(@low_bin(0, level), level)
   for below in 1..@lowest.cells.size {
-    invariant 0 <= best_below < below and 0 <= best_above <= @highest.cells.size
     invariant best_above == @highest.cells.size or @spans(best_below, best_above, level)
     invariant every tried in 0..below {
       best_below + best_above < @lowest.cells.size
@@ -148,6 +147,8 @@ pub fn Ends.window_at(self, level: Level) -> Window? {
   }
 
   proof ends_decide(self, level)
+
+  // Some way of sharing the side list works, and the best is no worse than that one.
   prove best_below + best_above < @lowest.cells.size
   proof trimming(self, best_below, best_above, level)
   proof grid.same_order(@low_bin(best_below, level), @high_bin(best_above, level))

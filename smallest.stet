@@ -2,6 +2,8 @@
 
 import ./grid { Cell }
 
+part proofs/smallest
+
 // The cells are in ascending order, and a repeated one is kept as often as there's room for it.
 pub type Smallest {
   pub readonly capacity: Int,
@@ -52,30 +54,4 @@ pub fn Smallest.merge(edit self, other: Smallest) {
   @cells.extend(other.cells)
   @cells.sort()
   @cells.truncate(@capacity)
-}
-
-// The kept cell at each position is the one that would be there if all the cells were sorted.
-pub proof fn has_rank(smallest: Smallest, rank: Int) {
-  require 0 <= rank < smallest.cells.size
-  claim up_to(smallest.offered, smallest.cells[rank] - 1) <= rank
-  claim up_to(smallest.offered, smallest.cells[rank]) > rank
-
-  cells = smallest.cells
-  prove up_to(cells[rank..], cells[rank] - 1) == 0
-  prove up_to(cells[..rank + 1], cells[rank]) == rank + 1
-  prove up_to(cells, cells[rank] - 1) <= rank
-  prove up_to(cells, cells[rank]) > rank
-}
-
-// If the cells up to this one don't fill the list, none of its repeats has been dropped.
-pub proof fn keeps_repeats(smallest: Smallest, cell: Cell) {
-  require up_to(smallest.offered, cell) < smallest.capacity
-  claim smallest.cells.count_of(cell) == smallest.offered.count_of(cell)
-
-  repeats_between(smallest.cells, cell)
-  repeats_between(smallest.offered, cell)
-}
-
-pub proof fn repeats_between(cells: [Cell], cell: Cell) {
-  claim cells.count_of(cell) == up_to(cells, cell) - up_to(cells, cell - 1)
 }

@@ -37,6 +37,7 @@ proof fn left_out_at_each_end(values: [Cell], level: Int, from: Int, to: Int) {
     or count_below(values, level, from) + count_above(values, level, to - 1) <= values.size
 }
 
+// At most `rank` values are below a bin exactly when the kept value of that rank isn't.
 proof fn low_rank(ends: Ends, rank: Int, level: Int, bin: Int) {
   require 0 <= rank < ends.lowest.cells.size
   claim (count_below(ends.values(), level, bin) <= rank) == (ends.low_number(rank, level) >= bin)
@@ -47,17 +48,14 @@ proof fn low_rank(ends: Ends, rank: Int, level: Int, bin: Int) {
     prove every value in ends.values() { bin_number(value, level) >= bin or value <= kept - 1 } by {
       grid.bins_keep_order(kept, value, level)
     }
-
-    prove count_below(ends.values(), level, bin) <= up_to(ends.values(), kept - 1)
   } else {
     prove every value in ends.values() { value > kept or bin_number(value, level) < bin } by {
       grid.bins_keep_order(value, kept, level)
     }
-
-    prove count_below(ends.values(), level, bin) >= up_to(ends.values(), kept)
   }
 }
 
+// The same, from the top.
 proof fn high_rank(ends: Ends, rank: Int, level: Int, bin: Int) {
   require 0 <= rank < ends.highest.cells.size
   claim (count_above(ends.values(), level, bin) <= rank) == (ends.high_number(rank, level) <= bin)
@@ -70,14 +68,10 @@ proof fn high_rank(ends: Ends, rank: Int, level: Int, bin: Int) {
     } by {
       grid.bins_keep_order(value, -kept, level)
     }
-
-    prove count_above(ends.values(), level, bin) <= ends.values().count(value => -value <= kept - 1)
   } else {
     prove every value in ends.values() { -value > kept or bin_number(value, level) > bin } by {
       grid.bins_keep_order(-kept, value, level)
     }
-
-    prove count_above(ends.values(), level, bin) >= ends.values().count(value => -value <= kept)
   }
 }
 
@@ -115,19 +109,17 @@ proof fn fits_from(values: [Cell], level: Int, budget: Budget, start: Position) 
   claim fits(values, level, budget)
 }
 
+// If the ends say that the values fit, they do.
 proof fn span_fits(ends: Ends, below: Int, level: Int) {
   require 0 <= below < ends.lowest.cells.size,
     ends.spans(below, ends.lowest.cells.size - 1 - below, level)
   claim fits(ends.values(), level, ends.budget)
 
   above = ends.lowest.cells.size - 1 - below
-  first = ends.low_number(below, level)
   trimming(ends, below, above, level)
-  prove left_out(ends.values(), level, first, first + ends.budget.max_bins)
-    <= left_out(ends.values(), level, first, ends.high_number(above, level) + 1)
-  fits_from(ends.values(), level, ends.budget, Position { bin: first })
 }
 
+// If some run of bins suits the values, the ends say so.
 proof fn fit_spans(ends: Ends, first: Int, level: Int) {
   require left_out(ends.values(), level, first, first + ends.budget.max_bins)
     <= ends.budget.max_strays
@@ -139,14 +131,11 @@ proof fn fit_spans(ends: Ends, first: Int, level: Int) {
     lowest = ends.low_number(0, level)
     low_rank(ends, 0, level, lowest + 1)
     high_rank(ends, kept - 1, level, lowest)
-    left_out_at_each_end(ends.values(), level, lowest + 1, lowest + 1)
-    prove ends.spans(0, kept - 1, level)
   } else if kept > 0 {
     below = count_below(ends.values(), level, first)
     left_out_at_each_end(ends.values(), level, first, first + ends.budget.max_bins)
     low_rank(ends, below, level, first)
     high_rank(ends, kept - 1 - below, level, first + ends.budget.max_bins - 1)
-    prove ends.spans(below, kept - 1 - below, level)
   }
 }
 
@@ -155,9 +144,6 @@ proof fn ends_decide(ends: Ends, level: Int) {
   claim fits(ends.values(), level, ends.budget) == ends.some_share_spans(level)
 
   kept = ends.lowest.cells.size
-  if kept == 0 {
-    fits_from(ends.values(), level, ends.budget, Position { bin: 0 })
-  }
 
   prove every below in 0..kept {
     if ends.spans(below, kept - 1 - below, level) { fits(ends.values(), level, ends.budget) }
@@ -179,6 +165,7 @@ proof fn same_ends_fit_alike(a: Ends, b: Ends, level: Int) {
   require a.budget == b.budget, a.lowest.cells == b.lowest.cells, a.highest.cells == b.highest.cells
   claim fits(a.values(), level, a.budget) == fits(b.values(), level, b.budget)
 
+  // Both answers come from the ends alone.
   ends_decide(a, level)
   ends_decide(b, level)
 }
@@ -193,6 +180,7 @@ proof fn all_fit_at_last(values: [Cell], budget: Budget) {
   fits_from(values, grid.last_level, budget, Position { bin: -1 })
 }
 
+// Every value up to a low stray is a stray too, so there are too few of them for any to be dropped.
 proof fn low_stray_is_kept(ends: Ends, window: Window, level: Int, cell: Cell) {
   require window.suits(ends.values(), level, ends.budget),
     bin_number(cell, level) < number(window.first)
@@ -201,9 +189,6 @@ proof fn low_stray_is_kept(ends: Ends, window: Window, level: Int, cell: Cell) {
   prove every value in ends.values() { value > cell or not window.has(value, level) } by {
     grid.bins_keep_order(value, cell, level)
   }
-
-  prove up_to(ends.values(), cell)
-    <= left_out(ends.values(), level, number(window.first), number(window.last) + 1)
 
   smallest.keeps_repeats(ends.lowest, cell)
 }
@@ -220,7 +205,6 @@ proof fn high_stray_is_kept(ends: Ends, window: Window, level: Int, cell: Cell) 
   prove ends.values().count(value => -value <= -cell)
     <= left_out(ends.values(), level, number(window.first), number(window.last) + 1)
 
-  smallest.keeps_repeats(ends.highest, -cell)
   smallest.repeats_between(ends.highest.offered, -cell)
   negated_repeats(ends.values(), cell)
 }
@@ -234,10 +218,7 @@ proof fn mirrored_repeats(cells: [Cell], cell: Cell) {
   claim cells.map(negated => -negated).count_of(cell) == cells.count_of(-cell)
 }
 
-proof fn filtered_repeats(cells: [Cell], keep: fn(Cell) -> Bool, cell: Cell) {
-  claim cells.filter(keep).count_of(cell) == if keep(cell) { cells.count_of(cell) } else { 0 }
-}
-
+// The lists that `Ends.outside` builds have each stray as often as it was offered.
 proof fn strays_are_kept(
   ends: Ends,
   window: Window,
@@ -260,24 +241,14 @@ proof fn strays_are_kept(
   } by {
     grid.same_order(grid.widen(cell, level), window.first)
     grid.same_order(window.last, grid.widen(cell, level))
-    filtered_repeats(ends.lowest.cells, value => grid.widen(value, level) < window.first, cell)
-    filtered_repeats(highest, value => grid.widen(value, level) > window.last, cell)
-    filtered_repeats(ends.values(), value => not window.has(value, level), cell)
     mirrored_repeats(ends.highest.cells.reversed(), cell)
     if grid.widen(cell, level) < window.first { low_stray_is_kept(ends, window, level, cell) }
     if grid.widen(cell, level) > window.last { high_stray_is_kept(ends, window, level, cell) }
     prove ends.highest.cells.reversed().count_of(-cell) == ends.highest.cells.count_of(-cell)
     prove highest.count_of(cell) == ends.highest.cells.count_of(-cell)
-    prove below.count_of(cell)
-      == if grid.widen(cell, level) < window.first { ends.values().count_of(cell) } else { 0 }
-    prove above.count_of(cell)
-      == if grid.widen(cell, level) > window.last { ends.values().count_of(cell) } else { 0 }
-    prove window.has(cell, level) == (window.first <= grid.widen(cell, level) <= window.last)
-    count_of_concat(below, above, cell)
   }
 
   permutation_size(below + above, ends.values().filter(value => not window.has(value, level)))
-  filter_is(ends.values(), value => not window.has(value, level))
   count_same(
     ends.values(),
     value => not window.has(value, level),
@@ -288,22 +259,9 @@ proof fn strays_are_kept(
 // If some values don't fit, then they don't with more values beside them.
 pub proof fn parts_fit(a: [Cell], b: [Cell], level: Int, budget: Budget) {
   claim if fits(a + b, level, budget) { fits(a, level, budget) and fits(b, level, budget) }
-
-  prove every start: Position {
-    if left_out(a + b, level, start.bin, start.bin + budget.max_bins) <= budget.max_strays {
-      fits(a, level, budget) and fits(b, level, budget)
-    }
-  } by {
-    fits_from(a, level, budget, start)
-    fits_from(b, level, budget, start)
-  }
 }
 
-pub proof fn empty_list_fits(level: Int, budget: Budget) {
-  claim fits([], level, budget)
-
-  fits_from([], level, budget, Position { bin: 0 })
-}
+pub proof fn empty_list_fits(level: Int, budget: Budget) { claim fits([], level, budget) }
 
 // Whatever fits at one level fits at every later one.
 pub proof fn wider_bins_fit(values: [Cell], narrow: Int, wide: Int, budget: Budget) {

@@ -1,25 +1,24 @@
 part of grid
 
+// Consecutive cells are one apart in their last digit, even where the count of zeros goes up.
 proof fn next_number(cell: Int) {
   require cell >= 0
   claim number(cell + 1) == number(cell) + (1 << zeros(cell))
   claim number(-cell) == -number(cell)
 
-  shift_of_sum(zeros(cell), 1)
   prove zeros(cell + 1) == zeros(cell) and digits(cell + 1) == digits(cell) + 1
     or zeros(cell + 1) == zeros(cell) + 1
       and digits(cell + 1) == 1 << 52
       and digits(cell) == (1 << 53) - 1
 }
 
+// The same on both sides of zero, in the form that `distance` needs.
 proof fn gap(cell: Int) {
   claim number(cell + 1) > number(cell)
   claim if max(zeros(cell), zeros(cell + 1)) > 60 { number(cell + 1) - number(cell) > 1 << 56 }
 
   low = if cell >= 0 { cell } else { -cell - 1 }
   next_number(low)
-  next_number(low + 1)
-  if zeros(low) >= 60 { shift_of_sum(60, zeros(low) - 60) }
 }
 
 proof fn numbers_rise(from: Int, to: Int) {
@@ -45,7 +44,6 @@ proof fn far_apart(from: Int, to: Int) {
   claim if from < to and max(zeros(from), zeros(to)) > 60 { number(to) - number(from) > 1 << 56 }
 
   if from < to {
-    gap(from)
     gap(to - 1)
     numbers_rise(from + 1, to)
     numbers_rise(from, to - 1)
@@ -62,33 +60,21 @@ pub proof fn halving_keeps_order(low: Int, high: Int, times: Int) {
   claim 0 <= halved(high, times) - halved(low, times) <= high - low
 }
 
-proof fn halving_is_shifting(n: Int, times: Int) {
-  require times >= 0
-  claim halved(n, times) * (1 << times) <= n < (halved(n, times) + 1) * (1 << times)
-
-  if times > 0 {
-    halving_is_shifting(n, times - 1)
-    shift_of_sum(times - 1, 1)
-  }
-}
-
 proof fn halving_drops_zeros(n: Int, count: Int, times: Int) {
   require 0 <= times <= count
   claim halved(n * (1 << count), times) == n * (1 << (count - times))
 
-  if times > 0 {
-    halving_drops_zeros(n, count, times - 1)
-    shift_of_sum(count - times, 1)
-  }
+  if times > 0 { halving_drops_zeros(n, count, times - 1) }
 }
 
 proof fn halving_ends(n: Int, times: Int) {
   require -(1 << 53) <= n < 1 << 53, times >= 0
   claim halved(n, times) == n >> min(times, 63)
 
-  if times <= 63 { halving_is_shifting(n, times) } else { halving_ends(n, times - 1) }
+  if times > 63 { halving_ends(n, times - 1) }
 }
 
+// Halving drops the zeros that the packing leaves off, and after those it shifts the digits.
 proof fn widening(cell: Int, levels: Int) {
   require levels >= 0
   claim if levels <= zeros(cell) {
@@ -103,9 +89,6 @@ proof fn widening(cell: Int, levels: Int) {
     halving_twice(number(cell), zeros(cell), levels - zeros(cell))
     halving_ends(digits(cell), levels - zeros(cell))
     prove zeros(digits(cell) >> min(levels - zeros(cell), 63)) == 0
-  } else {
-    shorter = if cell < 0 { cell + levels * (1 << 52) } else { cell - levels * (1 << 52) }
-    prove zeros(shorter) == zeros(cell) - levels and digits(shorter) == digits(cell)
   }
 }
 
@@ -120,10 +103,7 @@ pub proof fn widening_twice(value: Cell, low: Level, high: Level) {
 pub proof fn bins_keep_order(a: Int, b: Int, level: Int) {
   claim if a <= b { bin_number(a, level) <= bin_number(b, level) }
 
-  if a <= b {
-    numbers_rise(a, b)
-    halving_keeps_order(number(a), number(b), level)
-  }
+  if a <= b { numbers_rise(a, b) }
 }
 
 pub proof fn two_bins_at_last(value: Cell) {
@@ -131,5 +111,4 @@ pub proof fn two_bins_at_last(value: Cell) {
 
   widening(value, last_level)
   prove -1 <= digits(value) >> min(last_level - zeros(value), 63) <= 0
-  prove number(0) == 0 and number(-1) == -1
 }

@@ -28,15 +28,5 @@ proof fn counts_add_up(shown: Histogram, bins: [Bin], first: Int) {
       + ends.left_out(shown.values(), shown.tally.level, first, first + bins.size)
     == shown.count
 
-  if bins.size > 0 {
-    counts_add_up(shown, bins[..bins.size - 1], first)
-    one_more_bin(shown.values(), shown.tally.level, first, first + bins.size - 1)
-  }
-}
-
-proof fn one_more_bin(values: [Cell], level: Int, from: Int, to: Int) {
-  require from <= to
-  claim ends.left_out(values, level, from, to)
-    == ends.left_out(values, level, from, to + 1)
-      + values.count(value => bin_number(value, level) == to)
+  if bins.size > 0 { counts_add_up(shown, bins[..bins.size - 1], first) }
 }
