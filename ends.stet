@@ -190,7 +190,15 @@ fn Ends.reaches(self, first: Cell, bin: Cell) -> Bool {
 }
 
 // The bin of the lowest value once `rank` values have been left out.
-fn Ends.low_bin(self, rank: Int, level: Level) -> Cell { grid.widen(@lowest.cells[rank], level) }
+fn Ends.low_bin(self, rank: Int, level: Level) -> Cell {
+  require 0 <= rank < @lowest.cells.size
+
+  grid.widen(@lowest.cells[rank], level)
+}
 
 // The bin of the highest value once `rank` values have been left out.
-fn Ends.high_bin(self, rank: Int, level: Level) -> Cell { grid.widen(-@highest.cells[rank], level) }
+fn Ends.high_bin(self, rank: Int, level: Level) -> Cell {
+  require 0 <= rank < @highest.cells.size
+
+  grid.widen(-@highest.cells[rank], level)
+}

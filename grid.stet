@@ -109,6 +109,7 @@ fn unpack_small(cell: Cell) -> i128 {
   require zeros_of(cell) <= 60
 
   claim result == number(cell)
+  claim -(1 << 113) <= result <= 1 << 113
 
   spare = zeros_of(cell)
   i128(without_zeros(cell, spare)) * (1 << spare)
@@ -116,6 +117,8 @@ fn unpack_small(cell: Cell) -> i128 {
 
 // Reads a packed number as that many units. One step past the largest cell is infinity.
 fn unpack_float(packed: Int) -> F64 {
+  require -largest_cell <= packed <= largest_cell + 1
+
   magnitude = F64.from_bits(u64(packed.abs()))
   if packed < 0 { -magnitude } else { magnitude }
 }

@@ -8,6 +8,9 @@
 
 pub module
 
+// A panic partway through a change would cost the caller its counts.
+must only panic explicitly
+
 import ./ends { Budget, Ends, fits }
 import ./grid { Cell, Level, bin_number, number }
 import ./tally { Tally }
@@ -17,7 +20,8 @@ part proofs/histogram
 // At least two bins are needed, since no bin holds both negative and positive values.
 pub type BinCount = ends.BinCount
 
-// A power of two, such as 0.25, 1.0 or 16.0. No other width has edges that are exact in an F64.
+// A power of two, such as 0.25, 1.0 or 16.0. Dividing by any other width could round a value into
+// the wrong bin.
 pub type Width = F64 where grid.level_of(it) is not none, "must be a power of two"
 
 // The least positive F64. Starting from it suits values of any scale.

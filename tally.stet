@@ -60,7 +60,8 @@ pub fn Tally.absorb(edit self, other: Tally) {
         })
     }
 
-    @counts.get_or_insert(grid.widen(bin, levels), 0) += count
+    edit total = @counts.get_or_insert(grid.widen(bin, levels), 0)
+    total = total.checked_add(count) else panic("the count of all values fits in an Int")
   }
 
   @values = proof_only(@values + other.values)
