@@ -156,3 +156,7 @@ test "the largest budgets cost nothing until they're used" {
 }
 
 expect Width.of(each(0.1, 3.0, 0.0, -2.0, F64.infinity(), F64.nan())) is none
+
+expect "{Problem.not_finite}".contains("NaN")
+expect "{Problem.too_many_values}".contains("2^63 - 1")
+expect "{Problem.different_settings}".contains("max_bins, max_strays and start_width")

@@ -192,3 +192,20 @@ test "neither order nor merging changes what's shown" (seed: Int, settings: Sett
   expect merged.width() == whole.width()
   expect merged.bins() == whole.bins() and merged.strays() == whole.strays()
 }
+
+test "a long stream with early and late outliers keeps exact, narrow bins" {
+  var rng = random.new(7)
+  var values = List.filled_by(200_000, at => F64(at) / 1000.0 - 50.0 + rng.float())
+  values[0] = 1e300
+  values[90_000] = -4e9
+  values[199_999] = 7e5
+  var shown = Histogram.new(), wanted = Map<u64, Int>()
+  for value in values {
+    shown.add(value)
+    wanted.increment(((value / 4.0).floor() * 4.0).bits())
+  }
+
+  expect shown.width() == 4.0 and shown.strays() == [-4e9, 7e5, 1e300]
+  expect shown.bins().sum(bin => bin.count) == values.size - 3
+  for bin in shown.bins() { expect wanted.get(bin.low.bits()) == bin.count }
+}
