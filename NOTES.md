@@ -11,3 +11,13 @@
 4. I never get more bins or more strays than I allowed.
 5. Merging two histograms gives what one histogram would show if it had been given all the values.
 6. A value or a merge that's refused changes nothing.
+
+## Other rules
+- The budget counts the empty bins between the first and the last, and not only those that hold a value.
+- A value is a stray only if the bins can't reach it. Of the places for the bins that leave out equally few values, the lowest is used.
+- Which values are strays can change with each add or merge, in both directions. With no more than `max_strays` + 1 values the bins don't widen at all, so all but one may be strays.
+- Each repeat of a stray takes its own place in the side list.
+- `fullest_bins` never returns an empty bin, and puts the lower of two equally full bins first.
+- -0.0 counts as 0.0, and is reported so if it's a stray.
+- An edge that no F64 can hold is rounded up to the next one, so `low <= value < high` still says exactly which values are in a bin. A bin that no F64 can fall in has `low == high`.
+- An edge beyond the range of F64 is an infinity. So is the width, if 2 or 3 bins have to span nearly all of that range.
