@@ -88,7 +88,6 @@ proof fn widening(cell: Int, levels: Int) {
   if levels > zeros(cell) {
     halving_twice(number(cell), zeros(cell), levels - zeros(cell))
     halving_ends(digits(cell), levels - zeros(cell))
-    prove zeros(digits(cell) >> min(levels - zeros(cell), 63)) == 0
   }
 }
 
@@ -110,5 +109,4 @@ pub proof fn two_bins_at_last(value: Cell) {
   claim -1 <= bin_number(value, last_level) <= 0
 
   widening(value, last_level)
-  prove -1 <= digits(value) >> min(last_level - zeros(value), 63) <= 0
 }
