@@ -23,6 +23,28 @@ test "a new histogram shows nothing" {
   expect histogram.bins().is_empty() and histogram.strays().is_empty()
 }
 
+test "by default there are up to 64 bins" {
+  var histogram = Histogram.new(max_strays: 0, start_width: 1.0)
+  for value in 0..64 { histogram.add(F64(value)) }
+  expect histogram.width() == 1.0 and histogram.bins().size == 64
+  histogram.add(64.0)
+  expect histogram.width() == 2.0
+}
+
+test "by default there are up to 8 strays" {
+  var histogram = Histogram.new(max_bins: 2, start_width: 1.0)
+  for _ in 0..20 { histogram.add(0.0) }
+  for _ in 0..8 { histogram.add(100.0) }
+  expect histogram.width() == 1.0 and histogram.strays().size == 8
+  histogram.add(100.0)
+  expect histogram.width() == 64.0 and histogram.strays().is_empty()
+}
+
+test "by default the bins start at the narrowest width there is" {
+  expect Histogram.new().width() == 5e-324
+  expect narrowest_width > 0.0 and narrowest_width / 2.0 == 0.0
+}
+
 test "a bin includes its low edge and not its high one" {
   expect histogram_of([-1.0, -0.5, 1.0], 4, 0).bins() == [
     Bin { low: -1.0, high: 0.0, count: 2 },
@@ -53,6 +75,12 @@ test "the bins move, and don't widen, when the crowd turns out to be elsewhere" 
   expect histogram.strays() == [1.0, 2.0]
 }
 
+test "of two equal heaps, the bins go to the lower, however large the heaps are" {
+  size = each(1..=12)
+  (low, high) = (List.filled(size, 0.0), List.filled(size, 500.0))
+  expect histogram_of(each(low + high, high + low), 64, size).strays() == high
+}
+
 test "strays join the bins that widen to reach them" {
   var histogram = histogram_of([0.0, 1.0, 2.0, 6.0, 900.0], 4, 2)
   expect histogram.width() == 1.0 and histogram.strays() == [6.0, 900.0]
@@ -73,6 +101,12 @@ test "the fullest bins come first, and ties go to the lower" {
   expect histogram.fullest_bins() == [Bin { low: 3.0, high: 4.0, count: 3 }]
   expect histogram.fullest_bins(3).map(bin => bin.low) == [3.0, 1.0, 5.0]
   expect histogram.fullest_bins(0).is_empty()
+}
+
+test "as many of the fullest bins are returned as were asked for" {
+  histogram = histogram_of(List.filled_by(150, at => F64(at % 100)), 100, 0)
+  limit = each(4, 64, 100, 101)
+  expect histogram.fullest_bins(limit) == histogram.bins().first_items(limit)
 }
 
 test "neither an empty bin nor a heap of strays is among the fullest" {

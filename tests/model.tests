@@ -1,14 +1,21 @@
 // Checks a histogram against the spec's words, using a plain list of its values and big integers.
 
 import big { Integer }
-import histogram { Bin, Histogram }
+import histogram { Bin, BinCount, Histogram }
 import random
 
 type FewBins = Int where 2 <= it <= 9
 type FewStrays = Int where 0 <= it <= 4
 type Exponent = Int where -1074 <= it <= 1023
 
-data Settings { max_bins: FewBins, max_strays: FewStrays, start_exponent: Exponent }
+data Settings { max_bins: BinCount, max_strays: Size, start_exponent: Exponent }
+
+// Budgets that a short stream can outgrow.
+data SmallBudget { max_bins: FewBins, max_strays: FewStrays }
+
+fn SmallBudget.starting_at(self, start_exponent: Exponent) -> Settings {
+  Settings { max_bins: @max_bins, max_strays: @max_strays, start_exponent }
+}
 
 fn empty_histogram(settings: Settings) -> Histogram {
   Histogram.new(settings.max_bins, settings.max_strays, F64(1).ldexp(settings.start_exponent))
@@ -22,15 +29,17 @@ fn bin_number(value: F64, exponent: Int) -> Integer {
   if shift >= 0 { digits.shl(shift) } else { digits.shr(-shift) }
 }
 
-// The fewest values that have to be left out if the bins are 2^exponent wide.
-fn fewest_left_out(values: [F64], exponent: Int, max_bins: Int) -> Int {
+// For each value, how many are left out if the bins are 2^exponent wide and start with its bin.
+fn left_out_from_each(values: [F64], exponent: Int, max_bins: Int) -> List<Int> {
   numbers = values.map(value => bin_number(value, exponent))
-  left_out = numbers.map(first => {
+  numbers.map(first => {
     end = first.add_int(max_bins)
     numbers.count(number => number.compare(first) < 0 or number.compare(end) >= 0)
   })
+}
 
-  left_out.min() else 0
+fn fewest_left_out(values: [F64], exponent: Int, max_bins: Int) -> Int {
+  left_out_from_each(values, exponent, max_bins).min() else 0
 }
 
 fn expect_to_show(shown: Histogram, values: [F64], settings: Settings) {
@@ -49,8 +58,9 @@ fn expect_to_show(shown: Histogram, values: [F64], settings: Settings) {
     expect fewest_left_out(values, exponent - 1, settings.max_bins) > settings.max_strays
   }
 
-  expect strays.size == fewest_left_out(values, exponent, settings.max_bins)
-  expect_fullest(shown, 3)
+  left_out = left_out_from_each(values, exponent, settings.max_bins)
+  expect strays.size == (left_out.min() else 0)
+  for limit in [3, bins.size / 2, bins.size + 1] { expect_fullest(shown, limit) }
   if values.is_empty() { return }
 
   // The counts and the strays are exact, by the edges that are shown.
@@ -62,7 +72,12 @@ fn expect_to_show(shown: Histogram, values: [F64], settings: Settings) {
     expect bin.count == values.count(value => bin.low <= value < bin.high)
   }
 
-  // They're also exact by the grid, so the bins are of equal width.
+  // No lower place for the bins would hold as many.
+  for at, value in values {
+    if value < first.low { expect left_out[at] > strays.size }
+  }
+
+  // The counts are also exact by the grid, so the bins are of equal width.
   least = values.filter(value => value >= first.low).min() else panic("the first bin is empty")
   numbers = values.map(value => bin_number(value, exponent))
   for at, bin in bins {
@@ -122,22 +137,27 @@ fn crowded_values(edit rng: random.Rng) -> List<F64> {
 
 type Few<T: Owned> = List<T> where it.size <= 20
 
-test "it's right after each of any floats" (values: Few<F64>, settings: Settings) {
-  expect_each_step(values.filter(value => value.is_finite()), settings)
+test "it's right after each of any floats" (
+  values: Few<F64>,
+  budget: SmallBudget,
+  start: Exponent,
+) {
+  expect_each_step(values.filter(value => value.is_finite()), budget.starting_at(start))
 }
 
-test "it's right after each of some everyday values" (quarters: Few<i8>, settings: Settings) {
+test "it's right after each of some everyday values" (quarters: Few<i8>, budget: SmallBudget) {
   values = quarters.map(count => F64(count) / 4.0)
-  expect_each_step(values, Settings { ..settings, start_exponent: each(-1074, -2, 1) })
+  expect_each_step(values, budget.starting_at(each(-1074, -2, 1)))
 }
 
-test "it's right after each of some crowded values" (seed: Int, settings: Settings) {
+test "it's right after each of some crowded values" (
+  seed: Int,
+  budget: SmallBudget,
+  start: Exponent,
+) {
   var rng = random.new(seed)
   values = crowded_values(edit rng)
-  expect_each_step(values, Settings {
-    ..settings,
-    start_exponent: each(-1074, settings.start_exponent),
-  })
+  expect_each_step(values, budget.starting_at(each(-1074, start)))
 }
 
 test "it's right for every short stream of a few values" {
@@ -173,14 +193,19 @@ fn expect_merges(values: [F64], settings: Settings, edit rng: random.Rng) {
 test "it's right after any mix of adds and merges" (
   seed: Int,
   quarters: Few<i8>,
-  settings: Settings,
+  budget: SmallBudget,
 ) {
   var rng = random.new(seed)
   values = each(crowded_values(edit rng), quarters.map(count => F64(count) / 4.0))
-  expect_merges(values, Settings { ..settings, start_exponent: each(-1074, 0) }, edit rng)
+  expect_merges(values, budget.starting_at(each(-1074, 0)), edit rng)
 }
 
-test "neither order nor merging changes what's shown" (seed: Int, settings: Settings) {
+test "neither order nor merging changes what's shown" (
+  seed: Int,
+  budget: SmallBudget,
+  start: Exponent,
+) {
+  settings = budget.starting_at(start)
   var rng = random.new(seed)
   var values = crowded_values(edit rng)
   var whole = empty_histogram(settings), halves = List.filled(2, empty_histogram(settings))
@@ -189,6 +214,43 @@ test "neither order nor merging changes what's shown" (seed: Int, settings: Sett
   for value in values { halves[rng.below(2)].add(value) }
   var merged = copy halves[0]
   merged.merge(halves[1])
+  expect merged.width() == whole.width()
+  expect merged.bins() == whole.bins() and merged.strays() == whole.strays()
+}
+
+// A few heaps of one size, so that several places for the bins often tie. In half of the streams,
+// there are also enough scattered values to fill most of the bins.
+fn heaped_values(settings: Settings, edit rng: random.Rng) -> List<F64> {
+  heap_size = rng.between(1, settings.max_strays + 1)
+  var values = List<F64>()
+  for _ in 0..rng.between(2, 4) {
+    start = rng.between(-3, 3) * settings.max_bins
+    spread = rng.between(1, settings.max_bins)
+    for _ in 0..heap_size { values.push(F64(start + rng.below(spread))) }
+  }
+
+  if rng.chance(0.5) {
+    for _ in 0..settings.max_bins { values.push(F64(rng.below(settings.max_bins))) }
+  }
+
+  rng.shuffle(edit values)
+  values
+}
+
+test "it's right with the default budgets and larger ones, whole or merged" (seed: Int) {
+  var rng = random.new(seed)
+  (max_bins, max_strays) = each((64, 8), (rng.between(2, 130), rng.between(5, 24)))
+  settings = Settings { max_bins, max_strays, start_exponent: 0 }
+  values = heaped_values(settings, edit rng)
+  var whole = empty_histogram(settings), halves = List.filled(2, empty_histogram(settings))
+  for value in values {
+    whole.add(value)
+    halves[rng.below(2)].add(value)
+  }
+
+  var merged = copy halves[0]
+  merged.merge(halves[1])
+  expect_to_show(whole, values, settings)
   expect merged.width() == whole.width()
   expect merged.bins() == whole.bins() and merged.strays() == whole.strays()
 }
