@@ -51,6 +51,30 @@ pub spec fn Window.suits(self, values: [Cell], level: Int, budget: Budget) -> Bo
     and left_out(values, level, number(@first), number(@last) + 1) <= budget.max_strays
 }
 
+// Whether a window is the one place where the bins belong. Its first and last bins hold a value, no
+// run of `max_bins` bins leaves out fewer values, and any run that starts at a lower value's bin
+// leaves out more.
+pub spec fn Window.is_best(self, values: [Cell], level: Int, budget: Budget) -> Bool {
+  opaque
+
+  strays = left_out(values, level, number(@first), number(@last) + 1)
+  count_in(values, level, number(@first)) > 0
+    and count_in(values, level, number(@last)) > 0
+    and every start: Position {
+      left_out(values, level, start.bin, start.bin + budget.max_bins) >= strays
+    }
+    and every start: Position {
+      if start.bin < number(@first) and count_in(values, level, start.bin) > 0 {
+        left_out(values, level, start.bin, start.bin + budget.max_bins) > strays
+      }
+    }
+}
+
+// How many of the values are in the bin that has this number.
+pub spec fn count_in(values: [Cell], level: Int, bin: Int) -> Int {
+  values.count(value => bin_number(value, level) == bin)
+}
+
 pub spec fn Window.has(self, value: Cell, level: Int) -> Bool {
   number(@first) <= bin_number(value, level) <= number(@last)
 }
@@ -124,7 +148,7 @@ fn Ends.fit_at(self, level: Level) -> Bool {
 pub fn Ends.window_at(self, level: Level) -> Window? {
   proved require fits(@values(), level, @budget)
   claim if result is some(window) {
-    window.suits(@values(), level, @budget)
+    window.suits(@values(), level, @budget) and window.is_best(@values(), level, @budget)
   } else {
     @values().size == 0
   }
@@ -139,6 +163,10 @@ pub fn Ends.window_at(self, level: Level) -> Window? {
         or not @spans(tried, @lowest.cells.size - 1 - tried, level)
     }
 
+    invariant 0 <= best_below < below and best_below + best_above == @cost(best_below, level)
+    invariant every tried in 0..below { @cost(tried, level) >= best_below + best_above }
+    invariant every tried in 0..best_below { @cost(tried, level) > best_below + best_above }
+
     above = @count_beyond(@low_bin(below, level), level)
     if below + above < best_below + best_above {
       best_below = below
@@ -152,7 +180,9 @@ pub fn Ends.window_at(self, level: Level) -> Window? {
   prove best_below + best_above < @lowest.cells.size
   proof trimming(self, best_below, best_above, level)
   proof grid.same_order(@low_bin(best_below, level), @high_bin(best_above, level))
-  Window { first: @low_bin(best_below, level), last: @high_bin(best_above, level) }
+  window = Window { first: @low_bin(best_below, level), last: @high_bin(best_above, level) }
+  proof cheapest_is_best(self, best_below, best_above, level, window)
+  window
 }
 
 // The values that the window leaves out, in ascending order.
@@ -177,8 +207,13 @@ fn Ends.count_beyond(self, first: Cell, level: Level) -> Int {
     @high_number(rank, level) - number(first) >= @budget.max_bins
   }
 
+  claim result
+    == min(count_above(@values(), level, number(first) + @budget.max_bins - 1), @highest.cells.size)
+
   proof highest_fall(self, level)
-  @highest.cells.size.partition_point(rank => not @reaches(first, @high_bin(rank, level)))
+  beyond = @highest.cells.size.partition_point(rank => not @reaches(first, @high_bin(rank, level)))
+  proof beyond_is_counted(self, beyond, level, number(first) + @budget.max_bins - 1)
+  beyond
 }
 
 // Whether a full run of bins that starts at `first` goes at least as far as `bin`.

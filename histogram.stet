@@ -62,9 +62,7 @@ pub type Histogram {
 spec fn Histogram.values(self) -> [Cell] { @ends.values() }
 
 // How many of those values are in the bin that has this number.
-spec fn Histogram.true_count(self, bin: Int) -> Int {
-  @values().count(value => bin_number(value, @tally.level) == bin)
-}
+spec fn Histogram.true_count(self, bin: Int) -> Int { ends.count_in(@values(), @tally.level, bin) }
 
 // For whole numbers, pass a `start_width` of 1.0, or there may be empty bins between them.
 pub fn Histogram.new(
@@ -138,6 +136,9 @@ pub fn Histogram.bins(self) -> List<Bin> {
   claim if @ends.window_at(@tally.level) is some(shown) {
     result.size == number(shown.last) - number(shown.first) + 1
       and every at, bin in result { bin.count == @true_count(number(shown.first) + at) }
+      and shown.is_best(@values(), @tally.level, @ends.budget)
+  } else {
+    result.size == 0 and @count == 0
   }
 
   level = @tally.level

@@ -104,6 +104,88 @@ proof fn trimming(ends: Ends, below: Int, above: Int, level: Int) {
   left_out_at_each_end(ends.values(), level, first, last + 1)
 }
 
+// How many values `window_at` reckons to leave out if the bins start at the value of this rank.
+spec fn Ends.cost(self, rank: Int, level: Int) -> Int {
+  last = @low_number(rank, level) + @budget.max_bins - 1
+  rank + min(count_above(@values(), level, last), @highest.cells.size)
+}
+
+proof fn beyond_is_counted(ends: Ends, beyond: Int, level: Int, last: Int) {
+  require 0 <= beyond <= ends.highest.cells.size
+  require beyond == ends.highest.cells.size or ends.high_number(beyond, level) <= last
+  require beyond == 0 or ends.high_number(beyond - 1, level) > last
+  claim beyond == min(count_above(ends.values(), level, last), ends.highest.cells.size)
+
+  if beyond < ends.highest.cells.size { high_rank(ends, beyond, level, last) }
+  if beyond > 0 { high_rank(ends, beyond - 1, level, last) }
+}
+
+proof fn count_in_between(values: [Cell], level: Int, bin: Int) {
+  claim count_in(values, level, bin)
+    == count_below(values, level, bin + 1) - count_below(values, level, bin)
+  claim count_in(values, level, bin)
+    == count_above(values, level, bin - 1) - count_above(values, level, bin)
+}
+
+// A run of bins loses nothing by moving up to its lowest value, which `window_at` has tried.
+proof fn run_was_tried(ends: Ends, start: Int, level: Int) {
+  spec below = count_below(ends.values(), level, start)
+  spec strays = left_out(ends.values(), level, start, start + ends.budget.max_bins)
+
+  claim 0 <= below <= strays
+  claim if below < ends.lowest.cells.size { ends.cost(below, level) <= strays }
+
+  left_out_at_each_end(ends.values(), level, start, start + ends.budget.max_bins)
+  if below < ends.lowest.cells.size {
+    low_rank(ends, below, level, start)
+    prove count_above(
+      ends.values(),
+      level,
+      ends.low_number(below, level) + ends.budget.max_bins - 1,
+    ) <= count_above(ends.values(), level, start + ends.budget.max_bins - 1)
+  }
+}
+
+// The first of the cheapest ranks is where the best window starts.
+proof fn cheapest_is_best(ends: Ends, below: Int, above: Int, level: Int, window: Window) {
+  require below >= 0, above >= 0, below + above < ends.lowest.cells.size
+  require number(window.first) == ends.low_number(below, level)
+  require number(window.last) == ends.high_number(above, level)
+  require every rank in 0..ends.lowest.cells.size { ends.cost(rank, level) >= below + above }
+  require every rank in 0..below { ends.cost(rank, level) > below + above }
+  claim window.is_best(ends.values(), level, ends.budget)
+
+  (values, first, last) = (ends.values(), number(window.first), number(window.last))
+  trimming(ends, below, above, level)
+  low_rank(ends, below, level, first)
+  prove count_in(values, level, first) > 0 by {
+    low_rank(ends, below, level, first + 1)
+    count_in_between(values, level, first)
+  }
+
+  prove count_in(values, level, last) > 0 by {
+    high_rank(ends, above, level, last)
+    high_rank(ends, above, level, last - 1)
+    count_in_between(values, level, last)
+  }
+
+  prove every start: Position {
+    left_out(values, level, start.bin, start.bin + ends.budget.max_bins) >= below + above
+  } by {
+    run_was_tried(ends, start.bin, level)
+  }
+
+  prove every start: Position {
+    if start.bin < first and count_in(values, level, start.bin) > 0 {
+      left_out(values, level, start.bin, start.bin + ends.budget.max_bins) > below + above
+    }
+  } by {
+    run_was_tried(ends, start.bin, level)
+    count_in_between(values, level, start.bin)
+    prove count_below(values, level, start.bin + 1) <= count_below(values, level, first)
+  }
+}
+
 proof fn fits_from(values: [Cell], level: Int, budget: Budget, start: Position) {
   require left_out(values, level, start.bin, start.bin + budget.max_bins) <= budget.max_strays
   claim fits(values, level, budget)
