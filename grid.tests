@@ -57,6 +57,15 @@ test "a value is between the edges of its bin" (cell: Cell, level: Level) {
   expect lower_edge(bin, level) <= value_of(cell) < upper_edge(bin, level)
 }
 
+// The edges are worked out with integers, so the processor's own arithmetic is a second opinion.
+test "an edge is its cell's value, doubled once for each level" (cell: Cell, level: Level) {
+  bin = each(cell, widen(cell, level), cell >> 11, cell >> 40)
+  expect lower_edge(bin, level).bits() == value_of(bin).ldexp(level).bits()
+  if bin < largest_cell {
+    expect upper_edge(bin, level).bits() == value_of(bin + 1).ldexp(level).bits()
+  }
+}
+
 test "widening in two steps is the same as in one" (cell: Cell, a: Level, b: Level) {
   (low, high) = (min(a, b), max(a, b))
   expect widen(widen(cell, low), high - low) == widen(cell, high)
@@ -69,6 +78,7 @@ test "two bins hold every value at the last level" (cell: Cell) {
 test "each level's width is twice the last one's" {
   for level in 0..last_level {
     expect level_of(width_at(level)) == level
+    expect width_at(level) == smallest.ldexp(level)
     expect width_at(level + 1) == 2.0 * width_at(level)
   }
 }

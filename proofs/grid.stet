@@ -110,3 +110,62 @@ pub proof fn two_bins_at_last(value: Cell) {
 
   widening(value, last_level)
 }
+
+proof fn digits_have_room(cell: Packed, shift: Int) {
+  require cell > 0, 0 <= shift <= 52
+  claim (cell * (1 << shift) < 1 << 53) == (shift + cell.bit_width() <= 53) by { cases shift }
+}
+
+// Shifting the digits and then adding zeros multiplies a number by that many twos.
+proof fn doubling(cell: Int, shift: Int, more_zeros: Int) {
+  require cell > 0, 0 <= shift <= 52, more_zeros >= 0
+  require shift == 0 or cell * (1 << shift) < 1 << 53
+  require more_zeros == 0 or cell * (1 << shift) >= 1 << 52
+  claim number(cell * (1 << shift) + more_zeros * (1 << 52))
+    == number(cell) * (1 << (shift + more_zeros))
+
+  shifted = cell * (1 << shift)
+  prove number(shifted) == number(cell) * (1 << shift)
+  prove zeros(shifted + more_zeros * (1 << 52)) == zeros(shifted) + more_zeros
+  prove digits(shifted + more_zeros * (1 << 52)) == digits(shifted)
+  shift_of_sum(zeros(shifted), more_zeros)
+  prove number(shifted + more_zeros * (1 << 52)) == number(shifted) * (1 << more_zeros)
+  shift_of_sum(shift, more_zeros)
+}
+
+// Bin k holds the numbers from k * 2^level on.
+pub proof fn halved_reaches(n: Int, level: Int, bin: Int) {
+  require level >= 0
+  claim (halved(n, level) >= bin) == (n >= bin * (1 << level))
+
+  if level > 0 {
+    halved_reaches(n, level - 1, 2 * bin)
+    shift_of_sum(level - 1, 1)
+  }
+}
+
+// The F64 just below a cell's start is in the bin of an earlier cell, and so is below any bins that
+// come between the two.
+proof fn start_is_edge(cell: Packed, level: Level) {
+  claim every bin in number(cell - 1) + 1..=number(cell) {
+    is_edge(unpack_float(start_of(cell, level)), bin * (1 << level))
+  }
+
+  start = start_of(cell, level)
+  next_number(largest_cell + 1)
+  gap(start - 1)
+  same_order(start, largest_cell + 1)
+  same_order(-largest_cell - 1, start - 1)
+  same_order(-largest_cell - 1, start)
+  prove every bin in number(cell - 1) + 1..=number(cell) {
+    is_edge(unpack_float(start), bin * (1 << level))
+  } by {
+    prove bin * (1 << level) <= number(cell) * (1 << level)
+    if start - 1 >= -largest_cell {
+      halved_reaches(number(start - 1), level, number(cell))
+      same_order(widen(start - 1, level), cell)
+      same_order(cell - 1, widen(start - 1, level))
+      halved_reaches(number(start - 1), level, bin)
+    }
+  }
+}
