@@ -11,8 +11,8 @@ pub module
 // A panic partway through a change would cost the caller its counts.
 must only panic explicitly
 
-import ./ends { Budget, Ends, fits }
-import ./grid { Cell, Level, bin_number, number }
+import ./ends { Budget, Ends, Window, fits }
+import ./grid { Cell, Level, bin_number, is_edge, number, units, value_of }
 import ./tally { Tally }
 
 part proofs/histogram
@@ -64,6 +64,14 @@ spec fn Histogram.values(self) -> [Cell] { @ends.values() }
 // How many of those values are in the bin that has this number.
 spec fn Histogram.true_count(self, bin: Int) -> Int { ends.count_in(@values(), @tally.level, bin) }
 
+// Whether `bin` has the count and the edges of the grid's bin that has this number.
+spec fn Histogram.shows(self, bin: Bin, bin_at: Int) -> Bool {
+  width = 1 << @tally.level
+  bin.count == @true_count(bin_at)
+    and is_edge(bin.low, bin_at * width)
+    and is_edge(bin.high, (bin_at + 1) * width)
+}
+
 // For whole numbers, pass a `start_width` of 1.0, or there may be empty bins between them.
 pub fn Histogram.new(
   max_bins: BinCount = 64,
@@ -71,7 +79,7 @@ pub fn Histogram.new(
   start_width: Width = narrowest_width,
 ) -> Histogram {
   claim result.count == 0 and result.ends.budget == Budget { max_bins, max_strays }
-  claim result.start_level == grid.level_of(start_width)
+  claim result.start_level == grid.level_of(start_width) and result.width() == start_width
 
   start_level = grid.level_of(start_width) else panic("every Width has a level")
   proof ends.empty_list_fits(start_level, Budget { max_bins, max_strays })
@@ -88,7 +96,9 @@ pub fn Histogram.add(edit self, value: F64) fails Problem {
   claim fails == (not value.is_finite() or old @count == Int.max_value())
   claim if fails { identical(self, old self) }
   claim if succeeds {
-    grid.cell_of(value) is some(added) and @values() == old @values() + [added]
+    grid.cell_of(value) is some(added)
+      and value_of(added) == value
+      and @values() == old @values() + [added]
   }
 
   claim @has_settings_of(old self)
@@ -126,7 +136,11 @@ fn Histogram.has_settings_of(self, other: Histogram) -> Bool {
 }
 
 // How wide each bin is now.
-pub fn Histogram.width(self) -> F64 { grid.width_at(@tally.level) }
+pub fn Histogram.width(self) -> F64 {
+  claim result > 0.0 and units(result) == 1 << @tally.level
+
+  grid.width_at(@tally.level)
+}
 
 // The bins in ascending order, from the first that holds a value to the last, including the empty
 // ones between them.
@@ -135,10 +149,19 @@ pub fn Histogram.bins(self) -> List<Bin> {
   claim result.sum(bin => bin.count) + @strays().size == @count
   claim if @ends.window_at(@tally.level) is some(shown) {
     result.size == number(shown.last) - number(shown.first) + 1
-      and every at, bin in result { bin.count == @true_count(number(shown.first) + at) }
+      and every at, bin in result { @shows(bin, number(shown.first) + at) }
       and shown.is_best(@values(), @tally.level, @ends.budget)
   } else {
     result.size == 0 and @count == 0
+  }
+
+  // Someone who checks a bin against their own F64s gets the same count, and finds no stray in it.
+  claim every bin in result {
+    bin.count == @values().count(value => bin.low <= value_of(value) < bin.high)
+  }
+
+  claim every bin in result {
+    every stray in @strays() { stray < bin.low or stray >= bin.high }
   }
 
   level = @tally.level
@@ -147,7 +170,7 @@ pub fn Histogram.bins(self) -> List<Bin> {
   for cell in window.first..window.last + 1 {
     invariant bins.size
       == if cell == window.first { 0 } else { number(cell - 1) + 1 - number(window.first) }
-    invariant every at, bin in bins { bin.count == @true_count(number(window.first) + at) }
+    invariant every at, bin in bins { @shows(bin, number(window.first) + at) }
 
     proof empty_between(self, cell)
     proof grid.same_order(cell - 1, cell)
@@ -160,6 +183,8 @@ pub fn Histogram.bins(self) -> List<Bin> {
   }
 
   proof counts_add_up(self, bins, number(window.first))
+  proof edges_hold_the_counts(self, bins, number(window.first))
+  proof edges_leave_out_strays(self, bins, window)
   bins
 }
 
@@ -169,11 +194,11 @@ pub fn Histogram.strays(self) -> List<F64> {
   claim if @ends.window_at(@tally.level) is some(shown) {
     cells = @ends.outside(shown, @tally.level)
     is_permutation(cells, @values().filter(value => not shown.has(value, @tally.level)))
-      and identical(result, cells.map(grid.value_of))
+      and identical(result, cells.map(value_of))
   }
 
   window = @ends.window_at(@tally.level) else return []
-  @ends.outside(window, @tally.level).map(grid.value_of)
+  @ends.outside(window, @tally.level).map(value_of)
 }
 
 // Up to `limit` of the bins that hold a value, fullest first. Of equally full bins, the lower is

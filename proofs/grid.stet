@@ -134,7 +134,7 @@ proof fn doubling(cell: Int, shift: Int, more_zeros: Int) {
 }
 
 // Bin k holds the numbers from k * 2^level on.
-pub proof fn halved_reaches(n: Int, level: Int, bin: Int) {
+proof fn halved_reaches(n: Int, level: Int, bin: Int) {
   require level >= 0
   claim (halved(n, level) >= bin) == (n >= bin * (1 << level))
 
@@ -168,4 +168,26 @@ proof fn start_is_edge(cell: Packed, level: Level) {
       halved_reaches(number(start - 1), level, bin)
     }
   }
+}
+
+// F64s compare as their packed numbers do.
+proof fn float_order(a: F64, b: F64) {
+  require not a.is_nan(), not b.is_nan()
+  claim (a < b) == (pack(a) < pack(b)) and (a <= b) == (pack(a) <= pack(b))
+}
+
+// Rounding an edge up moves no value to its other side.
+pub proof fn edge_divides(edge: F64, bin: Int, level: Level, value: Cell) {
+  require is_edge(edge, bin * (1 << level))
+  claim (value_of(value) < edge) == (bin_number(value, level) < bin)
+  claim (edge <= value_of(value)) == (bin_number(value, level) >= bin)
+
+  float_order(value_of(value), edge)
+  float_order(edge, value_of(value))
+  halved_reaches(number(value), level, bin)
+  same_order(value, pack(edge))
+  same_order(pack(edge) - 1, value)
+  same_order(value, largest_cell + 1)
+  same_order(-largest_cell - 1, value)
+  next_number(largest_cell + 1)
 }

@@ -30,3 +30,54 @@ proof fn counts_add_up(shown: Histogram, bins: [Bin], first: Int) {
 
   if bins.size > 0 { counts_add_up(shown, bins[..bins.size - 1], first) }
 }
+
+// Comparing a value with a bin's edges says whether it's in that bin of the grid.
+proof fn edges_decide(shown: Histogram, bin: Bin, bin_at: Int, value: Cell) {
+  require shown.shows(bin, bin_at)
+  claim (bin.low <= value_of(value) < bin.high) == (bin_number(value, shown.tally.level) == bin_at)
+  claim (value_of(value) < bin.low or value_of(value) >= bin.high)
+    == (bin_number(value, shown.tally.level) != bin_at)
+
+  grid.edge_divides(bin.low, bin_at, shown.tally.level, value)
+  grid.edge_divides(bin.high, bin_at + 1, shown.tally.level, value)
+}
+
+proof fn edges_hold_the_counts(shown: Histogram, bins: [Bin], first: Int) {
+  require every at, bin in bins { shown.shows(bin, first + at) }
+  claim every bin in bins {
+    bin.count == shown.values().count(value => bin.low <= value_of(value) < bin.high)
+  }
+
+  prove every at, bin in bins {
+    bin.count == shown.values().count(value => bin.low <= value_of(value) < bin.high)
+  } by {
+    prove every value in shown.values() {
+      (bin.low <= value_of(value) < bin.high)
+        == (bin_number(value, shown.tally.level) == first + at)
+    } by {
+      edges_decide(shown, bin, first + at, value)
+    }
+  }
+}
+
+proof fn edges_leave_out_strays(shown: Histogram, bins: [Bin], window: Window) {
+  require bins.size == number(window.last) - number(window.first) + 1
+  require every at, bin in bins { shown.shows(bin, number(window.first) + at) }
+  claim every bin in bins {
+    every value: Cell {
+      window.has(value, shown.tally.level)
+        or value_of(value) < bin.low
+        or value_of(value) >= bin.high
+    }
+  }
+
+  prove every at, bin in bins {
+    every value: Cell {
+      window.has(value, shown.tally.level)
+        or value_of(value) < bin.low
+        or value_of(value) >= bin.high
+    }
+  } by {
+    edges_decide(shown, bin, number(window.first) + at, value)
+  }
+}
