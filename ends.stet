@@ -190,11 +190,23 @@ pub fn Ends.outside(self, window: Window, level: Level) -> List<Cell> {
   proved require window.suits(@values(), level, @budget)
   claim is_permutation(result, @values().filter(value => not window.has(value, level)))
   claim result.size == left_out(@values(), level, number(window.first), number(window.last) + 1)
+  claim grid.ascends(result)
 
   below = @lowest.cells.filter(value => grid.widen(value, level) < window.first)
   highest: List<Cell> = @highest.cells.reversed().map(negated => -negated)
   above = highest.filter(value => grid.widen(value, level) > window.last)
   proof strays_are_kept(self, window, level, below, highest, above)
+  prove grid.ascends(below)
+  prove grid.ascends(highest)
+  prove grid.ascends(above)
+  prove every low in below {
+    every high in above { low <= high }
+  } by {
+    grid.bins_keep_order(high, low, level)
+    grid.same_order(grid.widen(low, level), grid.widen(high, level))
+  }
+
+  proof joined_ascend(below, above)
   below + above
 }
 

@@ -37,6 +37,12 @@ pub spec fn halved(n: Int, times: Int) -> Int {
   if times <= 0 { n } else { halved(n, times - 1) >> 1 }
 }
 
+pub spec fn ascends(cells: [Cell]) -> Bool {
+  every j in 0..cells.size {
+    every i in 0..j { cells[i] <= cells[j] }
+  }
+}
+
 // How many units an F64 is, read from its bits. The infinities count as 2^2098 and its negative.
 pub spec fn units(value: F64) -> Int { number(pack(value)) }
 

@@ -192,13 +192,27 @@ pub fn Histogram.bins(self) -> List<Bin> {
 pub fn Histogram.strays(self) -> List<F64> {
   claim result.size <= @ends.budget.max_strays
   claim if @ends.window_at(@tally.level) is some(shown) {
-    cells = @ends.outside(shown, @tally.level)
-    is_permutation(cells, @values().filter(value => not shown.has(value, @tally.level)))
-      and identical(result, cells.map(value_of))
+    is_permutation(
+      result,
+      @values().filter(value => not shown.has(value, @tally.level)).map(value_of),
+    )
+  } else {
+    result.size == 0
+  }
+
+  claim every j in 0..result.size {
+    every i in 0..j { result[i] < result[j] or identical(result[i], result[j]) }
   }
 
   window = @ends.window_at(@tally.level) else return []
-  @ends.outside(window, @tally.level).map(value_of)
+  cells = @ends.outside(window, @tally.level)
+  proof permutation_map(
+    cells,
+    @values().filter(value => not window.has(value, @tally.level)),
+    value_of,
+  )
+  proof grid.values_keep_order(cells)
+  cells.map(value_of)
 }
 
 // Up to `limit` of the bins that hold a value, fullest first. Of equally full bins, the lower is

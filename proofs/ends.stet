@@ -338,6 +338,15 @@ proof fn strays_are_kept(
   )
 }
 
+proof fn joined_ascend(lows: [Cell], highs: [Cell]) {
+  require grid.ascends(lows), grid.ascends(highs)
+  require every low in lows {
+    every high in highs { low <= high }
+  }
+
+  claim grid.ascends(lows + highs)
+}
+
 // If some values don't fit, then they don't with more values beside them.
 pub proof fn parts_fit(a: [Cell], b: [Cell], level: Int, budget: Budget) {
   claim if fits(a + b, level, budget) { fits(a, level, budget) and fits(b, level, budget) }

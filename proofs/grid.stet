@@ -191,3 +191,20 @@ pub proof fn edge_divides(edge: F64, bin: Int, level: Level, value: Cell) {
   same_order(-largest_cell - 1, value)
   next_number(largest_cell + 1)
 }
+
+pub proof fn values_keep_order(cells: [Cell]) {
+  require ascends(cells)
+  claim every j in 0..cells.size {
+    every i in 0..j {
+      value_of(cells[i]) < value_of(cells[j]) or cells[i] == cells[j]
+    }
+  }
+
+  prove every j in 0..cells.size {
+    every i in 0..j {
+      value_of(cells[i]) < value_of(cells[j]) or cells[i] == cells[j]
+    }
+  } by {
+    float_order(value_of(cells[i]), value_of(cells[j]))
+  }
+}
