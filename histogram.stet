@@ -145,7 +145,7 @@ pub fn Histogram.width(self) -> F64 {
 // The bins in ascending order, from the first that holds a value to the last, including the empty
 // ones between them.
 pub fn Histogram.bins(self) -> List<Bin> {
-  claim result.size <= @ends.budget.max_bins
+  claim result.size <= @ends.budget.max_bins and bins_ascend(result)
   claim result.sum(bin => bin.count) + @strays().size == @count
   claim if @ends.window_at(@tally.level) is some(shown) {
     result.size == number(shown.last) - number(shown.first) + 1
@@ -185,6 +185,7 @@ pub fn Histogram.bins(self) -> List<Bin> {
   proof counts_add_up(self, bins, number(window.first))
   proof edges_hold_the_counts(self, bins, number(window.first))
   proof edges_leave_out_strays(self, bins, window)
+  proof edges_ascend(self, bins, number(window.first))
   bins
 }
 
@@ -218,8 +219,55 @@ pub fn Histogram.strays(self) -> List<F64> {
 // Up to `limit` of the bins that hold a value, fullest first. Of equally full bins, the lower is
 // first.
 pub fn Histogram.fullest_bins(self, limit: Size = 1) -> List<Bin> {
-  var ranked = @bins().filter(bin => bin.count > 0)
+  claim if @bins() returns all { are_fullest(result, all, limit) }
+
+  fullest(@bins(), limit)
+}
+
+// Whether `chosen` is the first `limit` of the bins that hold a value, once those are ranked.
+spec fn are_fullest(chosen: [Bin], all: [Bin], limit: Int) -> Bool {
+  chosen.size == min(limit, all.count(bin => bin.count > 0))
+    and every bin in chosen { bin.count > 0 and is_among(bin, all) }
+    and every j in 0..chosen.size {
+      every i in 0..j { outranks(chosen[i], chosen[j]) }
+    }
+    and every bin in all {
+      is_among(bin, chosen) or every kept in chosen { outranks(kept, bin) }
+    }
+}
+
+spec fn is_among(bin: Bin, bins: [Bin]) -> Bool {
+  any other in bins { identical(other, bin) }
+}
+
+spec fn outranks(a: Bin, b: Bin) -> Bool {
+  a.count > b.count or (a.count == b.count and a.low < b.low)
+}
+
+// Whether each bin that holds a value starts below all of the later bins.
+spec fn bins_ascend(bins: [Bin]) -> Bool {
+  every j in 0..bins.size {
+    every i in 0..j { bins[i].count <= 0 or bins[i].low < bins[j].low }
+  }
+}
+
+fn fullest(bins: [Bin], limit: Size) -> List<Bin> {
+  proved require bins_ascend(bins)
+  claim are_fullest(result, bins, limit)
+
+  var ranked = bins.filter(bin => bin.count > 0)
+  spec unranked = ranked
+  prove every j in 0..unranked.size {
+    every i in 0..j { unranked[i].low < unranked[j].low }
+  }
+
   ranked.sort_by(bin => -bin.count)
+  prove every j in 0..ranked.size {
+    every i in 0..j { outranks(ranked[i], ranked[j]) }
+  }
+
+  prove every bin in ranked { bin.count > 0 and is_among(bin, bins) }
+  prove every bin in bins { bin.count <= 0 or is_among(bin, ranked) }
   ranked.truncate(limit)
   ranked
 }

@@ -81,3 +81,19 @@ proof fn edges_leave_out_strays(shown: Histogram, bins: [Bin], window: Window) {
     edges_decide(shown, bin, number(window.first) + at, value)
   }
 }
+
+// A value in one bin is at or above its low edge, and below those of the later bins.
+proof fn edges_ascend(shown: Histogram, bins: [Bin], first: Int) {
+  require every at, bin in bins { shown.shows(bin, first + at) }
+  claim bins_ascend(bins)
+
+  level = shown.tally.level
+  prove every j in 0..bins.size {
+    every i in 0..j { bins[i].count <= 0 or bins[i].low < bins[j].low }
+  } by {
+    if shown.values().first_where(value => bin_number(value, level) == first + i) is some(value) {
+      grid.edge_divides(bins[i].low, first + i, level, value)
+      grid.edge_divides(bins[j].low, first + j, level, value)
+    }
+  }
+}
