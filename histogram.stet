@@ -15,7 +15,7 @@ import ./ends { Budget, Ends, Window, fits }
 import ./grid { Cell, Level, bin_number, is_edge, number, units, value_of }
 import ./tally { Tally }
 
-part proofs/histogram
+part laws, proofs/histogram
 
 // At least two bins are needed, since no bin holds both negative and positive values.
 pub type BinCount = ends.BinCount

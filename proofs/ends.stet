@@ -379,3 +379,93 @@ pub proof fn wider_bins_fit(values: [Cell], narrow: Int, wide: Int, budget: Budg
     fits_from(values, wide, budget, Position { bin: first })
   }
 }
+
+proof fn reordered_left_out(a: [Cell], b: [Cell], level: Int, from: Int, to: Int) {
+  require is_permutation(a, b)
+  claim left_out(a, level, from, to) == left_out(b, level, from, to)
+}
+
+pub proof fn reordered_fit(a: [Cell], b: [Cell], level: Int, budget: Budget) {
+  require is_permutation(a, b)
+  claim if fits(a, level, budget) { fits(b, level, budget) }
+
+  prove every start: Position {
+    if left_out(a, level, start.bin, start.bin + budget.max_bins) <= budget.max_strays {
+      fits(b, level, budget)
+    }
+  } by {
+    reordered_left_out(a, b, level, start.bin, start.bin + budget.max_bins)
+    fits_from(b, level, budget, start)
+  }
+}
+
+// What `is_best` says about the run of bins that has this start.
+proof fn best_beats(values: [Cell], level: Int, budget: Budget, best: Window, start: Position) {
+  spec strays = left_out(values, level, number(best.first), number(best.last) + 1)
+  spec others = left_out(values, level, start.bin, start.bin + budget.max_bins)
+
+  require best.is_best(values, level, budget)
+
+  claim count_in(values, level, number(best.first)) > 0
+  claim count_in(values, level, number(best.last)) > 0
+  claim others >= strays
+  claim if start.bin < number(best.first) and count_in(values, level, start.bin) > 0 {
+    others > strays
+  }
+}
+
+proof fn longer_run(values: [Cell], level: Int, from: Int, to: Int, bin: Int, further: Int) {
+  require from <= to <= further
+  claim left_out(values, level, from, further) <= left_out(values, level, from, to)
+  claim if to <= bin < further {
+    left_out(values, level, from, further) + count_in(values, level, bin)
+      <= left_out(values, level, from, to)
+  }
+}
+
+// A best window can't start or end after another best one does.
+proof fn best_is_no_later(
+  a: [Cell],
+  b: [Cell],
+  level: Int,
+  budget: Budget,
+  ours: Window,
+  theirs: Window,
+) {
+  require is_permutation(a, b)
+  require ours.suits(a, level, budget), ours.is_best(a, level, budget)
+  require theirs.suits(b, level, budget), theirs.is_best(b, level, budget)
+  claim number(ours.first) <= number(theirs.first)
+  claim if ours.first == theirs.first { number(ours.last) <= number(theirs.last) }
+
+  (our_first, our_last) = (number(ours.first), number(ours.last))
+  (their_first, their_last) = (number(theirs.first), number(theirs.last))
+  grid.same_order(ours.first, ours.last)
+  grid.same_order(theirs.first, theirs.last)
+  best_beats(a, level, budget, ours, Position { bin: their_first })
+  best_beats(b, level, budget, theirs, Position { bin: our_first })
+  prove count_in(a, level, their_first) == count_in(b, level, their_first)
+  reordered_left_out(a, b, level, our_first, our_first + budget.max_bins)
+  reordered_left_out(a, b, level, their_first, their_last + 1)
+  longer_run(a, level, our_first, our_last + 1, our_last, our_first + budget.max_bins)
+  longer_run(a, level, their_first, their_last + 1, our_last, their_first + budget.max_bins)
+}
+
+pub proof fn best_is_unique(
+  a: [Cell],
+  b: [Cell],
+  level: Int,
+  budget: Budget,
+  ours: Window,
+  theirs: Window,
+) {
+  require is_permutation(a, b)
+  require ours.suits(a, level, budget), ours.is_best(a, level, budget)
+  require theirs.suits(b, level, budget), theirs.is_best(b, level, budget)
+  claim ours == theirs
+
+  best_is_no_later(a, b, level, budget, ours, theirs)
+  best_is_no_later(b, a, level, budget, theirs, ours)
+  grid.same_order(ours.first, theirs.first)
+  grid.same_order(ours.last, theirs.last)
+}

@@ -208,3 +208,13 @@ pub proof fn values_keep_order(cells: [Cell]) {
     float_order(value_of(cells[i]), value_of(cells[j]))
   }
 }
+
+pub proof fn edge_is_unique(a: F64, b: F64, exact: Int) {
+  require is_edge(a, exact), is_edge(b, exact)
+  claim identical(a, b)
+
+  same_order(pack(a) - 1, pack(b))
+  same_order(pack(b) - 1, pack(a))
+  prove pack(a) == pack(b)
+  prove a.bits() == b.bits()
+}

@@ -1,0 +1,71 @@
+// Rules that compare one histogram with another. This part is only here for its proofs.
+
+part of histogram
+
+// Whether two histograms show the same thing, down to the bits of each F64.
+spec fn show_alike(a: Histogram, b: Histogram) -> Bool {
+  a.count == b.count
+    and identical(a.width(), b.width())
+    and identical(a.strays(), b.strays())
+    and if a.bins() returns ours and b.bins() returns theirs { identical(ours, theirs) }
+    and every limit: Size {
+      if a.fullest_bins(limit) returns ours and b.fullest_bins(limit) returns theirs {
+        identical(ours, theirs)
+      }
+    }
+}
+
+// What a histogram shows depends only on its settings and on which values it has accepted, and not
+// on their order or on how they were merged.
+internal proof fn same_values_show_alike(a: Histogram, b: Histogram) {
+  require a.has_settings_of(b), is_permutation(a.values(), b.values())
+  claim show_alike(a, b)
+
+  same_window(a, b)
+  same_strays(a, b)
+  same_bins(a, b)
+}
+
+// The same rule, by the calls that a user makes. Two histograms that were made with the same
+// arguments do merge, and then show what a third would if it were given all of their values.
+internal fn merging_is_adding(
+  max_bins: BinCount,
+  max_strays: Size,
+  start_width: Width,
+  first: [F64],
+  second: [F64],
+  all: [F64],
+) -> (Histogram, Histogram) fails Problem {
+  proved require is_permutation(all, first + second)
+  claim if (first + second + all).all(value => value.is_finite()) {
+    succeeds and show_alike(result.0, result.1)
+  }
+
+  var merged = filled(max_bins, max_strays, start_width, first)
+  merged.merge(filled(max_bins, max_strays, start_width, second))
+  whole = filled(max_bins, max_strays, start_width, all)
+  proof permutation_map(all, first + second, cell_or_zero)
+  proof same_values_show_alike(merged, whole)
+  (merged, whole)
+}
+
+fn filled(max_bins: BinCount, max_strays: Size, start_width: Width, values: [F64]) -> Histogram
+    fails Problem {
+  claim succeeds == values.all(value => value.is_finite())
+  claim if succeeds {
+    result.values() == values.map(cell_or_zero)
+      and result.ends.budget == Budget { max_bins, max_strays }
+      and result.start_level == grid.level_of(start_width)
+  }
+
+  var histogram = Histogram.new(max_bins, max_strays, start_width)
+  for at, value in values {
+    invariant histogram.values() == values[..at].map(cell_or_zero)
+
+    histogram.add(value)
+  }
+
+  histogram
+}
+
+spec fn cell_or_zero(value: F64) -> Cell { grid.cell_of(value) else 0 }
