@@ -27,6 +27,9 @@ pub type Ends { pub readonly budget: Budget, lowest: Smallest, highest: Smallest
 // Every value that has been offered.
 pub spec fn Ends.values(self) -> [Cell] { @lowest.offered }
 
+// How many of them it holds in memory.
+pub spec fn Ends.stored(self) -> Int { @lowest.cells.size + @highest.cells.size }
+
 // Any bin number, even one that no Int can hold.
 pub spec data Position { bin: Int }
 

@@ -1,6 +1,22 @@
-// Rules that compare one histogram with another. This part is only here for its proofs.
+// Rules about every histogram that aren't about any one call. This part is only here for its
+// proofs.
 
 part of histogram
+
+// The budgets limit what a histogram stores, however many values it has accepted.
+internal proof fn storage_is_bounded(shown: Histogram) {
+  spec budget = shown.ends.budget
+
+  claim shown.tally.stored() <= budget.max_bins + budget.max_strays
+  claim shown.ends.stored() <= 2 * (budget.max_strays + 1)
+
+  if shown.ends.window_at(shown.tally.level) is some(window) {
+    grid.same_order(window.first, window.last)
+    tally.entries_are_few(shown.tally, number(window.first), number(window.last) + 1)
+  } else {
+    tally.entries_are_few(shown.tally, 0, 0)
+  }
+}
 
 // Whether two histograms show the same thing, down to the bits of each F64.
 spec fn show_alike(a: Histogram, b: Histogram) -> Bool {

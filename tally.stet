@@ -2,6 +2,8 @@
 
 import ./grid { Cell, Level }
 
+part proofs/tally
+
 // Only bins that hold a value have an entry, so a far-off value costs no more than a near one.
 pub type Tally {
   pub readonly level: Level,
@@ -12,6 +14,10 @@ pub type Tally {
   claim every bin: Cell {
     (@counts.get(bin) else 0) == @values.count(value => grid.widen(value, @level) == bin)
   }
+  claim every _, count in @counts { count > 0 }
+
+// How many counts it holds in memory.
+pub spec fn Tally.stored(self) -> Int { @counts.size }
 
 pub fn Tally.new(level: Level) -> Tally {
   claim result.level == level and result.values.size == 0
@@ -59,6 +65,8 @@ pub fn Tally.absorb(edit self, other: Tally) {
           grid.widen(value, @level) == wide and not _rest.has(grid.widen(value, other.level))
         })
     }
+
+    invariant every _, total in @counts { total > 0 }
 
     edit total = @counts.get_or_insert(grid.widen(bin, levels), 0)
     total = total.checked_add(count) else panic("the count of all values fits in an Int")
