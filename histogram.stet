@@ -78,6 +78,8 @@ pub fn Histogram.new(
   max_strays: Size = 8,
   start_width: Width = narrowest_width,
 ) -> Histogram {
+  claim never panics
+  claim terminates
   claim result.count == 0 and result.ends.budget == Budget { max_bins, max_strays }
   claim result.start_level == grid.level_of(start_width) and result.width() == start_width
 
@@ -93,6 +95,8 @@ pub fn Histogram.new(
 
 // Accepts any finite value. A call that fails changes nothing.
 pub fn Histogram.add(edit self, value: F64) fails Problem {
+  claim never panics
+  claim terminates
   claim fails == (not value.is_finite() or old @count == Int.max_value())
   claim if fails { identical(self, old self) }
   claim if succeeds {
@@ -113,6 +117,8 @@ pub fn Histogram.add(edit self, value: F64) fails Problem {
 // Takes in another histogram's values, with the same result as adding them one at a time. The two
 // may have reached any widths. A call that fails changes nothing.
 pub fn Histogram.merge(edit self, other: Histogram) fails Problem {
+  claim never panics
+  claim terminates
   claim fails == (not other.has_settings_of(old self) or old @count + other.count > Int.max_value())
   claim if fails { identical(self, old self) } else { @values() == old @values() + other.values() }
   claim @has_settings_of(old self)
@@ -137,6 +143,8 @@ fn Histogram.has_settings_of(self, other: Histogram) -> Bool {
 
 // How wide each bin is now.
 pub fn Histogram.width(self) -> F64 {
+  claim never panics
+  claim terminates
   claim result > 0.0 and units(result) == 1 << @tally.level
 
   grid.width_at(@tally.level)
@@ -145,6 +153,8 @@ pub fn Histogram.width(self) -> F64 {
 // The bins in ascending order, from the first that holds a value to the last, including the empty
 // ones between them.
 pub fn Histogram.bins(self) -> List<Bin> {
+  claim never panics
+  claim terminates
   claim result.size <= @ends.budget.max_bins and bins_ascend(result)
   claim result.sum(bin => bin.count) + @strays().size == @count
   claim if @ends.window_at(@tally.level) is some(shown) {
@@ -174,6 +184,7 @@ pub fn Histogram.bins(self) -> List<Bin> {
 
     proof empty_between(self, cell)
     proof grid.same_order(cell - 1, cell)
+    proof grid.same_order(window.last, cell)
     low = grid.lower_edge(cell, level)
 
     // Where bins are narrower than the gaps between F64s, most can't hold one, and have no cell.
@@ -191,6 +202,8 @@ pub fn Histogram.bins(self) -> List<Bin> {
 
 // The values that are in no bin, in ascending order.
 pub fn Histogram.strays(self) -> List<F64> {
+  claim never panics
+  claim terminates
   claim result.size <= @ends.budget.max_strays
   claim if @ends.window_at(@tally.level) is some(shown) {
     is_permutation(
@@ -219,6 +232,8 @@ pub fn Histogram.strays(self) -> List<F64> {
 // Up to `limit` of the bins that hold a value, fullest first. Of equally full bins, the lower is
 // first.
 pub fn Histogram.fullest_bins(self, limit: Size = 1) -> List<Bin> {
+  claim never panics
+  claim terminates
   claim if @bins() returns all { are_fullest(result, all, limit) }
 
   fullest(@bins(), limit)

@@ -38,8 +38,11 @@ pub fn Tally.count_in(self, bin: Cell) -> Int {
 }
 
 pub fn Tally.add(edit self, value: Cell) {
+  proved require @values.size < Int.max_value()
+  claim never panics
   claim @values == old @values + [value] and @level == old @level
 
+  prove (@counts.get(grid.widen(value, @level)) else 0) <= @values.size
   @counts.get_or_insert(grid.widen(value, @level), 0) += 1
   @values = proof_only(@values + [value])
 }
@@ -48,6 +51,8 @@ pub fn Tally.add(edit self, value: Cell) {
 pub fn Tally.absorb(edit self, other: Tally) {
   require other.level <= @level
 
+  proved require @values.size + other.values.size <= Int.max_value()
+  claim never panics
   claim @values == old @values + other.values and @level == old @level
 
   levels = @level - other.level
@@ -68,6 +73,10 @@ pub fn Tally.absorb(edit self, other: Tally) {
 
     invariant every _, total in @counts { total > 0 }
 
+    spec wider = grid.widen(bin, levels)
+    prove (old @counts.get(wider) else 0) <= old @values.size
+    prove count == other.values.count(value => grid.widen(value, other.level) == bin)
+    prove (@counts.get(wider) else 0) + count <= old @values.size + other.values.size
     edit total = @counts.get_or_insert(grid.widen(bin, levels), 0)
     total = total.checked_add(count) else panic("the count of all values fits in an Int")
   }
@@ -78,6 +87,7 @@ pub fn Tally.absorb(edit self, other: Tally) {
 pub fn Tally.widen_to(edit self, level: Level) {
   require level >= @level
 
+  proved require @values.size <= Int.max_value()
   claim @values == old @values and @level == level
 
   if level == @level { return }
