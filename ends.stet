@@ -166,6 +166,7 @@ pub fn Ends.window_at(self, level: Level) -> Window? {
         or not @spans(tried, @lowest.cells.size - 1 - tried, level)
     }
 
+    // The best so far is the first of the cheapest.
     invariant 0 <= best_below < below and best_below + best_above == @cost(best_below, level)
     invariant every tried in 0..below { @cost(tried, level) >= best_below + best_above }
     invariant every tried in 0..best_below { @cost(tried, level) > best_below + best_above }
@@ -209,7 +210,6 @@ pub fn Ends.outside(self, window: Window, level: Level) -> List<Cell> {
     grid.same_order(grid.widen(low, level), grid.widen(high, level))
   }
 
-  proof joined_ascend(below, above)
   below + above
 }
 

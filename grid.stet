@@ -127,7 +127,6 @@ pub fn upper_edge(cell: Cell, level: Level) -> F64 {
   claim is_edge(result, (number(cell) + 1) * (1 << level))
 
   proof start_is_edge(cell + 1, level)
-  proof gap(cell)
   unpack_float(start_of(cell + 1, level))
 }
 

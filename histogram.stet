@@ -220,11 +220,6 @@ pub fn Histogram.strays(self) -> List<F64> {
 
   window = @ends.window_at(@tally.level) else return []
   cells = @ends.outside(window, @tally.level)
-  proof permutation_map(
-    cells,
-    @values().filter(value => not window.has(value, @tally.level)),
-    value_of,
-  )
   proof grid.values_keep_order(cells)
   cells.map(value_of)
 }

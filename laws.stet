@@ -60,7 +60,6 @@ internal fn merging_is_adding(
   var merged = filled(max_bins, max_strays, start_width, first)
   merged.merge(filled(max_bins, max_strays, start_width, second))
   whole = filled(max_bins, max_strays, start_width, all)
-  proof permutation_map(all, first + second, cell_or_zero)
   proof same_values_show_alike(merged, whole)
   (merged, whole)
 }

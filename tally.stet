@@ -42,7 +42,6 @@ pub fn Tally.add(edit self, value: Cell) {
   claim never panics
   claim @values == old @values + [value] and @level == old @level
 
-  prove (@counts.get(grid.widen(value, @level)) else 0) <= @values.size
   @counts.get_or_insert(grid.widen(value, @level), 0) += 1
   @values = proof_only(@values + [value])
 }

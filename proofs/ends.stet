@@ -135,15 +135,7 @@ proof fn run_was_tried(ends: Ends, start: Int, level: Int) {
   claim 0 <= below <= strays
   claim if below < ends.lowest.cells.size { ends.cost(below, level) <= strays }
 
-  left_out_at_each_end(ends.values(), level, start, start + ends.budget.max_bins)
-  if below < ends.lowest.cells.size {
-    low_rank(ends, below, level, start)
-    prove count_above(
-      ends.values(),
-      level,
-      ends.low_number(below, level) + ends.budget.max_bins - 1,
-    ) <= count_above(ends.values(), level, start + ends.budget.max_bins - 1)
-  }
+  if below < ends.lowest.cells.size { low_rank(ends, below, level, start) }
 }
 
 // The first of the cheapest ranks is where the best window starts.
@@ -180,7 +172,6 @@ proof fn cheapest_is_best(ends: Ends, below: Int, above: Int, level: Int, window
       left_out(values, level, start.bin, start.bin + ends.budget.max_bins) > below + above
     }
   } by {
-    run_was_tried(ends, start.bin, level)
     count_in_between(values, level, start.bin)
     prove count_below(values, level, start.bin + 1) <= count_below(values, level, first)
   }
@@ -338,15 +329,6 @@ proof fn strays_are_kept(
   )
 }
 
-proof fn joined_ascend(lows: [Cell], highs: [Cell]) {
-  require grid.ascends(lows), grid.ascends(highs)
-  require every low in lows {
-    every high in highs { low <= high }
-  }
-
-  claim grid.ascends(lows + highs)
-}
-
 // If some values don't fit, then they don't with more values beside them.
 pub proof fn parts_fit(a: [Cell], b: [Cell], level: Int, budget: Budget) {
   claim if fits(a + b, level, budget) { fits(a, level, budget) and fits(b, level, budget) }
@@ -388,15 +370,6 @@ proof fn reordered_left_out(a: [Cell], b: [Cell], level: Int, from: Int, to: Int
 pub proof fn reordered_fit(a: [Cell], b: [Cell], level: Int, budget: Budget) {
   require is_permutation(a, b)
   claim if fits(a, level, budget) { fits(b, level, budget) }
-
-  prove every start: Position {
-    if left_out(a, level, start.bin, start.bin + budget.max_bins) <= budget.max_strays {
-      fits(b, level, budget)
-    }
-  } by {
-    reordered_left_out(a, b, level, start.bin, start.bin + budget.max_bins)
-    fits_from(b, level, budget, start)
-  }
 }
 
 // What `is_best` says about the run of bins that has this start.
@@ -444,7 +417,6 @@ proof fn best_is_no_later(
   grid.same_order(theirs.first, theirs.last)
   best_beats(a, level, budget, ours, Position { bin: their_first })
   best_beats(b, level, budget, theirs, Position { bin: our_first })
-  prove count_in(a, level, their_first) == count_in(b, level, their_first)
   reordered_left_out(a, b, level, our_first, our_first + budget.max_bins)
   reordered_left_out(a, b, level, their_first, their_last + 1)
   longer_run(a, level, our_first, our_last + 1, our_last, our_first + budget.max_bins)

@@ -126,11 +126,9 @@ proof fn doubling(cell: Int, shift: Int, more_zeros: Int) {
 
   shifted = cell * (1 << shift)
   prove number(shifted) == number(cell) * (1 << shift)
-  prove zeros(shifted + more_zeros * (1 << 52)) == zeros(shifted) + more_zeros
   prove digits(shifted + more_zeros * (1 << 52)) == digits(shifted)
   shift_of_sum(zeros(shifted), more_zeros)
   prove number(shifted + more_zeros * (1 << 52)) == number(shifted) * (1 << more_zeros)
-  shift_of_sum(shift, more_zeros)
 }
 
 // Bin k holds the numbers from k * 2^level on.
@@ -138,10 +136,7 @@ proof fn halved_reaches(n: Int, level: Int, bin: Int) {
   require level >= 0
   claim (halved(n, level) >= bin) == (n >= bin * (1 << level))
 
-  if level > 0 {
-    halved_reaches(n, level - 1, 2 * bin)
-    shift_of_sum(level - 1, 1)
-  }
+  if level > 0 { halved_reaches(n, level - 1, 2 * bin) }
 }
 
 // The F64 just below a cell's start is in the bin of an earlier cell, and so is below any bins that
@@ -183,13 +178,11 @@ pub proof fn edge_divides(edge: F64, bin: Int, level: Level, value: Cell) {
   claim (edge <= value_of(value)) == (bin_number(value, level) >= bin)
 
   float_order(value_of(value), edge)
-  float_order(edge, value_of(value))
   halved_reaches(number(value), level, bin)
   same_order(value, pack(edge))
   same_order(pack(edge) - 1, value)
   same_order(value, largest_cell + 1)
   same_order(-largest_cell - 1, value)
-  next_number(largest_cell + 1)
 }
 
 pub proof fn values_keep_order(cells: [Cell]) {
@@ -199,14 +192,6 @@ pub proof fn values_keep_order(cells: [Cell]) {
       value_of(cells[i]) < value_of(cells[j]) or cells[i] == cells[j]
     }
   }
-
-  prove every j in 0..cells.size {
-    every i in 0..j {
-      value_of(cells[i]) < value_of(cells[j]) or cells[i] == cells[j]
-    }
-  } by {
-    float_order(value_of(cells[i]), value_of(cells[j]))
-  }
 }
 
 pub proof fn edge_is_unique(a: F64, b: F64, exact: Int) {
@@ -215,6 +200,4 @@ pub proof fn edge_is_unique(a: F64, b: F64, exact: Int) {
 
   same_order(pack(a) - 1, pack(b))
   same_order(pack(b) - 1, pack(a))
-  prove pack(a) == pack(b)
-  prove a.bits() == b.bits()
 }

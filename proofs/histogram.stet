@@ -114,7 +114,6 @@ proof fn same_window(a: Histogram, b: Histogram) {
   claim a.ends.window_at(a.tally.level) == b.ends.window_at(b.tally.level)
 
   same_level(a, b)
-  permutation_size(a.values(), b.values())
   level = a.tally.level
   if a.ends.window_at(level) is some(ours) and b.ends.window_at(level) is some(theirs) {
     ends.best_is_unique(a.values(), b.values(), level, a.ends.budget, ours, theirs)
@@ -128,12 +127,6 @@ proof fn same_strays(a: Histogram, b: Histogram) {
   same_window(a, b)
   level = a.tally.level
   if a.ends.window_at(level) is some(window) {
-    permutation_filter(a.values(), b.values(), value => not window.has(value, level))
-    permutation_map(
-      a.values().filter(value => not window.has(value, level)),
-      b.values().filter(value => not window.has(value, level)),
-      value_of,
-    )
     prove is_permutation(a.strays(), b.strays())
     permutation_sorted(a.strays(), b.strays(), (x, y) => x < y)
   }
@@ -148,7 +141,6 @@ proof fn same_bins(a: Histogram, b: Histogram) {
   if a.bins() returns ours and b.bins() returns theirs and a.ends.window_at(level) is some(window) {
     prove every at in 0..ours.size { identical(ours[at], theirs[at]) } by {
       bin_at = number(window.first) + at
-      prove a.true_count(bin_at) == b.true_count(bin_at)
       grid.edge_is_unique(ours[at].low, theirs[at].low, bin_at * (1 << level))
       grid.edge_is_unique(ours[at].high, theirs[at].high, (bin_at + 1) * (1 << level))
     }

@@ -23,11 +23,8 @@ pub proof fn entries_are_few(tally: Tally, from: Int, to: Int) {
   strays = tally.values.filter(value => not from <= grid.bin_number(value, tally.level) < to)
   stray_bins = strays.map(value => grid.widen(value, tally.level))
   prove every bin in outside { stray_bins.has(bin) } by {
-    prove tally.counts.has(bin)
-    prove tally.values.count(value => grid.widen(value, tally.level) == bin) > 0
     prove strays.count(value => grid.widen(value, tally.level) == bin) > 0
   }
 
   pigeonhole(outside, bin => bin, stray_bins)
-  prove inside.size + outside.size == keys.size
 }
