@@ -1,7 +1,14 @@
-// Rules about every histogram that aren't about any one call. This part is only here for its
-// proofs.
+// Rules that hold however a histogram was built. This part is only here for its proofs.
 
 part of histogram
+
+// A histogram's values fit at no narrower width that it could have had.
+internal proof fn no_narrower_width_fits(shown: Histogram, level: Level) {
+  require shown.start_level <= level < shown.tally.level
+  claim not fits(shown.values(), level, shown.ends.budget)
+
+  ends.wider_bins_fit(shown.values(), level, shown.tally.level - 1, shown.ends.budget)
+}
 
 // The budgets limit what a histogram stores, however many values it has accepted.
 internal proof fn storage_is_bounded(shown: Histogram) {

@@ -1,13 +1,5 @@
 part of histogram
 
-// However a histogram was built, its values fit at no narrower width that it could have had.
-internal proof fn no_narrower_width_fits(shown: Histogram, level: Level) {
-  require shown.start_level <= level < shown.tally.level
-  claim not fits(shown.values(), level, shown.ends.budget)
-
-  ends.wider_bins_fit(shown.values(), level, shown.tally.level - 1, shown.ends.budget)
-}
-
 // No value is in a bin whose number is between those of two consecutive cells.
 proof fn empty_between(shown: Histogram, cell: Cell) {
   claim every position: ends.Position {
