@@ -11,6 +11,7 @@
 4. I never get more bins or more strays than I allowed.
 5. Merging two histograms gives what one histogram would show if it had been given all the values.
 6. A value or a merge that's refused changes nothing.
+7. Memory doesn't grow with the number of values.
 
 ## Other rules
 - The budget counts the empty bins between the first and the last, and not only those that hold a value.

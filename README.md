@@ -35,23 +35,37 @@ demo/main.stet plots two histograms, and then merges them.
 | `fullest_bins(limit)` | The `limit` fullest bins, or by default just one. |
 | `strays()` | The values that are in no bin, in ascending order. |
 
-The width is always a power of two, and the bins start at multiples of it. It's the narrowest at which some run of `max_bins` bins leaves out at most `max_strays` values. What you see depends only on the values, and not on their order or on how they were merged, so a wild first value does no harm.
+The width is always a power of two, and the bins start at multiples of it. It's the narrowest at which some run of `max_bins` bins leaves out at most `max_strays` values, and the bins go where they leave out the fewest. What you see depends only on the values, and not on their order or on how they were merged, so a wild first value does no harm.
 
-Memory grows with the two budgets, and not with the number of values. With the defaults, `add` took about 10 ns for values in random order, and 30 ns for sorted ones. A new lowest or highest value takes time in proportion to `max_strays`, so keep that small.
+Memory grows with the two budgets, and not with the number of values. With the defaults, `add` took about 10 ns for values in random order, and 30 ns for sorted ones. A new lowest or highest value takes time in proportion to `max_strays`, so keep that small. `bins` and `fullest_bins` both list the empty bins between the first and the last, so they may need memory for all `max_bins` of them, even with only two values.
 
 ## What's proved
-These hold after any sequence of adds and merges:
-- The bins' counts and the strays add up to the number of values accepted.
-- The bins are consecutive ones of the grid, and each one's count is exactly the number of accepted values in it. The strays are exactly the other values, repeats included.
-- There are never more than `max_bins` bins or `max_strays` strays.
-- At any narrower width, down to the starting one, no run of `max_bins` bins would leave out few enough values for the side list.
-- `add` refuses a value only if it isn't finite or the count is full. A merge that succeeds takes in all of the other histogram's values. A call that fails changes nothing.
+These hold for any settings, after any sequence of adds and merges. The claims are in histogram.stet and laws.stet.
+- **Nothing is lost.** The bins' counts and the strays add up to the number of values accepted.
+- **Counts are exact.** A bin's count is the number of accepted values with `low <= value < high`. The strays are exactly the other values, repeats included, in ascending order.
+- **Bins are of equal width.** `width()` is a power of two, and starts as `start_width`. The bins' edges are consecutive multiples of it, each rounded up if no F64 can hold it. A width or an edge of 2^1024 or more, of either sign, is shown as an infinity.
+- **The budgets are kept.** There are never more than `max_bins` bins or `max_strays` strays.
+- **Bins only widen when they must.** At any narrower width, down to the starting one, no run of `max_bins` bins would leave out few enough values for the side list.
+- **Bins are in the best place.** The first and the last hold a value. No run of `max_bins` bins of that width would leave out fewer values, and one that started at a lower value's bin would leave out more.
+- **`fullest_bins` returns the top bins.** It returns `limit` of them, or all that hold a value if those are fewer. They're fullest first, the lower first in a tie, and no bin that's left out ranks above one of them.
+- **Order and merging don't matter.** Two histograms that have the same settings and the same values show the same count, width, bins, strays and fullest bins. So a merge shows what one histogram of all the values would.
+- **Valid calls succeed.** `add` fails exactly when the value isn't finite or the count is full. Histograms that were made with the same arguments merge, unless the count would overflow. A call that fails changes nothing.
+- **What's stored is bounded.** A histogram holds at most `max_bins + max_strays` counts, and `2 * (max_strays + 1)` of its lowest and highest values.
+- **Every call ends, and none panics.** The three `panic` calls in the code can't be reached.
 
-The proofs work on exact integers that stand for the F64s. Converting to and from those is only tested, which covers the values that go in, the strays that come out, `start_width`, `width()` and each bin's `low` and `high`.
+### Where the proofs stop
+- They assume that memory doesn't run out, and that Stet's standard library does what it says. Some of that library's own claims aren't proved, and the proofs about `fullest_bins` and about order and merging rely on those.
+- The claims about equal widths read an F64's exact size from its bits, by `units` in grid.stet. That's a definition, and it's only tested, against big integers and `ldexp`. The claim that counts agree with `low` and `high` uses F64's own comparisons.
+- The bound on what's stored counts entries, and not bytes. It doesn't cover spare room, or what a call uses while it runs.
 
 ## What's only tested
-- The conversions above, over the whole range of F64.
-- That the bins are placed to leave out as few values as they can, and that neither order nor merging changes where that is.
-- `fullest_bins`, the order of the strays, and which settings `merge` takes to be the same.
+- The default arguments of `new` and `fullest_bins`.
+- That `merge` refuses each kind of different setting.
+- Which failure a refused call gives, and its message.
+- That the bytes held don't grow with the number of values. tests/memory.tests keeps a default histogram under 8 KB through long streams and many merges.
+- The demo.
 
-tests/model.tests checks the results after each step against a plain list of the values, using big integers. Three assumptions are checked at run time, and each would panic: that a `Width` is on the grid, that the bins being listed are within the budget, and that no bin's count overflows. Passing `new` an argument that's out of range panics too, so check one that comes from outside with `Width.of`, `BinCount.of` or `Size.of`.
+tests/model.tests also checks the results against a plain list of the values, using big integers, with budgets of up to 130 bins and 24 strays. The times above were measured by hand, and nothing checks them.
+
+## What's checked at run time
+Passing `new` or `fullest_bins` an argument that's out of range panics before the call starts, so check one that comes from outside with `Width.of`, `BinCount.of` or `Size.of`.
