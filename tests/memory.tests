@@ -51,3 +51,10 @@ test "adding values that the bins already hold allocates nothing" {
   for at in 0..1000 { histogram.add(F64(at)) }
   expect sim.bytes_allocated(() => for at in 0..100_000 { histogram.add(F64(at % 1000)) }) == 0
 }
+
+test "the fullest of two far-apart bins is found without listing the empty ones between them" {
+  var histogram = Histogram.new(max_bins: 1_000_000, max_strays: 0)
+  for value in [1.0, 2.0, 2.0] { histogram.add(value) }
+  expect histogram.fullest_bins().map(bin => (bin.low, bin.count)) == [(2.0, 2)]
+  expect sim.bytes_allocated(() => { _ = histogram.fullest_bins() }) <= most_bytes
+}
