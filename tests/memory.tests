@@ -1,7 +1,7 @@
 // Checks the bytes that a histogram takes. The proofs only count the entries in its tally and its
 // ends, so they'd miss a new field that grew.
 
-import histogram { Histogram }
+import histogram { BinCount, Histogram }
 import random
 import sim
 
@@ -57,4 +57,30 @@ test "the fullest of two far-apart bins is found without listing the empty ones 
   for value in [1.0, 2.0, 2.0] { histogram.add(value) }
   expect histogram.fullest_bins().map(bin => (bin.low, bin.count)) == [(2.0, 2)]
   expect sim.bytes_allocated(() => { _ = histogram.fullest_bins() }) <= most_bytes
+}
+
+// Room for a few copies of each value and its bin, as the lists that hold them grow.
+fn bytes_allowed(items: Int) -> Int { 1024 * (items + 1) }
+
+// Makes every call but `bins`, whose answer may itself be as large as the budget.
+fn use_histogram(values: [F64], max_bins: BinCount, max_strays: Size) {
+  var histogram = Histogram.new(max_bins, max_strays)
+  for value in values { histogram.add(value) }
+  histogram.merge(histogram)
+  _ = histogram.width()
+  _ = histogram.strays()
+  _ = histogram.fullest_bins(1 << 56)
+}
+
+// The budgets go up in small steps, so that a call that grows with them fails this test long before
+// it can fill the machine. One that only walked the empty bins would run out of time.
+test "the values decide what the calls cost, however large the budgets are" (drawn: List<F64>) {
+  values = drawn.filter(value => value.is_finite())
+  for doublings in 1..=56 {
+    budget = 1 << doublings
+    for max_strays in [0, 2, budget] {
+      used = sim.bytes_allocated(() => use_histogram(values, budget, max_strays))
+      expect used <= bytes_allowed(values.size)
+    }
+  }
 }
