@@ -12,6 +12,7 @@
 5. Merging two histograms gives what one histogram would show if it had been given all the values.
 6. A value or a merge that's refused changes nothing.
 7. Memory doesn't grow with the number of values.
+8. A large budget costs me nothing until my values fill it, unless I ask `bins` to list the empty bins.
 
 ## Other rules
 - The budget counts the empty bins between the first and the last, and not only those that hold a value.

@@ -37,7 +37,7 @@ demo/main.stet plots two histograms, and then merges them.
 
 The width is always a power of two, and the bins start at multiples of it. It's the narrowest at which some run of `max_bins` bins leaves out at most `max_strays` values, and the bins go where they leave out the fewest. What you see depends only on the values, and not on their order or on how they were merged, so a wild first value does no harm.
 
-Memory grows with the two budgets, and not with the number of values. With the defaults, `add` took about 10 ns for values in random order, and 30 ns for sorted ones. A new lowest or highest value takes time in proportion to `max_strays`, so keep that small. `bins` and `fullest_bins` both list the empty bins between the first and the last, so they may need memory for all `max_bins` of them, even with only two values.
+Memory grows with the two budgets, and not with the number of values. With the defaults, `add` took about 10 ns for values in random order, and 30 ns for sorted ones. A new lowest or highest value takes time in proportion to `max_strays`, so keep that small. `bins` lists the empty bins between the first and the last, so it may need memory for all `max_bins` of them, even with only two values. No other call pays for empty bins, so with a huge budget, use `fullest_bins(max_bins)` to get all that hold a value.
 
 ## What's proved
 These hold for any settings, after any sequence of adds and merges. The claims are in histogram.stet and laws.stet.
@@ -63,6 +63,7 @@ These hold for any settings, after any sequence of adds and merges. The claims a
 - That `merge` refuses each kind of different setting.
 - Which failure a refused call gives, and its message.
 - That the bytes held don't grow with the number of values. tests/memory.tests keeps a default histogram under 8 KB through long streams and many merges.
+- That the number of values limits what every call but `bins` allocates, however large the budgets are.
 - The demo.
 
 tests/model.tests also checks the results against a plain list of the values, using big integers, with budgets of up to 130 bins and 24 strays. The times above were measured by hand, and nothing checks them.

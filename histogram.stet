@@ -72,6 +72,21 @@ spec fn Histogram.shows(self, bin: Bin, bin_at: Int) -> Bool {
     and is_edge(bin.high, (bin_at + 1) * width)
 }
 
+// The bins of the cells `from..to` that hold a value, found by looking at every one of them.
+spec fn Histogram.occupied_between(self, from: Int, to: Int) -> [Bin] {
+  decreases to - from
+
+  if to <= from { return [] }
+  cell = Cell.of(to - 1) else return []
+  @occupied_between(from, to - 1) + if @tally.count_in(cell) > 0 { [@bin_of(cell)] } else { [] }
+}
+
+// The histogram's bins, without the empty ones.
+spec fn Histogram.occupied(self) -> [Bin] {
+  window = @ends.window_at(@tally.level) else return []
+  @occupied_between(window.first, window.last + 1)
+}
+
 // For whole numbers, pass a `start_width` of 1.0, or there may be empty bins between them.
 pub fn Histogram.new(
   max_bins: BinCount = 64,
@@ -165,6 +180,8 @@ pub fn Histogram.bins(self) -> List<Bin> {
     result.size == 0 and @count == 0
   }
 
+  claim identical(result.filter(bin => bin.count > 0), @occupied())
+
   // Someone who checks a bin against their own F64s gets the same count, and finds no stray in it.
   claim every bin in result {
     bin.count == @values().count(value => bin.low <= value_of(value) < bin.high)
@@ -174,23 +191,23 @@ pub fn Histogram.bins(self) -> List<Bin> {
     every stray in @strays() { stray < bin.low or stray >= bin.high }
   }
 
-  level = @tally.level
-  window = @ends.window_at(level) else return []
+  window = @ends.window_at(@tally.level) else return []
   var bins = List<Bin>()
   for cell in window.first..window.last + 1 {
     invariant bins.size
       == if cell == window.first { 0 } else { number(cell - 1) + 1 - number(window.first) }
     invariant every at, bin in bins { @shows(bin, number(window.first) + at) }
+    invariant identical(bins.filter(bin => bin.count > 0), @occupied_between(window.first, cell))
 
     proof empty_between(self, cell)
     proof grid.same_order(cell - 1, cell)
     proof grid.same_order(window.last, cell)
-    low = grid.lower_edge(cell, level)
+    bin = @bin_of(cell)
 
     // Where bins are narrower than the gaps between F64s, most can't hold one, and have no cell.
     position = grid.distance(window.first, cell) else panic("a window is within the bin budget")
-    bins.grow_to(position, Bin { low, high: low, count: 0 })
-    bins.push(Bin { low, high: grid.upper_edge(cell, level), count: @tally.count_in(cell) })
+    bins.grow_to(position, Bin { low: bin.low, high: bin.low, count: 0 })
+    bins.push(bin)
   }
 
   proof counts_add_up(self, bins, number(window.first))
@@ -198,6 +215,17 @@ pub fn Histogram.bins(self) -> List<Bin> {
   proof edges_leave_out_strays(self, bins, window)
   proof edges_ascend(self, bins, number(window.first))
   bins
+}
+
+fn Histogram.bin_of(self, cell: Cell) -> Bin {
+  claim @shows(result, number(cell))
+
+  proof grid.same_order(cell - 1, cell)
+  Bin {
+    low: grid.lower_edge(cell, @tally.level),
+    high: grid.upper_edge(cell, @tally.level),
+    count: @tally.count_in(cell),
+  }
 }
 
 // The values that are in no bin, in ascending order.
@@ -231,7 +259,23 @@ pub fn Histogram.fullest_bins(self, limit: Size = 1) -> List<Bin> {
   claim terminates
   claim if @bins() returns all { are_fullest(result, all, limit) }
 
-  fullest(@bins(), limit)
+  // That also holds where there are too many empty bins for `bins()` to return.
+  claim are_fullest(result, @occupied(), limit)
+
+  fullest(@occupied_bins(), limit)
+}
+
+// The bins that hold a value, in ascending order. It doesn't filter `bins()`, since a large budget
+// allows more empty bins than memory can hold.
+fn Histogram.occupied_bins(self) -> List<Bin> {
+  claim identical(result, @occupied())
+  claim bins_ascend(result) and every bin in result { bin.count > 0 }
+
+  window = @ends.window_at(@tally.level) else return []
+  cells = @tally.occupied().filter(cell => window.first <= cell <= window.last)
+  proof occupied_are_listed(self, cells, window.first, window.last + 1)
+  proof occupied_ascend(self, cells)
+  cells.map(cell => @bin_of(cell))
 }
 
 // Whether `chosen` is the first `limit` of the bins that hold a value, once those are ranked.
@@ -262,15 +306,10 @@ spec fn bins_ascend(bins: [Bin]) -> Bool {
 }
 
 fn fullest(bins: [Bin], limit: Size) -> List<Bin> {
-  proved require bins_ascend(bins)
+  proved require bins_ascend(bins) and every bin in bins { bin.count > 0 }
   claim are_fullest(result, bins, limit)
 
-  var ranked = bins.filter(bin => bin.count > 0)
-  spec unranked = ranked
-  prove every j in 0..unranked.size {
-    every i in 0..j { unranked[i].low < unranked[j].low }
-  }
-
+  var ranked = copy bins
   ranked.sort_by(bin => -bin.count)
   prove every j in 0..ranked.size {
     every i in 0..j { outranks(ranked[i], ranked[j]) }

@@ -115,6 +115,12 @@ test "neither an empty bin nor a heap of strays is among the fullest" {
   expect Histogram.new().fullest_bins().is_empty()
 }
 
+test "the fullest bins are found even if there are too many empty ones to list" {
+  histogram = histogram_of([2.0, 1.0, -1e300, 2.0], 1 << 56, 1, narrowest_width)
+  expect histogram.width() == F64(1).ldexp(-55)
+  expect histogram.fullest_bins(9).map(bin => (bin.low, bin.count)) == [(2.0, 2), (1.0, 1)]
+}
+
 test "histograms of different widths merge, either way round" {
   narrow = histogram_of([0.0, 1.0, 2.0, 3.0, -700.0], 4, 1)
   wide = histogram_of([0.0, 5.0, 9.0, 14.0, 15.0], 4, 1)

@@ -47,6 +47,7 @@ internal proof fn same_values_show_alike(a: Histogram, b: Histogram) {
   same_window(a, b)
   same_strays(a, b)
   same_bins(a, b)
+  same_occupied(a, b)
 }
 
 // The same rule, by the calls that a user makes. Two histograms that were made with the same

@@ -37,6 +37,20 @@ pub fn Tally.count_in(self, bin: Cell) -> Int {
   @counts.get(bin) else 0
 }
 
+// The bins that hold a value, in ascending order.
+pub fn Tally.occupied(self) -> List<Cell> {
+  claim every j in 0..result.size {
+    every i in 0..j { result[i] < result[j] }
+  }
+
+  claim every bin: Cell { result.has(bin) == (@count_in(bin) > 0) }
+
+  keys = @counts.keys()
+  prove keys.all_distinct(bin => bin)
+  proof permutation_distinct(keys, keys.sorted(), bin => bin)
+  keys.sorted()
+}
+
 pub fn Tally.add(edit self, value: Cell) {
   proved require @values.size < Int.max_value()
   claim never panics

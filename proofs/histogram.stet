@@ -74,19 +74,63 @@ proof fn edges_leave_out_strays(shown: Histogram, bins: [Bin], window: Window) {
   }
 }
 
-// A value in one bin is at or above its low edge, and below those of the later bins.
+// A value in one bin is at or above its low edge, and below that of any later bin.
+proof fn starts_lower(shown: Histogram, bin: Bin, bin_at: Int, later: Bin, later_at: Int) {
+  require shown.shows(bin, bin_at), shown.shows(later, later_at), bin_at < later_at
+  claim bin.count <= 0 or bin.low < later.low
+
+  level = shown.tally.level
+  if shown.values().first_where(value => bin_number(value, level) == bin_at) is some(value) {
+    grid.edge_divides(bin.low, bin_at, level, value)
+    grid.edge_divides(later.low, later_at, level, value)
+  }
+}
+
 proof fn edges_ascend(shown: Histogram, bins: [Bin], first: Int) {
   require every at, bin in bins { shown.shows(bin, first + at) }
   claim bins_ascend(bins)
 
-  level = shown.tally.level
   prove every j in 0..bins.size {
     every i in 0..j { bins[i].count <= 0 or bins[i].low < bins[j].low }
   } by {
-    if shown.values().first_where(value => bin_number(value, level) == first + i) is some(value) {
-      grid.edge_divides(bins[i].low, first + i, level, value)
-      grid.edge_divides(bins[j].low, first + j, level, value)
-    }
+    starts_lower(shown, bins[i], first + i, bins[j], first + j)
+  }
+}
+
+// Listing the cells that hold a value gives the same bins as looking at every cell.
+proof fn occupied_are_listed(shown: Histogram, cells: [Cell], from: Cell, to: Int) {
+  require from <= to, to == from or Cell.of(to - 1) is not none
+  require every j in 0..cells.size {
+    every i in 0..j { cells[i] < cells[j] }
+  }
+
+  require every cell in cells { from <= cell < to and shown.tally.count_in(cell) > 0 }
+  require every cell: Cell {
+    if from <= cell < to and shown.tally.count_in(cell) > 0 { cells.has(cell) }
+  }
+
+  decreases to - from
+  claim identical(cells.map(cell => shown.bin_of(cell)), shown.occupied_between(from, to))
+
+  if from < to {
+    rest = if cells.last() == to - 1 { cells[..cells.size - 1] } else { cells[..] }
+    occupied_are_listed(shown, rest, from, to - 1)
+  }
+}
+
+proof fn occupied_ascend(shown: Histogram, cells: [Cell]) {
+  require every j in 0..cells.size {
+    every i in 0..j { cells[i] < cells[j] }
+  }
+
+  claim bins_ascend(cells.map(cell => shown.bin_of(cell)))
+
+  bins = cells.map(cell => shown.bin_of(cell))
+  prove every j in 0..bins.size {
+    every i in 0..j { bins[i].count <= 0 or bins[i].low < bins[j].low }
+  } by {
+    grid.same_order(cells[i], cells[j])
+    starts_lower(shown, bins[i], number(cells[i]), bins[j], number(cells[j]))
   }
 }
 
@@ -136,5 +180,23 @@ proof fn same_bins(a: Histogram, b: Histogram) {
       grid.edge_is_unique(ours[at].low, theirs[at].low, bin_at * (1 << level))
       grid.edge_is_unique(ours[at].high, theirs[at].high, (bin_at + 1) * (1 << level))
     }
+  }
+}
+
+proof fn same_occupied_between(a: Histogram, b: Histogram, from: Int, to: Int) {
+  require a.tally.level == b.tally.level, is_permutation(a.values(), b.values())
+  decreases to - from
+  claim identical(a.occupied_between(from, to), b.occupied_between(from, to))
+
+  if from < to { same_occupied_between(a, b, from, to - 1) }
+}
+
+proof fn same_occupied(a: Histogram, b: Histogram) {
+  require a.has_settings_of(b), is_permutation(a.values(), b.values())
+  claim identical(a.occupied(), b.occupied())
+
+  same_window(a, b)
+  if a.ends.window_at(a.tally.level) is some(window) {
+    same_occupied_between(a, b, window.first, window.last + 1)
   }
 }
