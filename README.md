@@ -49,7 +49,7 @@ These hold for any settings, after any sequence of adds and merges. The claims a
 - **Bins are in the best place.** The first and the last hold a value. No run of `max_bins` bins of that width would leave out fewer values, and one that started at a lower value's bin would leave out more.
 - **`fullest_bins` returns the top bins.** It returns `limit` of them, or all that hold a value if those are fewer. They're fullest first, the lower first in a tie, and no bin that's left out ranks above one of them.
 - **Order and merging don't matter.** Two histograms that have the same settings and the same values show the same count, width, bins, strays and fullest bins. So a merge shows what one histogram of all the values would.
-- **Valid calls succeed.** `add` fails exactly when the value isn't finite or the count is full. Histograms that were made with the same arguments merge, unless the count would overflow. A call that fails changes nothing.
+- **Valid calls succeed.** `add` fails exactly when the value isn't finite or the count is full, and `merge` exactly when a setting differs or the count would overflow. Each gives the failure that the table names, and a call that fails changes nothing.
 - **What's stored is bounded.** A histogram holds at most `max_bins + max_strays` counts, and `2 * (max_strays + 1)` of its lowest and highest values.
 - **Every call ends, and none panics.** The three `panic` calls in the code can't be reached.
 
@@ -60,8 +60,7 @@ These hold for any settings, after any sequence of adds and merges. The claims a
 
 ## What's only tested
 - The default arguments of `new` and `fullest_bins`.
-- That `merge` refuses each kind of different setting.
-- Which failure a refused call gives, and its message.
+- The failures' messages.
 - That the bytes held don't grow with the number of values. tests/memory.tests keeps a default histogram under 8 KB through long streams and many merges.
 - That the number of values limits what every call but `bins` allocates, however large the budgets are.
 - The demo.

@@ -113,6 +113,8 @@ pub fn Histogram.add(edit self, value: F64) fails Problem {
   claim never panics
   claim terminates
   claim fails == (not value.is_finite() or old @count == Int.max_value())
+  claim (fails :not_finite) == not value.is_finite()
+  claim (fails :too_many_values) == (value.is_finite() and old @count == Int.max_value())
   claim if fails { identical(self, old self) }
   claim if succeeds {
     grid.cell_of(value) is some(added)
@@ -135,6 +137,9 @@ pub fn Histogram.merge(edit self, other: Histogram) fails Problem {
   claim never panics
   claim terminates
   claim fails == (not other.has_settings_of(old self) or old @count + other.count > Int.max_value())
+  claim (fails :different_settings) == not other.has_settings_of(old self)
+  claim (fails :too_many_values)
+    == (other.has_settings_of(old self) and old @count + other.count > Int.max_value())
   claim if fails { identical(self, old self) } else { @values() == old @values() + other.values() }
   claim @has_settings_of(old self)
 
@@ -153,6 +158,12 @@ pub fn Histogram.merge(edit self, other: Histogram) fails Problem {
 }
 
 fn Histogram.has_settings_of(self, other: Histogram) -> Bool {
+  // The claims about merging rely on this function, so each argument of `new` is spelled out here.
+  claim result
+    == (@ends.budget.max_bins == other.ends.budget.max_bins
+      and @ends.budget.max_strays == other.ends.budget.max_strays
+      and grid.width_at(@start_level) == grid.width_at(other.start_level))
+
   @ends.budget == other.ends.budget and @start_level == other.start_level
 }
 
