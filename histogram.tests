@@ -115,10 +115,13 @@ test "neither an empty bin nor a heap of strays is among the fullest" {
   expect Histogram.new().fullest_bins().is_empty()
 }
 
+// The values are neighboring F64s, so code that did list the 2^55 empty bins would ask for them all
+// at once and be refused, and wouldn't slowly fill the machine.
 test "the fullest bins are found even if there are too many empty ones to list" {
-  histogram = histogram_of([2.0, 1.0, -1e300, 2.0], 1 << 56, 1, narrowest_width)
-  expect histogram.width() == F64(1).ldexp(-55)
-  expect histogram.fullest_bins(9).map(bin => (bin.low, bin.count)) == [(2.0, 2), (1.0, 1)]
+  next = 1.0 + F64.epsilon()
+  histogram = histogram_of([next, 1.0, -1e300, next], 1 << 56, 1, narrowest_width)
+  expect histogram.width() == F64.epsilon().ldexp(-55)
+  expect histogram.fullest_bins(9).map(bin => (bin.low, bin.count)) == [(next, 2), (1.0, 1)]
 }
 
 test "histograms of different widths merge, either way round" {
