@@ -320,14 +320,7 @@ fn fullest(bins: [Bin], limit: Size) -> List<Bin> {
   proved require bins_ascend(bins) and every bin in bins { bin.count > 0 }
   claim are_fullest(result, bins, limit)
 
-  var ranked = copy bins
-  ranked.sort_by(bin => -bin.count)
-  prove every j in 0..ranked.size {
-    every i in 0..j { outranks(ranked[i], ranked[j]) }
-  }
-
-  prove every bin in ranked { bin.count > 0 and is_among(bin, bins) }
-  prove every bin in bins { bin.count <= 0 or is_among(bin, ranked) }
+  var ranked = bins.sorted_by(bin => -bin.count)
   ranked.truncate(limit)
   ranked
 }

@@ -45,10 +45,7 @@ pub fn Tally.occupied(self) -> List<Cell> {
 
   claim every bin: Cell { result.has(bin) == (@count_in(bin) > 0) }
 
-  keys = @counts.keys()
-  prove keys.all_distinct(bin => bin)
-  proof permutation_distinct(keys, keys.sorted(), bin => bin)
-  keys.sorted()
+  @counts.keys().sorted()
 }
 
 pub fn Tally.add(edit self, value: Cell) {

@@ -163,7 +163,6 @@ proof fn same_strays(a: Histogram, b: Histogram) {
   same_window(a, b)
   level = a.tally.level
   if a.ends.window_at(level) is some(window) {
-    prove is_permutation(a.strays(), b.strays())
     permutation_sorted(a.strays(), b.strays(), (x, y) => x < y)
   }
 }
