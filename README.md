@@ -35,9 +35,11 @@ demo/main.stet plots two histograms, and then merges them.
 | `fullest_bins(limit)` | The `limit` fullest bins, or by default just one. |
 | `strays()` | The values that are in no bin, in ascending order. |
 
-The width is always a power of two, and the bins start at multiples of it. It's the narrowest at which some run of `max_bins` bins leaves out at most `max_strays` values, and the bins go where they leave out the fewest. What you see depends only on the values, and not on their order or on how they were merged, so a wild first value does no harm.
+The width is always a power of two, and the bins start at multiples of it. It's the narrowest at which some run of `max_bins` bins leaves out at most `max_strays` values, and the bins go where they leave out the fewest. What you see depends only on the values, and not on their order or on how they were merged, so a wild value does no more harm for coming first.
 
-Memory grows with the two budgets, and not with the number of values. With the defaults, `add` took about 10 ns for values in random order, and 30 ns for sorted ones. A new lowest or highest value takes time in proportion to `max_strays`, so keep that small. `bins` lists the empty bins between the first and the last, so it may need memory for all `max_bins` of them, even with only two values. No other call pays for empty bins, so with a huge budget, use `fullest_bins(max_bins)` to get all that hold a value.
+The side list is used up before the bins widen, so a stray needn't be far off, and a short stream may be nearly all strays. Each repeat of a stray takes its own place there. If the values are all the same, or nearly so, `width()` can be far less than the gap between two F64s, so pass a `start_width` if you divide by it.
+
+Memory grows with the two budgets, and not with the number of values. With the defaults, `add` took about 10 ns for values in random order, and 30 ns for sorted ones. A merge takes time that grows with `max_strays`, and so does adding a value that's among the `max_strays + 1` lowest or highest so far, so keep that small. `bins` lists the empty bins between the first and the last, so it may need memory for all `max_bins` of them, even with only two values. No other call pays for empty bins, so with a huge budget, use `fullest_bins(max_bins)` to get all that hold a value.
 
 ## What's proved
 These hold for any settings, after any sequence of adds and merges. The claims are in histogram.stet and laws.stet.
@@ -68,4 +70,4 @@ These hold for any settings, after any sequence of adds and merges. The claims a
 tests/model.tests also checks the results against a plain list of the values, using big integers, with budgets of up to 130 bins and 24 strays. The times above were measured by hand, and nothing checks them.
 
 ## What's checked at run time
-Passing `new` or `fullest_bins` an argument that's out of range panics before the call starts, so check one that comes from outside with `Width.of`, `BinCount.of` or `Size.of`.
+Passing `new` or `fullest_bins` an argument that's out of range panics before the call starts, so check one that comes from outside with `Width.of`, `BinCount.of` or `Size.of`. Those allow budgets far larger than memory, so put a limit of your own on a budget that comes from outside.
