@@ -1,12 +1,7 @@
 # Notes
 
 ## Open questions about the spec
-- **Should the side list take values that aren't far off?** The spec lets the bins widen only when the side list can't help, so a short stream is mostly strays. With the defaults, -9000, 10, 11, 12 and 13 give one bin, which holds -9000, and the other four are the strays. The alternative is to limit the strays to a share of the values, but the bins would then have to narrow again as values arrive, or break rule 3.
-- **Should repeats of a stray share one place in the side list?** Each takes its own. With the defaults, 0 to 99 and eight readings of 1,000,000 give 50 bins, and a ninth such reading puts all of 0 to 99 in one bin. A list of values with counts would survive a sensor that keeps sending one error code, but could hide any number of values from the bins.
-- **May a bin be narrower than the gap between two F64s?** It may, so `width()` isn't always `high - low`. With the defaults, a stream of nothing but 20.0 has a width of 5e-324, and a mix of 0.3 and 0.1 + 0.2 has 33 bins, of which 31 have `low == high`. A density that's worked out from those can be infinite or NaN. A `start_width` that suits the data avoids it. The alternative is to widen to that gap, which breaks rule 3.
-- **Should `bins` list the empty bins under any budget?** It does, and `max_bins` may be up to 2^56, so two values can make it run out of memory, which ends the caller's program. The alternatives are a lower limit on `max_bins`, or a `bins` that can fail.
-- **May histograms with different settings be merged?** The spec speaks only of different widths. One with a smaller budget or side list, or a wider `start_width`, may have forgotten detail that the other would need to keep rules 3 and 4. For now any difference is refused, even where the one that's taken in has all the detail needed.
-- **Are "the fullest bins" the top few, or all that tie for first?** They're taken to be the top few, and the caller says how many. Strays aren't ranked, even if one of them repeats more often than the fullest bin's count.
+- **Is the reading at exactly 10^15 steps in range when no F64 can hold it?** That can only happen with a step over 4,611. With a step of 999,999.999999, typing that reading gives an F64 that's a little more than 10^15 steps from zero. It's accepted, since a reading is the number that typing it gives, and the next F64 is refused. The alternative is to compare exactly, which would refuse that last reading.
 
 ## Rules that must always hold
 1. No value is lost or counted twice: the bins' counts and the strays add up to the number of values accepted.
@@ -17,13 +12,33 @@
 6. A value or a merge that's refused changes nothing.
 7. Memory doesn't grow with the number of values.
 8. A large budget costs me nothing until my values fill it, unless I ask `bins` to list the empty bins.
+9. With a step, every bin covers the same number of readings, so evenly spread readings never show false peaks.
+10. With a step, a value is in a bin exactly when it's at least the low edge shown and less than the high edge shown.
+11. The order of the values never changes what I see.
+
+They all hold with a step, and all but 9 and 10 hold without one.
 
 ## Other rules
+- The side list is used up before the bins widen, even in a short stream.
 - The budget counts the empty bins between the first and the last, and not only those that hold a value.
 - A value is a stray only if the bins can't reach it. Of the places for the bins that leave out equally few values, the lowest is used.
 - Which values are strays can change with each add or merge, in both directions. With no more than `max_strays` + 1 values the bins don't widen at all, so all but one may be strays.
 - Each repeat of a stray takes its own place in the side list.
+- Listing the bins includes the empty ones, under any budget.
+- Any difference in settings refuses a merge. That includes different steps, or a step and none.
+- The fullest bins are the top few, and strays aren't ranked.
 - `fullest_bins` never returns an empty bin, and puts the lower of two equally full bins first.
 - -0.0 counts as 0.0, and is reported so if it's a stray.
+
+### Without a step
+- A bin may be narrower than the gap between neighboring F64s.
 - An edge that no F64 can hold is rounded up to the next one, so `low <= value < high` still says exactly which values are in a bin. A bin that no F64 can fall in has `low == high`.
 - An edge beyond the range of F64 is an infinity. So is the width, if 2 or 3 bins have to span nearly all of that range.
+
+### With a step
+- A step is a decimal of at most six places, from 0.000001 to 1,000,000, and takes the place of the start width. It has to be the very F64 that typing it gives, so 0.3 is a step and 0.1 + 0.2 isn't.
+- The readings are the step's whole multiples. Each bin covers 1, 2, 4 or more of them, its lowest is a multiple of the width, and its edges are halfway to the readings outside it.
+- Each edge, width and reading is the F64 that typing its exact decimal gives, so `high - low` may differ slightly from the width.
+- Values needn't be readings, and strays aren't rounded.
+- A bin's label is the lowest and highest reading that it covers, whether or not any value was there. Without a step there are no labels.
+- A value more than 10^15 steps from zero is refused as out of range. A value that isn't finite is refused before that, and a full count after it.
