@@ -83,6 +83,18 @@ pub fn value_of(cell: Cell) -> F64 {
   unpack_float(cell)
 }
 
+// Twice the number that's halfway from this cell to the next, as `result.0 * 2^result.1`.
+pub fn sum_with_next(cell: Cell) -> (Int, Int) {
+  claim number(cell) + number(cell + 1) == result.0 * (1 << result.1)
+  claim -(1 << 54) < result.0 < 1 << 54
+  claim result.1 == max((if cell < 0 { -cell - 1 } else { cell }) / (1 << 52) - 1, 0)
+
+  nearer_zero = if cell < 0 { -cell - 1 } else { cell }
+  spare = zeros_of(nearer_zero)
+  sum = 2 * without_zeros(nearer_zero, spare) + 1
+  (if cell < 0 { -sum } else { sum }, spare)
+}
+
 // The bin that contains this one, some levels further up.
 pub fn widen(cell: Cell, levels: Level) -> Cell {
   claim number(result) == bin_number(cell, levels)
