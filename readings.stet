@@ -1,0 +1,71 @@
+// The readings of an instrument that has a step, and the edges between them.
+//
+// Reading k is k steps from zero. A value counts with the reading whose two edges it's between, and
+// those are compared as they're shown, so rounding an edge can't put a value on its wrong side.
+
+import ./decimals { Amount, Near, last_amount_up_to, nearest, rounds_to }
+import ./grid { Cell, value_of }
+
+// How many steps from zero a value may be. Up to there, a step is wider than a few F64s.
+pub const most_steps = 1_000_000_000_000_000
+
+// The number of a reading that's in range. It's small enough to be its own cell of the grid.
+pub type Reading = Int where -most_steps <= it <= most_steps
+
+// Two bins of 2^50 readings hold all of those, so no bin goes any further.
+pub const last_level = 50
+
+pub type Steps = Int where -(1 << last_level) <= it <= 1 << last_level
+
+pub type Millionths = Int where 1 <= it <= 1_000_000_000_000
+
+// Whether `shown` is the number that typing this many half-millionths gives, and isn't -0.0.
+pub spec fn is_typed(shown: F64, amount: Int) -> Bool {
+  grid.cell_of(shown) is some(cell) and identical(shown, value_of(cell)) and rounds_to(amount, cell)
+}
+
+// Returns none unless the step is a decimal of at most six places, from 0.000001 to 1,000,000.
+pub fn millionths_of(step: F64) -> Millionths? {
+  claim if result is some(millionths) {
+    is_typed(step, 2 * millionths)
+  } else {
+    every millionths: Millionths { not is_typed(step, 2 * millionths) }
+  }
+
+  cell = try Near.of(try grid.cell_of(step))
+  millionths = try Millionths.of(last_amount_up_to(cell) / 2)
+  if nearest(2 * millionths) == cell { millionths } else { none }
+}
+
+pub type Scale {
+  pub readonly millionths: Millionths,
+  // The last reading that's in range, which is kept because every value is compared with it.
+  limit: Near,
+}
+  claim rounds_to(2 * most_steps * @millionths, @limit)
+
+pub fn Scale.new(millionths: Millionths) -> Scale {
+  claim result.millionths == millionths
+
+  Scale { millionths, limit: nearest(i128(2 * most_steps) * millionths) }
+}
+
+// The reading that a value counts with, or none if it's out of range.
+pub fn Scale.reading_of(self, value: Cell) -> Reading? {
+  if value.abs() > @limit { return none }
+  Int((last_amount_up_to(value) + @millionths).floor_div(2 * @millionths))
+}
+
+// A whole number of steps, as it's shown for a reading or a width.
+pub fn Scale.multiple(self, steps: Steps) -> F64 {
+  claim is_typed(result, 2 * steps * @millionths)
+
+  value_of(nearest(i128(2 * steps) * @millionths))
+}
+
+// The least value that counts with this reading, which is half a step below it.
+pub fn Scale.edge_below(self, reading: Steps) -> Cell {
+  claim rounds_to((2 * reading - 1) * @millionths, result)
+
+  nearest(i128(2 * reading - 1) * @millionths)
+}
