@@ -49,8 +49,12 @@ pub spec fn left_out(values: [Cell], level: Int, from: Int, to: Int) -> Int {
 
 // Whether a window's bins, and the values that it leaves out, are both within the budget.
 pub spec fn Window.suits(self, values: [Cell], level: Int, budget: Budget) -> Bool {
+  number(@last) - number(@first) < budget.max_bins and @leaves_out_few(values, level, budget)
+}
+
+// Whether the side list has room for the values that a window leaves out.
+pub spec fn Window.leaves_out_few(self, values: [Cell], level: Int, budget: Budget) -> Bool {
   @first <= @last
-    and number(@last) - number(@first) < budget.max_bins
     and left_out(values, level, number(@first), number(@last) + 1) <= budget.max_strays
 }
 
@@ -191,7 +195,7 @@ pub fn Ends.window_at(self, level: Level) -> Window? {
 
 // The values that the window leaves out, in ascending order.
 pub fn Ends.outside(self, window: Window, level: Level) -> List<Cell> {
-  proved require window.suits(@values(), level, @budget)
+  proved require window.leaves_out_few(@values(), level, @budget)
   claim is_permutation(result, @values().filter(value => not window.has(value, level)))
   claim result.size == left_out(@values(), level, number(window.first), number(window.last) + 1)
   claim grid.ascends(result)

@@ -13,6 +13,7 @@ must only panic explicitly
 
 import ./ends { Budget, Ends, Window, fits }
 import ./grid { Cell, Level, bin_number, is_edge, number, units, value_of }
+import ./readings { Scale, is_typed }
 import ./tally { Tally }
 
 part laws, proofs/histogram
@@ -24,13 +25,18 @@ pub type BinCount = ends.BinCount
 // the wrong bin.
 pub type Width = F64 where grid.level_of(it) is not none, "must be a power of two"
 
+// The distance between an instrument's readings, such as 0.1, 0.254 or 15.0.
+pub type Step = F64
+  where readings.millionths_of(it) is not none,
+    "must be a decimal of at most six places, from 0.000001 to 1,000,000"
+
 // The least positive F64. Starting from it suits values of any scale.
 pub const narrowest_width: F64 = F64.from_bits(1)
 
 // `count` of the values were at least `low` and less than `high`.
 pub data Bin { low: F64, high: F64, count: Int }
 
-pub type Problem = not_finite | too_many_values | different_settings
+pub type Problem = not_finite | too_many_values | different_settings | out_of_range
 
 Problem is Shown {
   fn text(self) -> Text {
@@ -38,38 +44,81 @@ Problem is Shown {
       :not_finite => "a histogram can't hold a NaN or an infinity"
       :too_many_values => "a histogram can't count more than 2^63 - 1 values"
       :different_settings =>
-        "histograms must have the same max_bins, max_strays and start_width to merge"
+        "histograms must have the same max_bins, max_strays and start_width or step to merge"
+      :out_of_range => "a histogram can't hold a value that's more than 10^15 steps from zero"
     }
   }
 }
 
+// Strays aren't rounded, so a histogram with a step also keeps its ends as they were given.
+type Stepped { scale: Scale, unrounded: Ends }
+
 // The tally counts every value, even the strays. Which values those are is only decided when the
 // histogram is read, so nothing has to move between the bins and the side list.
+//
+// The tally and the ends are given each value's position on the grid. That's the value itself, or
+// with a step the number of its reading, so that a bin at level n covers 2^n readings.
 pub type Histogram {
   // How many values have been accepted.
   pub readonly count: Int,
   start_level: Level,
   tally: Tally,
   ends: Ends,
+  stepped: Stepped?,
 }
   claim @count == @ends.values().size and @tally.values == @ends.values()
+  claim if @stepped is some(stepped) {
+    @start_level == 0
+      and stepped.unrounded.budget == @ends.budget
+      and every value in stepped.unrounded.values() { stepped.scale.reading_of(value) is not none }
+      and @ends.values()
+        == stepped.unrounded.values().map(value => position_on(stepped.scale, value))
+  }
 
   // The bins are wide enough, and they've only widened as far as they had to.
   claim @tally.level >= @start_level and fits(@ends.values(), @tally.level, @ends.budget)
   claim @tally.level == @start_level or not fits(@ends.values(), @tally.level - 1, @ends.budget)
 
 // Every value that has been accepted, which only proofs can see.
-spec fn Histogram.values(self) -> [Cell] { @ends.values() }
+spec fn Histogram.values(self) -> [Cell] {
+  if @stepped is some(stepped) { stepped.unrounded.values() } else { @ends.values() }
+}
 
-// How many of those values are in the bin that has this number.
-spec fn Histogram.true_count(self, bin: Int) -> Int { ends.count_in(@values(), @tally.level, bin) }
+// Where each of those values is on the grid.
+spec fn Histogram.positions(self) -> [Cell] { @ends.values() }
+
+spec fn Histogram.scale(self) -> Scale? { @stepped?.scale }
+
+spec fn position_on(scale: Scale?, value: Cell) -> Cell {
+  if scale is some(known) { known.reading_of(value) else 0 } else { value }
+}
+
+// Whether there's a step, and this finite value is beyond the number that typing 10^15 steps gives.
+spec fn is_out_of_range(scale: Scale?, value: F64) -> Bool {
+  scale is some(known) and grid.cell_of(value) is some(cell) and not known.has_in_range(cell)
+}
+
+// How many values are in the bin that has this number.
+spec fn Histogram.true_count(self, bin: Int) -> Int {
+  ends.count_in(@positions(), @tally.level, bin)
+}
 
 // Whether `bin` has the count and the edges of the grid's bin that has this number.
 spec fn Histogram.shows(self, bin: Bin, bin_at: Int) -> Bool {
-  width = 1 << @tally.level
   bin.count == @true_count(bin_at)
-    and is_edge(bin.low, bin_at * width)
-    and is_edge(bin.high, (bin_at + 1) * width)
+    and @starts_at(bin_at, bin.low)
+    and @starts_at(bin_at + 1, bin.high)
+}
+
+// Whether `edge` is the low edge of the bin that has this number. With a step, that's half a step
+// below the bin's lowest reading.
+spec fn Histogram.starts_at(self, bin_at: Int, edge: F64) -> Bool {
+  start = bin_at * (1 << @tally.level)
+  if @scale() is some(scale) {
+    is_typed(edge, (2 * start - 1) * scale.millionths)
+  } else {
+    is_edge(edge, start)
+  }
 }
 
 // The bins of the cells `from..to` that hold a value, found by looking at every one of them.
@@ -97,6 +146,7 @@ pub fn Histogram.new(
   claim terminates
   claim result.count == 0 and result.ends.budget == Budget { max_bins, max_strays }
   claim result.start_level == grid.level_of(start_width) and result.width() == start_width
+  claim result.step() is none
 
   start_level = grid.level_of(start_width) else panic("every Width has a level")
   proof ends.empty_list_fits(start_level, Budget { max_bins, max_strays })
@@ -105,16 +155,49 @@ pub fn Histogram.new(
     start_level,
     tally: Tally.new(start_level),
     ends: Ends.new(Budget { max_bins, max_strays }),
+    stepped: none,
   }
 }
 
-// Accepts any finite value. A call that fails changes nothing.
-pub fn Histogram.add(edit self, value: F64) fails Problem {
+// For an instrument whose readings are the multiples of `step`. Each bin starts out covering one
+// reading, with its edges halfway to the readings on either side.
+pub fn Histogram.with_step(step: Step, max_bins: BinCount = 64, max_strays: Size = 8) -> Histogram {
   claim never panics
   claim terminates
-  claim fails == (not value.is_finite() or old @count == Int.max_value())
+  claim result.count == 0 and result.ends.budget == Budget { max_bins, max_strays }
+  claim result.step() == step and result.width() == step
+
+  scale = Scale.new(readings.millionths_of(step) else panic("every Step is a count of millionths"))
+  budget = Budget { max_bins, max_strays }
+  proof ends.empty_list_fits(0, budget)
+  Histogram {
+    count: 0,
+    start_level: 0,
+    tally: Tally.new(0),
+    ends: Ends.new(budget),
+    stepped: Stepped { scale, unrounded: Ends.new(budget) },
+  }
+}
+
+// The step that it was made with, if it has one.
+pub fn Histogram.step(self) -> F64? {
+  claim never panics
+  claim terminates
+
+  (try @stepped).scale.multiple(1)
+}
+
+// Accepts any finite value, or with a step any that's within 10^15 steps of zero. A call that fails
+// changes nothing.
+pub fn Histogram.add(edit self, value: F64) fails Problem {
+  spec is_valid = value.is_finite() and not is_out_of_range((old self).scale(), value)
+
+  claim never panics
+  claim terminates
+  claim fails == (not is_valid or old @count == Int.max_value())
   claim (fails :not_finite) == not value.is_finite()
-  claim (fails :too_many_values) == (value.is_finite() and old @count == Int.max_value())
+  claim (fails :out_of_range) == is_out_of_range((old self).scale(), value)
+  claim (fails :too_many_values) == (is_valid and old @count == Int.max_value())
   claim if fails { identical(self, old self) }
   claim if succeeds {
     grid.cell_of(value) is some(added)
@@ -125,10 +208,17 @@ pub fn Histogram.add(edit self, value: F64) fails Problem {
   claim @has_settings_of(old self)
 
   cell = grid.cell_of(value) else fail :not_finite
+  position: Cell = if @stepped is some(stepped) {
+    stepped.scale.reading_of(cell) else fail :out_of_range
+  } else {
+    cell
+  }
+
   @count = @count.checked_add(1) else fail :too_many_values
-  proof ends.parts_fit(@ends.values(), [cell], @tally.level - 1, @ends.budget)
-  if @ends.offer(cell) { @tally.widen_to(@ends.level_needed(@tally.level)) }
-  @tally.add(cell)
+  if edit @stepped is some(stepped) { _ = stepped.unrounded.offer(cell) }
+  proof ends.parts_fit(@ends.values(), [position], @tally.level - 1, @ends.budget)
+  if @ends.offer(position) { @tally.widen_to(@ends.level_needed(@tally.level)) }
+  @tally.add(position)
 }
 
 // Takes in another histogram's values, with the same result as adding them one at a time. The two
@@ -146,9 +236,13 @@ pub fn Histogram.merge(edit self, other: Histogram) fails Problem {
   // With other settings, it may have forgotten strays or narrow bins that this one would show.
   if not @has_settings_of(other) { fail :different_settings }
   @count = @count.checked_add(other.count) else fail :too_many_values
+  if edit @stepped is some(ours) and other.stepped is some(theirs) {
+    ours.unrounded.merge(theirs.unrounded)
+  }
+
   proof ends.parts_fit(
     @ends.values(),
-    other.values(),
+    other.positions(),
     max(@tally.level, other.tally.level) - 1,
     @ends.budget,
   )
@@ -158,21 +252,30 @@ pub fn Histogram.merge(edit self, other: Histogram) fails Problem {
 }
 
 fn Histogram.has_settings_of(self, other: Histogram) -> Bool {
-  // The claims about merging rely on this function, so each argument of `new` is spelled out here.
+  // The claims about merging rely on this function, so each setting is spelled out here.
   claim result
     == (@ends.budget.max_bins == other.ends.budget.max_bins
       and @ends.budget.max_strays == other.ends.budget.max_strays
-      and grid.width_at(@start_level) == grid.width_at(other.start_level))
+      and grid.width_at(@start_level) == grid.width_at(other.start_level)
+      and @step() == other.step())
 
-  @ends.budget == other.ends.budget and @start_level == other.start_level
+  @ends.budget == other.ends.budget
+    and @start_level == other.start_level
+    and @stepped?.scale == other.stepped?.scale
 }
 
 // How wide each bin is now.
 pub fn Histogram.width(self) -> F64 {
   claim never panics
   claim terminates
-  claim result > 0.0 and units(result) == 1 << @tally.level
+  claim result > 0.0
+  claim if @scale() is some(scale) {
+    is_typed(result, 2 * (1 << @tally.level) * scale.millionths)
+  } else {
+    units(result) == 1 << @tally.level
+  }
 
+  if @stepped is some(stepped) { return stepped.scale.multiple(1 << @tally.level) }
   grid.width_at(@tally.level)
 }
 
@@ -186,7 +289,7 @@ pub fn Histogram.bins(self) -> List<Bin> {
   claim if @ends.window_at(@tally.level) is some(shown) {
     result.size == number(shown.last) - number(shown.first) + 1
       and every at, bin in result { @shows(bin, number(shown.first) + at) }
-      and shown.is_best(@values(), @tally.level, @ends.budget)
+      and shown.is_best(@positions(), @tally.level, @ends.budget)
   } else {
     result.size == 0 and @count == 0
   }
@@ -231,12 +334,17 @@ pub fn Histogram.bins(self) -> List<Bin> {
 fn Histogram.bin_of(self, cell: Cell) -> Bin {
   claim @shows(result, number(cell))
 
-  proof grid.same_order(cell - 1, cell)
-  Bin {
-    low: grid.lower_edge(cell, @tally.level),
-    high: grid.upper_edge(cell, @tally.level),
-    count: @tally.count_in(cell),
+  count = @tally.count_in(cell)
+  if @stepped is some(stepped) {
+    return Bin {
+      low: value_of(stepped.scale.start_of(cell, @tally.level)),
+      high: value_of(stepped.scale.start_of(cell + 1, @tally.level)),
+      count,
+    }
   }
+
+  proof grid.same_order(cell - 1, cell)
+  Bin { low: grid.lower_edge(cell, @tally.level), high: grid.upper_edge(cell, @tally.level), count }
 }
 
 // The values that are in no bin, in ascending order.
@@ -247,7 +355,9 @@ pub fn Histogram.strays(self) -> List<F64> {
   claim if @ends.window_at(@tally.level) is some(shown) {
     is_permutation(
       result,
-      @values().filter(value => not shown.has(value, @tally.level)).map(value_of),
+      @values()
+        .filter(value => not shown.has(position_on(@scale(), value), @tally.level))
+        .map(value_of),
     )
   } else {
     result.size == 0
@@ -258,7 +368,17 @@ pub fn Histogram.strays(self) -> List<F64> {
   }
 
   window = @ends.window_at(@tally.level) else return []
-  cells = @ends.outside(window, @tally.level)
+  cells = if @stepped is some(stepped) {
+    between_edges = Window {
+      first: stepped.scale.start_of(window.first, @tally.level),
+      last: stepped.scale.start_of(window.last + 1, @tally.level) - 1,
+    }
+
+    stepped.unrounded.outside(between_edges, 0)
+  } else {
+    @ends.outside(window, @tally.level)
+  }
+
   proof grid.values_keep_order(cells)
   cells.map(value_of)
 }

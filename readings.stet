@@ -4,7 +4,7 @@
 // those are compared as they're shown, so rounding an edge can't put a value on its wrong side.
 
 import ./decimals { Amount, Near, last_amount_up_to, nearest, rounds_to }
-import ./grid { Cell, value_of }
+import ./grid { Cell, Level, value_of }
 
 // How many steps from zero a value may be. Up to there, a step is wider than a few F64s.
 pub const most_steps = 1_000_000_000_000_000
@@ -50,8 +50,15 @@ pub fn Scale.new(millionths: Millionths) -> Scale {
   Scale { millionths, limit: nearest(i128(2 * most_steps) * millionths) }
 }
 
+// Whether a value is no further from zero than the number that typing 10^15 steps gives.
+pub spec fn Scale.has_in_range(self, value: Cell) -> Bool {
+  not decimals.rounds_to_at_most(2 * most_steps * @millionths, value.abs() - 1)
+}
+
 // The reading that a value counts with, or none if it's out of range.
 pub fn Scale.reading_of(self, value: Cell) -> Reading? {
+  claim (result is not none) == @has_in_range(value)
+
   if value.abs() > @limit { return none }
   Int((last_amount_up_to(value) + @millionths).floor_div(2 * @millionths))
 }
@@ -63,9 +70,11 @@ pub fn Scale.multiple(self, steps: Steps) -> F64 {
   value_of(nearest(i128(2 * steps) * @millionths))
 }
 
-// The least value that counts with this reading, which is half a step below it.
-pub fn Scale.edge_below(self, reading: Steps) -> Cell {
-  claim rounds_to((2 * reading - 1) * @millionths, result)
+// The low edge of a bin of 2^level readings, which is half a step below the lowest of them.
+pub fn Scale.start_of(self, bin: Int, level: Level) -> Near {
+  proved require level <= last_level, -(1 << last_level) <= bin * (1 << level) <= 1 << last_level
+  claim rounds_to((2 * bin * (1 << level) - 1) * @millionths, result)
 
-  nearest(i128(2 * reading - 1) * @millionths)
+  lowest: Steps = bin * (1 << level)
+  nearest(i128(2 * lowest - 1) * @millionths)
 }

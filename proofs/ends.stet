@@ -255,7 +255,7 @@ proof fn all_fit_at_last(values: [Cell], budget: Budget) {
 
 // Every value up to a low stray is a stray too, so there are too few of them for any to be dropped.
 proof fn low_stray_is_kept(ends: Ends, window: Window, level: Int, cell: Cell) {
-  require window.suits(ends.values(), level, ends.budget),
+  require window.leaves_out_few(ends.values(), level, ends.budget),
     bin_number(cell, level) < number(window.first)
   claim ends.lowest.cells.count_of(cell) == ends.values().count_of(cell)
 
@@ -267,7 +267,7 @@ proof fn low_stray_is_kept(ends: Ends, window: Window, level: Int, cell: Cell) {
 }
 
 proof fn high_stray_is_kept(ends: Ends, window: Window, level: Int, cell: Cell) {
-  require window.suits(ends.values(), level, ends.budget),
+  require window.leaves_out_few(ends.values(), level, ends.budget),
     bin_number(cell, level) > number(window.last)
   claim ends.highest.cells.count_of(-cell) == ends.values().count_of(cell)
 
@@ -300,7 +300,7 @@ proof fn strays_are_kept(
   highest: [Cell],
   above: [Cell],
 ) {
-  require window.suits(ends.values(), level, ends.budget)
+  require window.leaves_out_few(ends.values(), level, ends.budget)
   require below == ends.lowest.cells.filter(value => grid.widen(value, level) < window.first)
   require highest == ends.highest.cells.reversed().map(negated => -negated)
   require above == highest.filter(value => grid.widen(value, level) > window.last)

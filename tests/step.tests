@@ -1,0 +1,144 @@
+// A histogram that has a reading step, as its user sees it.
+
+import histogram { Bin, BinCount, Histogram, Problem, Step }
+
+fn histogram_of(
+  values: [F64],
+  step: Step,
+  max_bins: BinCount = 64,
+  max_strays: Size = 8,
+) -> Histogram {
+  var histogram = Histogram.with_step(step, max_bins, max_strays)
+  for value in values { histogram.add(value) }
+  histogram
+}
+
+fn counts(histogram: Histogram) -> List<Int> { histogram.bins().map(bin => bin.count) }
+
+fn edges(histogram: Histogram) -> List<F64> {
+  bins = histogram.bins()
+  bins.map(bin => bin.low) + bins.last_items(1).map(bin => bin.high)
+}
+
+fn shown(histogram: Histogram) -> (Int, F64?, F64, List<Bin>, List<F64>) {
+  (histogram.count, histogram.step(), histogram.width(), histogram.bins(), histogram.strays())
+}
+
+test "evenly spread tenths show no false peaks, even if they were rounded to 32 bits" {
+  tenths = List.filled_by(80, at => F64(180 + at) / 10.0)
+  histogram = histogram_of(each(tenths, tenths.map(value => F64(F32(value)))), 0.1)
+  bins = histogram.bins()
+  expect histogram.width() == 0.2 and counts(histogram) == List.filled(40, 2)
+  expect histogram.strays().is_empty()
+  expect bins[0] == Bin { low: 17.95, high: 18.15, count: 2 }
+  expect bins[39] == Bin { low: 25.75, high: 25.95, count: 2 }
+  expect histogram.fullest_bins() == [bins[0]]
+}
+
+test "a value that's slightly off counts with its reading, and one on an edge with the next" {
+  histogram = histogram_of([0.7, 0.7999999999999999, 0.8, 0.84, 0.85], 0.1, 4, 0)
+  expect histogram.width() == 0.1
+  expect edges(histogram) == [0.65, 0.75, 0.85, 0.95] and counts(histogram) == [1, 3, 1]
+}
+
+test "bins start at multiples of the width below zero too, and a stray isn't rounded" {
+  histogram = histogram_of([-0.03, -0.01, 0.0, 0.01, 0.02, 99.999], 0.01, 4, 1)
+  expect histogram.width() == 0.02 and histogram.strays() == [99.999]
+  expect edges(histogram) == [-0.045, -0.025, -0.005, 0.015, 0.035]
+  expect counts(histogram) == [1, 1, 2, 1]
+}
+
+test "the width starts as the step, and repeats of one reading leave it so" {
+  var histogram = Histogram.with_step(0.5)
+  expect histogram.width() == 0.5 and histogram.bins().is_empty()
+  for _ in 0..100 { histogram.add(21.5) }
+  expect histogram.width() == 0.5
+  expect histogram.bins() == [Bin { low: 21.25, high: 21.75, count: 100 }]
+}
+
+test "a step can be a whole number" {
+  histogram = histogram_of([0.0, 15.0, 30.0, 45.0, 60.0], 15.0, 4, 0)
+  expect histogram.width() == 30.0 and histogram.step() == 15.0
+  expect edges(histogram) == [-7.5, 22.5, 52.5, 82.5] and counts(histogram) == [2, 2, 1]
+}
+
+test "with a step too, there are up to 64 bins and 8 strays by default" {
+  var histogram = Histogram.with_step(1.0)
+  for value in 0..72 { histogram.add(F64(value)) }
+  expect histogram.width() == 1.0 and histogram.bins().size == 64 and histogram.strays().size == 8
+  histogram.add(72.0)
+  expect histogram.width() == 2.0
+}
+
+test "strays that count with one reading are each reported as they were given" {
+  histogram = histogram_of([9.04, 1.0, 8.96, 1.0, 1.0, 9.0, 1.0], 0.1, 4, 3)
+  expect histogram.strays() == [8.96, 9.0, 9.04]
+}
+
+test "histograms with one step merge, whatever widths they've reached" {
+  narrow = histogram_of([1.0, 1.1, 1.2, 2.04], 0.1, 4, 1)
+  wide = histogram_of([1.0, 1.5, 2.0, 2.3, 50.0], 0.1, 4, 1)
+  expect narrow.width() == 0.1 and narrow.strays() == [2.04] and wide.width() == 0.4
+  (first, second) = each((narrow, wide), (wide, narrow))
+  var merged = copy first
+  merged.merge(second)
+  expect merged.count == 9 and merged.width() == 0.4 and merged.strays() == [50.0]
+  expect edges(merged) == [0.75, 1.15, 1.55, 1.95, 2.35] and counts(merged) == [3, 2, 0, 3]
+}
+
+test "a merge with another step or budget, or with no step, is refused and changes nothing" {
+  (a, b) = each(
+    (histogram_of([1.0], 0.1), histogram_of([2.0], 0.2)),
+    (histogram_of([1.0], 0.1), histogram_of([2.0], 0.1, max_bins: 63)),
+    (histogram_of([1.0], 0.1), histogram_of([2.0], 0.1, max_strays: 7)),
+    (Histogram.with_step(1.0), Histogram.new(start_width: 1.0)),
+    (Histogram.with_step(1.0), Histogram.new()),
+  )
+  (first, second) = each((a, b), (b, a))
+  var merged = copy first
+  expect merged.merge(second) fails :different_settings
+  expect shown(merged) == shown(first)
+}
+
+test "a value more than 10^15 steps from zero is refused, and changes nothing" {
+  var histogram = histogram_of([20.0, 20.0, 100_000_000_000_000.0], 0.1)
+  expect histogram.add(each(100_000_000_000_001.0, -9.9e37)) fails :out_of_range
+  expect histogram.add(each(F64.infinity(), F64.nan())) fails :not_finite
+  expect histogram.count == 3 and histogram.strays() == [100_000_000_000_000.0]
+  expect histogram.bins() == [Bin { low: 19.95, high: 20.05, count: 2 }]
+}
+
+test "a full count is the last of the reasons to refuse a value" {
+  var histogram = histogram_of([1.0], 0.1)
+  for _ in 0..62 {
+    histogram.merge(histogram)
+    histogram.add(1.0)
+  }
+
+  before = shown(histogram)
+  expect histogram.add(F64.infinity()) fails :not_finite
+  expect histogram.add(1e15) fails :out_of_range
+  expect histogram.add(90.0) fails :too_many_values
+  expect histogram.merge(histogram_of([90.0], 0.1)) fails :too_many_values
+  expect shown(histogram) == before
+}
+
+test "two bins can hold the whole range of the largest step" {
+  histogram = histogram_of([1e21, -1e21], 1_000_000.0, 2, 0)
+  expect histogram.width() == 1_125_899_906_842_624e6
+  expect edges(histogram) == [-1_125_899_906_842_624.5e6, -500_000.0, 1_125_899_906_842_623.5e6]
+}
+
+test "a step from outside can be checked, and a histogram says which it has" {
+  given = each(0.000001, 0.0625, 0.254, 0.3, 15.0, 1_000_000.0)
+  step = Step.of(given) else panic("not a step")
+  expect Histogram.with_step(step).step() == given
+}
+
+expect Step.of(each(0.0, -0.1, 0.0000015, 1.0 / 3.0, 1_000_001.0, F64.nan(), F64.infinity()))
+  is none
+
+expect Histogram.new(start_width: 1.0).step() is none
+
+expect "{Problem.out_of_range}".contains("10^15 steps")
+expect "{Problem.different_settings}".contains("step")
