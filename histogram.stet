@@ -36,6 +36,9 @@ pub const narrowest_width: F64 = F64.from_bits(1)
 // `count` of the values were at least `low` and less than `high`.
 pub data Bin { low: F64, high: F64, count: Int }
 
+// The lowest and highest reading that a bin covers.
+pub data Readings { lowest: F64, highest: F64 }
+
 pub type Problem = not_finite | too_many_values | different_settings | out_of_range
 
 Problem is Shown {
@@ -345,6 +348,18 @@ fn Histogram.bin_of(self, cell: Cell) -> Bin {
 
   proof grid.same_order(cell - 1, cell)
   Bin { low: grid.lower_edge(cell, @tally.level), high: grid.upper_edge(cell, @tally.level), count }
+}
+
+// The readings that a bin from `bins` or `fullest_bins` covers, to label an axis. It's none if
+// there is no step. It goes by the bin's edges alone, so it's still right after the bins have
+// widened.
+pub fn Histogram.readings_in(self, bin: Bin) -> Readings? {
+  claim never panics
+  claim terminates
+
+  scale = (try @stepped).scale
+  (lowest, highest) = try scale.between(bin.low, bin.high)
+  Readings { lowest: scale.multiple(lowest), highest: scale.multiple(highest) }
 }
 
 // The values that are in no bin, in ascending order.

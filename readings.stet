@@ -78,3 +78,17 @@ pub fn Scale.start_of(self, bin: Int, level: Level) -> Near {
   lowest: Steps = bin * (1 << level)
   nearest(i128(2 * lowest - 1) * @millionths)
 }
+
+// The numbers of the lowest and highest readings that are at least `low` and less than `high`, as
+// they're shown. It's none if there are no such readings, or if they go further than any bin does.
+pub fn Scale.between(self, low: F64, high: F64) -> (Steps, Steps)? {
+  lowest = try Steps.of(try @first_from(low))
+  highest = try Steps.of(try @first_from(high) - 1)
+  if lowest <= highest { (lowest, highest) } else { none }
+}
+
+// The number of the first reading that's shown as this value or more.
+fn Scale.first_from(self, value: F64) -> i128? {
+  below = try Near.of(try grid.cell_of(value) - 1)
+  last_amount_up_to(below).floor_div(2 * @millionths) + 1
+}

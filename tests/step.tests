@@ -1,6 +1,6 @@
 // A histogram that has a reading step, as its user sees it.
 
-import histogram { Bin, BinCount, Histogram, Problem, Step }
+import histogram { Bin, BinCount, Histogram, Problem, Readings, Step }
 
 fn histogram_of(
   values: [F64],
@@ -20,6 +20,13 @@ fn edges(histogram: Histogram) -> List<F64> {
   bins.map(bin => bin.low) + bins.last_items(1).map(bin => bin.high)
 }
 
+fn labels(histogram: Histogram) -> List<(F64, F64)> {
+  histogram.bins().map(bin => {
+    readings = histogram.readings_in(bin) else panic("a bin has no label")
+    (readings.lowest, readings.highest)
+  })
+}
+
 fn shown(histogram: Histogram) -> (Int, F64?, F64, List<Bin>, List<F64>) {
   (histogram.count, histogram.step(), histogram.width(), histogram.bins(), histogram.strays())
 }
@@ -33,12 +40,16 @@ test "evenly spread tenths show no false peaks, even if they were rounded to 32 
   expect bins[0] == Bin { low: 17.95, high: 18.15, count: 2 }
   expect bins[39] == Bin { low: 25.75, high: 25.95, count: 2 }
   expect histogram.fullest_bins() == [bins[0]]
+  expect labels(histogram)[0] == (18.0, 18.1) and labels(histogram)[39] == (25.8, 25.9)
+  expect histogram.readings_in(histogram.fullest_bins()[0])
+    == Readings { lowest: 18.0, highest: 18.1 }
 }
 
 test "a value that's slightly off counts with its reading, and one on an edge with the next" {
   histogram = histogram_of([0.7, 0.7999999999999999, 0.8, 0.84, 0.85], 0.1, 4, 0)
   expect histogram.width() == 0.1
   expect edges(histogram) == [0.65, 0.75, 0.85, 0.95] and counts(histogram) == [1, 3, 1]
+  expect labels(histogram) == [(0.7, 0.7), (0.8, 0.8), (0.9, 0.9)]
 }
 
 test "bins start at multiples of the width below zero too, and a stray isn't rounded" {
@@ -46,6 +57,7 @@ test "bins start at multiples of the width below zero too, and a stray isn't rou
   expect histogram.width() == 0.02 and histogram.strays() == [99.999]
   expect edges(histogram) == [-0.045, -0.025, -0.005, 0.015, 0.035]
   expect counts(histogram) == [1, 1, 2, 1]
+  expect labels(histogram)[0] == (-0.04, -0.03)
 }
 
 test "the width starts as the step, and repeats of one reading leave it so" {
@@ -84,6 +96,7 @@ test "histograms with one step merge, whatever widths they've reached" {
   merged.merge(second)
   expect merged.count == 9 and merged.width() == 0.4 and merged.strays() == [50.0]
   expect edges(merged) == [0.75, 1.15, 1.55, 1.95, 2.35] and counts(merged) == [3, 2, 0, 3]
+  expect labels(merged)[2] == (1.6, 1.9)
 }
 
 test "a merge with another step or budget, or with no step, is refused and changes nothing" {
@@ -127,6 +140,32 @@ test "two bins can hold the whole range of the largest step" {
   histogram = histogram_of([1e21, -1e21], 1_000_000.0, 2, 0)
   expect histogram.width() == 1_125_899_906_842_624e6
   expect edges(histogram) == [-1_125_899_906_842_624.5e6, -500_000.0, 1_125_899_906_842_623.5e6]
+  expect labels(histogram) == [(-1_125_899_906_842_624e6, -1e6), (0.0, 1_125_899_906_842_623e6)]
+}
+
+test "a bin that was listed earlier keeps its label after the bins widen" {
+  var histogram = histogram_of([1.0, 1.1], 0.1, 2, 0)
+  bin = histogram.bins()[1]
+  histogram.add(7.0)
+  expect histogram.readings_in(bin) == Readings { lowest: 1.1, highest: 1.1 }
+}
+
+test "there's no label without a step" {
+  var histogram = Histogram.new(start_width: 1.0)
+  histogram.add(3.0)
+  expect histogram.readings_in(histogram.bins()[0]) is none
+}
+
+test "a made-up bin has no label if it covers no reading, or goes further than a bin can" {
+  (low, high) = each(
+    (1.01, 1.1),
+    (2.0, 1.0),
+    (0.0, 1e15),
+    (-1e300, 0.0),
+    (F64.nan(), 1.0),
+    (1.0, F64.infinity()),
+  )
+  expect Histogram.with_step(0.1).readings_in(Bin { low, high, count: 0 }) is none
 }
 
 test "a step from outside can be checked, and a histogram says which it has" {
