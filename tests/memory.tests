@@ -1,7 +1,7 @@
 // Checks the bytes that a histogram takes. The proofs only count the entries in its tally and its
 // ends, so they'd miss a new field that grew.
 
-import histogram { BinCount, Histogram }
+import histogram { BinCount, Histogram, Step }
 import random
 import sim
 
@@ -35,6 +35,24 @@ test "a histogram stays small through a long stream" {
   }
 }
 
+// A step adds the numbers of the 18 values' readings.
+test "a histogram with a step stays small through a long stream and many merges" {
+  stream = each(Stream.scattered, :rising, :falling)
+  var rng = random.new(3), total = Histogram.with_step(0.001)
+  for batch in 0..1000 {
+    var part = Histogram.with_step(0.001)
+    for at in batch * 100..(batch + 1) * 100 {
+      value = stream.value(at, edit rng)
+      if at % 2 == 0 { part.add(value) } else { total.add(value) }
+    }
+
+    total.merge(part)
+    expect 0 < bytes_held(total) <= most_bytes
+  }
+
+  expect total.count == 100_000
+}
+
 test "a histogram stays small through many merges" {
   stream = each(Stream.all)
   var rng = random.new(2), total = Histogram.new()
@@ -47,7 +65,7 @@ test "a histogram stays small through many merges" {
 }
 
 test "adding values that the bins already hold allocates nothing" {
-  var histogram = Histogram.new()
+  var histogram = each(Histogram.new(), Histogram.with_step(0.1))
   for at in 0..1000 { histogram.add(F64(at)) }
   expect sim.bytes_allocated(() => for at in 0..100_000 { histogram.add(F64(at % 1000)) }) == 0
 }
@@ -63,23 +81,29 @@ test "the fullest of two far-apart bins is found without listing the empty ones 
 fn bytes_allowed(items: Int) -> Int { 1024 * (items + 1) }
 
 // Makes every call but `bins`, whose answer may itself be as large as the budget.
-fn use_histogram(values: [F64], max_bins: BinCount, max_strays: Size) {
-  var histogram = Histogram.new(max_bins, max_strays)
+fn use_histogram(values: [F64], step: Step?, max_bins: BinCount, max_strays: Size) {
+  var histogram = if step is some(given) {
+    Histogram.with_step(given, max_bins, max_strays)
+  } else {
+    Histogram.new(max_bins, max_strays)
+  }
+
   for value in values { histogram.add(value) }
   histogram.merge(histogram)
   _ = histogram.width()
   _ = histogram.strays()
-  _ = histogram.fullest_bins(1 << 56)
+  for bin in histogram.fullest_bins(1 << 56) { _ = histogram.readings_in(bin) }
 }
 
 // The budgets go up in small steps, so that a call that grows with them fails this test long before
 // it can fill the machine. One that only walked the empty bins would run out of time.
 test "the values decide what the calls cost, however large the budgets are" (drawn: List<F64>) {
-  values = drawn.filter(value => value.is_finite())
+  (step, limit) = each<(Step?, F64)>((none, F64.max_value()), (Step.of(0.001), 1e12))
+  values = drawn.filter(value => value.abs() <= limit)
   for doublings in 1..=56 {
     budget = 1 << doublings
     for max_strays in [0, 2, budget] {
-      used = sim.bytes_allocated(() => use_histogram(values, budget, max_strays))
+      used = sim.bytes_allocated(() => use_histogram(values, step, budget, max_strays))
       expect used <= bytes_allowed(values.size)
     }
   }
