@@ -5,6 +5,8 @@
 
 import ./grid { Cell, number, value_of }
 
+part proofs/decimals
+
 // A step has six places and an edge is halfway between two readings, so a decimal is held as a
 // count of half-millionths.
 pub const per_one = 2_000_000
@@ -13,7 +15,7 @@ pub const per_one = 2_000_000
 pub type Amount = i128 where -(1 << 91) <= it <= 1 << 91
 
 // The cell of 2^71, which is beyond every Amount.
-const furthest = (1023 + 71) << 52
+pub const furthest = (1023 + 71) << 52
 
 pub type Near = Int where -furthest <= it <= furthest
 
@@ -32,6 +34,8 @@ pub spec fn rounds_to(amount: Int, cell: Int) -> Bool {
 
 // The greatest amount that's no more than this value once it's typed.
 pub fn last_amount_up_to(cell: Near) -> i128 {
+  claim never panics
+  claim -(1 << 100) < result < 1 << 100
   claim rounds_to_at_most(result, cell) and not rounds_to_at_most(result + 1, cell)
 
   // The point halfway to the next F64 is `sum * 2^(zeros - 1075)`. Scaling it up by 2^20 first
@@ -40,17 +44,38 @@ pub fn last_amount_up_to(cell: Near) -> i128 {
   halfway = i128(sum) * (per_one << 20)
 
   // Shifting any further would leave the same 0 or -1.
-  (halfway - (cell & 1)) >> min(1095 - zeros, 100)
+  last = (halfway - (cell & 1)) >> min(1095 - zeros, 100)
+  proof shift_rounds_down(halfway - (cell & 1), 1095 - zeros)
+  proof without_zeros(last, cell, sum, zeros)
+  proof without_zeros(last + 1, cell, sum, zeros)
+  last
 }
 
 // The cell of the F64 that typing an amount gives.
 pub fn nearest(amount: Amount) -> Near {
+  claim never panics
+  claim terminates
   claim rounds_to(amount, result)
 
-  // This guess is rounded twice, so it may be an F64 or two out.
-  guess = grid.cell_of(F64(amount) / per_one) else panic("an Amount is finite")
-  var cell = Near.of(guess) else panic("an Amount is under 2^71")
-  while last_amount_up_to(cell) < amount { cell += 1 }
-  while last_amount_up_to(cell - 1) >= amount { cell -= 1 }
+  // This guess is rounded up to three times, so it may be a few F64s out. The amount is converted
+  // in two parts because the prover knows nothing about an i128's F64.
+  (high, low) = (Int(amount / (1 << 40)), Int(amount % (1 << 40)))
+  guess = (F64(high) * F64(1 << 40) + F64(low)) / per_one
+  proof small_floats_are_near(guess)
+  proof furthest_is_beyond(amount)
+  var cell: Near = grid.cell_of(guess) else panic("an Amount is finite")
+  while last_amount_up_to(cell) < amount {
+    decreases furthest - cell
+
+    cell += 1
+  }
+
+  while last_amount_up_to(cell - 1) >= amount {
+    invariant rounds_to_at_most(amount, cell)
+    decreases furthest + cell
+
+    cell -= 1
+  }
+
   cell
 }

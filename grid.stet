@@ -90,6 +90,8 @@ pub fn sum_with_next(cell: Cell) -> (Int, Int) {
   claim result.1 == max((if cell < 0 { -cell - 1 } else { cell }) / (1 << 52) - 1, 0)
 
   nearer_zero = if cell < 0 { -cell - 1 } else { cell }
+  proof next_number(nearer_zero)
+  proof next_number(nearer_zero + 1)
   spare = zeros_of(nearer_zero)
   sum = 2 * without_zeros(nearer_zero, spare) + 1
   (if cell < 0 { -sum } else { sum }, spare)

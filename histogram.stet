@@ -101,6 +101,10 @@ spec fn is_out_of_range(scale: Scale?, value: F64) -> Bool {
   scale is some(known) and grid.cell_of(value) is some(cell) and not known.has_in_range(cell)
 }
 
+spec fn is_accepted(scale: Scale?, value: F64) -> Bool {
+  value.is_finite() and not is_out_of_range(scale, value)
+}
+
 // How many values are in the bin that has this number.
 spec fn Histogram.true_count(self, bin: Int) -> Int {
   ends.count_in(@positions(), @tally.level, bin)
@@ -124,12 +128,18 @@ spec fn Histogram.starts_at(self, bin_at: Int, edge: F64) -> Bool {
   }
 }
 
+// Whether a bin has edges to show. With a step, one that's far out of range doesn't.
+spec fn Histogram.can_show(self, bin_at: Int) -> Bool {
+  @scale() is none or readings.has_bin(bin_at, @tally.level)
+}
+
 // The bins of the cells `from..to` that hold a value, found by looking at every one of them.
 spec fn Histogram.occupied_between(self, from: Int, to: Int) -> [Bin] {
   decreases to - from
 
   if to <= from { return [] }
   cell = Cell.of(to - 1) else return []
+  proof occupied_can_show(self, cell)
   @occupied_between(from, to - 1) + if @tally.count_in(cell) > 0 { [@bin_of(cell)] } else { [] }
 }
 
@@ -171,6 +181,7 @@ pub fn Histogram.with_step(step: Step, max_bins: BinCount = 64, max_strays: Size
   claim result.step() == step and result.width() == step
 
   scale = Scale.new(readings.millionths_of(step) else panic("every Step is a count of millionths"))
+  proof readings.typed_is_unique(step, scale.multiple(1), 2 * scale.millionths)
   budget = Budget { max_bins, max_strays }
   proof ends.empty_list_fits(0, budget)
   Histogram {
@@ -186,6 +197,11 @@ pub fn Histogram.with_step(step: Step, max_bins: BinCount = 64, max_strays: Size
 pub fn Histogram.step(self) -> F64? {
   claim never panics
   claim terminates
+  claim if @scale() is some(scale) {
+    result is some(step) and is_typed(step, 2 * scale.millionths)
+  } else {
+    result is none
+  }
 
   (try @stepped).scale.multiple(1)
 }
@@ -193,7 +209,7 @@ pub fn Histogram.step(self) -> F64? {
 // Accepts any finite value, or with a step any that's within 10^15 steps of zero. A call that fails
 // changes nothing.
 pub fn Histogram.add(edit self, value: F64) fails Problem {
-  spec is_valid = value.is_finite() and not is_out_of_range((old self).scale(), value)
+  spec is_valid = is_accepted((old self).scale(), value)
 
   claim never panics
   claim terminates
@@ -262,6 +278,10 @@ fn Histogram.has_settings_of(self, other: Histogram) -> Bool {
       and grid.width_at(@start_level) == grid.width_at(other.start_level)
       and @step() == other.step())
 
+  proof if @scale() is some(ours) and other.scale() is some(theirs) {
+    readings.step_decides(ours, theirs)
+  }
+
   @ends.budget == other.ends.budget
     and @start_level == other.start_level
     and @stepped?.scale == other.stepped?.scale
@@ -278,6 +298,7 @@ pub fn Histogram.width(self) -> F64 {
     units(result) == 1 << @tally.level
   }
 
+  proof level_is_in_range(self)
   if @stepped is some(stepped) { return stepped.scale.multiple(1 << @tally.level) }
   grid.width_at(@tally.level)
 }
@@ -309,6 +330,7 @@ pub fn Histogram.bins(self) -> List<Bin> {
   }
 
   window = @ends.window_at(@tally.level) else return []
+  proof window_can_show(self, window)
   var bins = List<Bin>()
   for cell in window.first..window.last + 1 {
     invariant bins.size
@@ -335,8 +357,10 @@ pub fn Histogram.bins(self) -> List<Bin> {
 }
 
 fn Histogram.bin_of(self, cell: Cell) -> Bin {
+  proved require @can_show(cell)
   claim @shows(result, number(cell))
 
+  proof grid.small_number(cell)
   count = @tally.count_in(cell)
   if @stepped is some(stepped) {
     return Bin {
@@ -383,17 +407,23 @@ pub fn Histogram.strays(self) -> List<F64> {
   }
 
   window = @ends.window_at(@tally.level) else return []
+  proof window_can_show(self, window)
   cells = if @stepped is some(stepped) {
     between_edges = Window {
       first: stepped.scale.start_of(window.first, @tally.level),
       last: stepped.scale.start_of(window.last + 1, @tally.level) - 1,
     }
 
+    proof edges_leave_out_the_same(self, window, between_edges)
     stepped.unrounded.outside(between_edges, 0)
   } else {
     @ends.outside(window, @tally.level)
   }
 
+  spec left_out =
+    @values().filter(value => not window.has(position_on(@scale(), value), @tally.level))
+  prove is_permutation(cells, left_out)
+  proof permutation_map(cells, left_out, value_of)
   proof grid.values_keep_order(cells)
   cells.map(value_of)
 }
@@ -419,6 +449,7 @@ fn Histogram.occupied_bins(self) -> List<Bin> {
 
   window = @ends.window_at(@tally.level) else return []
   cells = @tally.occupied().filter(cell => window.first <= cell <= window.last)
+  proof window_can_show(self, window)
   proof occupied_are_listed(self, cells, window.first, window.last + 1)
   proof occupied_ascend(self, cells)
   cells.map(cell => @bin_of(cell))

@@ -5,9 +5,9 @@ part of histogram
 // A histogram's values fit at no narrower width that it could have had.
 internal proof fn no_narrower_width_fits(shown: Histogram, level: Level) {
   require shown.start_level <= level < shown.tally.level
-  claim not fits(shown.values(), level, shown.ends.budget)
+  claim not fits(shown.positions(), level, shown.ends.budget)
 
-  ends.wider_bins_fit(shown.values(), level, shown.tally.level - 1, shown.ends.budget)
+  ends.wider_bins_fit(shown.positions(), level, shown.tally.level - 1, shown.ends.budget)
 }
 
 // The budgets limit what a histogram stores, however many values it has accepted.
@@ -16,12 +16,48 @@ internal proof fn storage_is_bounded(shown: Histogram) {
 
   claim shown.tally.stored() <= budget.max_bins + budget.max_strays
   claim shown.ends.stored() <= 2 * (budget.max_strays + 1)
+  claim if shown.stepped is some(stepped) {
+    stepped.unrounded.stored() <= 2 * (budget.max_strays + 1)
+  }
 
   if shown.ends.window_at(shown.tally.level) is some(window) {
     grid.same_order(window.first, window.last)
     tally.entries_are_few(shown.tally, number(window.first), number(window.last) + 1)
   } else {
     tally.entries_are_few(shown.tally, 0, 0)
+  }
+}
+
+// Whether a bin is labeled with the `size` readings from `lowest` on, and those are the only
+// readings between its edges, all as they're shown.
+spec fn Histogram.covers(self, bin: Bin, lowest: Int, size: Int) -> Bool {
+  @scale() is some(scale)
+    and @readings_in(bin) is some(label)
+    and is_typed(label.lowest, 2 * lowest * scale.millionths)
+    and is_typed(label.highest, 2 * (lowest + size - 1) * scale.millionths)
+    and every reading: readings.Steps {
+      (bin.low <= scale.multiple(reading) < bin.high) == (lowest <= reading < lowest + size)
+    }
+}
+
+// With a step there are no false peaks. Every bin covers as many readings as the width has steps,
+// starting from a multiple of that number.
+internal proof fn bins_cover_equally_many(shown: Histogram) {
+  spec size = 1 << shown.tally.level
+
+  require shown.step() is not none
+
+  claim if shown.ends.window_at(shown.tally.level) is some(window) and shown.bins() returns bins {
+    every at, bin in bins { shown.covers(bin, (number(window.first) + at) * size, size) }
+  }
+
+  if shown.ends.window_at(shown.tally.level) is some(window) and shown.bins() returns bins {
+    window_can_show(shown, window)
+    grid.small_number(window.first)
+    grid.small_number(window.last)
+    prove every at, bin in bins { shown.covers(bin, (number(window.first) + at) * size, size) } by {
+      shown_bin_covers(shown, bin, number(window.first) + at)
+    }
   }
 }
 
@@ -51,44 +87,61 @@ internal proof fn same_values_show_alike(a: Histogram, b: Histogram) {
 }
 
 // The same rule, by the calls that a user makes. Two histograms that were made with the same
-// arguments do merge, and then show what a third would if it were given all of their values.
+// arguments do merge, and then show what a third would if it were given all of their values. If
+// there's a step, it takes the place of the start width.
 internal fn merging_is_adding(
   max_bins: BinCount,
   max_strays: Size,
   start_width: Width,
+  step: Step?,
   first: [F64],
   second: [F64],
   all: [F64],
 ) -> (Histogram, Histogram) fails Problem {
   proved require is_permutation(all, first + second)
-  claim if (first + second + all).all(value => value.is_finite()) {
+  claim if (first + second + all).all(value => is_accepted(scale_for(step), value)) {
     succeeds and show_alike(result.0, result.1)
   }
 
-  var merged = filled(max_bins, max_strays, start_width, first)
-  merged.merge(filled(max_bins, max_strays, start_width, second))
-  whole = filled(max_bins, max_strays, start_width, all)
+  var merged = filled(max_bins, max_strays, start_width, step, first)
+  merged.merge(filled(max_bins, max_strays, start_width, step, second))
+  whole = filled(max_bins, max_strays, start_width, step, all)
   proof same_values_show_alike(merged, whole)
   (merged, whole)
 }
 
-fn filled(max_bins: BinCount, max_strays: Size, start_width: Width, values: [F64]) -> Histogram
-    fails Problem {
-  claim succeeds == values.all(value => value.is_finite())
+fn filled(
+  max_bins: BinCount,
+  max_strays: Size,
+  start_width: Width,
+  step: Step?,
+  values: [F64],
+) -> Histogram fails Problem {
+  claim succeeds == values.all(value => is_accepted(scale_for(step), value))
   claim if succeeds {
     result.values() == values.map(cell_or_zero)
       and result.ends.budget == Budget { max_bins, max_strays }
-      and result.start_level == grid.level_of(start_width)
+      and result.scale() == scale_for(step)
+      and (step is not none or result.start_level == grid.level_of(start_width))
   }
 
-  var histogram = Histogram.new(max_bins, max_strays, start_width)
+  var histogram = if step is some(given) {
+    Histogram.with_step(given, max_bins, max_strays)
+  } else {
+    Histogram.new(max_bins, max_strays, start_width)
+  }
+
+  spec empty = histogram
   for at, value in values {
     invariant histogram.values() == values[..at].map(cell_or_zero)
+    invariant histogram.has_settings_of(empty) and histogram.scale() == scale_for(step)
 
     histogram.add(value)
   }
 
   histogram
 }
+
+spec fn scale_for(step: Step?) -> Scale? { Scale.new(try readings.millionths_of(try step)) }
 
 spec fn cell_or_zero(value: F64) -> Cell { grid.cell_of(value) else 0 }

@@ -3,8 +3,10 @@
 // Reading k is k steps from zero. A value counts with the reading whose two edges it's between, and
 // those are compared as they're shown, so rounding an edge can't put a value on its wrong side.
 
-import ./decimals { Amount, Near, last_amount_up_to, nearest, rounds_to }
+import ./decimals { Amount, Near, last_amount_up_to, nearest, rounds_to, rounds_to_at_most }
 import ./grid { Cell, Level, value_of }
+
+part proofs/readings
 
 // How many steps from zero a value may be. Up to there, a step is wider than a few F64s.
 pub const most_steps = 1_000_000_000_000_000
@@ -19,6 +21,11 @@ pub type Steps = Int where -(1 << last_level) <= it <= 1 << last_level
 
 pub type Millionths = Int where 1 <= it <= 1_000_000_000_000
 
+// Whether the bin of 2^level readings that has this number is within those two.
+pub spec fn has_bin(bin: Int, level: Int) -> Bool {
+  0 <= level <= last_level and -(1 << (last_level - level)) <= bin < 1 << (last_level - level)
+}
+
 // Whether `shown` is the number that typing this many half-millionths gives, and isn't -0.0.
 pub spec fn is_typed(shown: F64, amount: Int) -> Bool {
   grid.cell_of(shown) is some(cell) and identical(shown, value_of(cell)) and rounds_to(amount, cell)
@@ -30,6 +37,20 @@ pub fn millionths_of(step: F64) -> Millionths? {
     is_typed(step, 2 * millionths)
   } else {
     every millionths: Millionths { not is_typed(step, 2 * millionths) }
+  }
+
+  prove every millionths: Millionths {
+    if is_typed(step, 2 * millionths) and grid.cell_of(step) is some(cell) {
+      Near.of(cell) is some(near)
+        and last_amount_up_to(near) == 2 * millionths
+        and nearest(2 * millionths) == cell
+    }
+  } by {
+    step_is_found(step, millionths)
+    if is_typed(step, 2 * millionths) and grid.cell_of(step) is some(cell) {
+      decimals.rounding_divides(2 * millionths, cell, nearest(2 * millionths))
+      decimals.rounding_divides(2 * millionths, nearest(2 * millionths), cell)
+    }
   }
 
   cell = try Near.of(try grid.cell_of(step))
@@ -52,13 +73,19 @@ pub fn Scale.new(millionths: Millionths) -> Scale {
 
 // Whether a value is no further from zero than the number that typing 10^15 steps gives.
 pub spec fn Scale.has_in_range(self, value: Cell) -> Bool {
-  not decimals.rounds_to_at_most(2 * most_steps * @millionths, value.abs() - 1)
+  not rounds_to_at_most(2 * most_steps * @millionths, value.abs() - 1)
 }
 
 // The reading that a value counts with, or none if it's out of range.
 pub fn Scale.reading_of(self, value: Cell) -> Reading? {
+  claim never panics
   claim (result is not none) == @has_in_range(value)
+  claim if result is some(reading) {
+    rounds_to_at_most((2 * reading - 1) * @millionths, value)
+      and not rounds_to_at_most((2 * reading + 1) * @millionths, value)
+  }
 
+  proof range_is_inside_edges(self, value)
   if value.abs() > @limit { return none }
   Int((last_amount_up_to(value) + @millionths).floor_div(2 * @millionths))
 }
@@ -66,15 +93,22 @@ pub fn Scale.reading_of(self, value: Cell) -> Reading? {
 // A whole number of steps, as it's shown for a reading or a width.
 pub fn Scale.multiple(self, steps: Steps) -> F64 {
   claim is_typed(result, 2 * steps * @millionths)
+  claim steps <= 0 or result > 0.0
 
+  proof decimals.rounding_divides(
+    2 * steps * @millionths,
+    nearest(i128(2 * steps) * @millionths),
+    0,
+  )
   value_of(nearest(i128(2 * steps) * @millionths))
 }
 
 // The low edge of a bin of 2^level readings, which is half a step below the lowest of them.
 pub fn Scale.start_of(self, bin: Int, level: Level) -> Near {
-  proved require level <= last_level, -(1 << last_level) <= bin * (1 << level) <= 1 << last_level
+  proved require has_bin(bin, level) or has_bin(bin - 1, level)
   claim rounds_to((2 * bin * (1 << level) - 1) * @millionths, result)
 
+  proof bin_starts_near(bin, level)
   lowest: Steps = bin * (1 << level)
   nearest(i128(2 * lowest - 1) * @millionths)
 }

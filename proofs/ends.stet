@@ -250,7 +250,14 @@ proof fn all_fit_at_last(values: [Cell], budget: Budget) {
     grid.two_bins_at_last(value)
   }
 
-  fits_from(values, grid.last_level, budget, Position { bin: -1 })
+  two_bins_fit(values, grid.last_level, budget)
+}
+
+pub proof fn two_bins_fit(values: [Cell], level: Int, budget: Budget) {
+  require every value in values { -1 <= bin_number(value, level) <= 0 }
+  claim fits(values, level, budget)
+
+  fits_from(values, level, budget, Position { bin: -1 })
 }
 
 // Every value up to a low stray is a stray too, so there are too few of them for any to be dropped.

@@ -201,3 +201,41 @@ pub proof fn edge_is_unique(a: F64, b: F64, exact: Int) {
   same_order(pack(a) - 1, pack(b))
   same_order(pack(b) - 1, pack(a))
 }
+
+pub proof fn negated(cell: Int) {
+  claim number(-cell) == -number(cell)
+
+  next_number(max(cell, -cell))
+}
+
+// Neighboring F64s differ by a unit, or by no more than a 2^52nd of either.
+pub proof fn gap_is_small(cell: Int) {
+  spec apart = number(cell + 1) - number(cell)
+
+  claim apart > 0
+  claim apart == 1 or apart * (1 << 52) <= max(number(cell), -number(cell + 1))
+
+  low = if cell >= 0 { cell } else { -cell - 1 }
+  next_number(low)
+  next_number(low + 1)
+  prove zeros(low) == 0 or digits(low) >= 1 << 52
+  prove zeros(low) == 0 or number(low) >= (1 << 52) * (1 << zeros(low))
+}
+
+// A small number is its own cell.
+pub proof fn small_number(cell: Int) {
+  claim if -(1 << 53) < cell < 1 << 53 { number(cell) == cell }
+}
+
+pub proof fn small_bins(cell: Int, level: Level, bin: Int) {
+  require -(1 << 53) < cell < 1 << 53
+  claim (bin_number(cell, level) >= bin) == (cell >= bin * (1 << level))
+
+  halved_reaches(number(cell), level, bin)
+}
+
+pub proof fn values_compare(a: Cell, b: Cell) {
+  claim (value_of(a) < value_of(b)) == (a < b) and (value_of(a) <= value_of(b)) == (a <= b)
+
+  float_order(value_of(a), value_of(b))
+}

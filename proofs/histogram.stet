@@ -1,12 +1,157 @@
 part of histogram
 
+// The bin of the grid that a value falls in.
+spec fn Histogram.bin_for(self, value: Cell) -> Int {
+  bin_number(position_on(@scale(), value), @tally.level)
+}
+
+spec fn Histogram.has_in_range(self, value: Cell) -> Bool {
+  if @scale() is some(scale) { scale.reading_of(value) is not none } else { true }
+}
+
+proof fn values_are_placed(shown: Histogram) {
+  claim shown.positions() == shown.values().map(value => position_on(shown.scale(), value))
+  claim every value in shown.values() { shown.has_in_range(value) }
+}
+
+proof fn values_are_counted(shown: Histogram, bin_at: Int) {
+  claim shown.true_count(bin_at) == shown.values().count(value => shown.bin_for(value) == bin_at)
+
+  values_are_placed(shown)
+}
+
+// With a step, the bins stop widening once two of them hold the whole range.
+proof fn level_is_in_range(shown: Histogram) {
+  claim shown.scale() is none or shown.tally.level <= readings.last_level
+
+  if shown.scale() is not none and shown.tally.level > readings.last_level {
+    prove every position in shown.positions() {
+      -1 <= bin_number(position, readings.last_level) <= 0
+    } by {
+      readings.reading_has_bin(position, readings.last_level)
+    }
+
+    ends.two_bins_fit(shown.positions(), readings.last_level, shown.ends.budget)
+    no_narrower_width_fits(shown, readings.last_level)
+  }
+}
+
+proof fn occupied_can_show(shown: Histogram, cell: Cell) {
+  claim if shown.true_count(number(cell)) > 0 { shown.can_show(cell) }
+
+  level_is_in_range(shown)
+  level = shown.tally.level
+  if shown.scale() is not none
+      and shown.positions().first_where(position => bin_number(position, level) == number(cell))
+        is some(position) {
+    readings.reading_has_bin(position, level)
+    grid.small_number(number(cell))
+    grid.same_order(number(cell), cell)
+  }
+}
+
+proof fn window_can_show(shown: Histogram, window: Window) {
+  require window.is_best(shown.positions(), shown.tally.level, shown.ends.budget)
+  claim shown.can_show(window.first) and shown.can_show(window.last)
+
+  occupied_can_show(shown, window.first)
+  occupied_can_show(shown, window.last)
+}
+
+// With a step, the F64s between the window's outer edges are those whose readings are in it.
+proof fn edges_leave_out_the_same(shown: Histogram, window: Window, between_edges: Window) {
+  spec level = shown.tally.level
+
+  require window.suits(shown.positions(), level, shown.ends.budget)
+  require window.is_best(shown.positions(), level, shown.ends.budget)
+  require shown.scale() is not none
+  require shown.starts_at(number(window.first), value_of(between_edges.first))
+  require Cell.of(between_edges.last + 1) is some(end)
+    and shown.starts_at(number(window.last) + 1, value_of(end))
+
+  claim between_edges.leaves_out_few(shown.values(), 0, shown.ends.budget)
+  claim shown.values().filter(value => not between_edges.has(value, 0))
+    == shown.values().filter(value => not window.has(position_on(shown.scale(), value), level))
+
+  values_are_placed(shown)
+  prove every value in shown.values() {
+    between_edges.has(value, 0) == window.has(position_on(shown.scale(), value), level)
+      and between_edges.has(value, 0) == (between_edges.first <= value <= between_edges.last)
+  } by {
+    edge_divides(shown, value_of(between_edges.first), number(window.first), value)
+    edge_divides(shown, value_of(between_edges.last + 1), number(window.last) + 1, value)
+    grid.values_compare(between_edges.first, value)
+    grid.values_compare(between_edges.last + 1, value)
+    grid.same_order(value, between_edges.first)
+    grid.same_order(between_edges.last, value)
+  }
+
+  prove ends.left_out(
+    shown.values(),
+    0,
+    number(between_edges.first),
+    number(between_edges.last) + 1,
+  ) == ends.left_out(shown.positions(), level, number(window.first), number(window.last) + 1)
+  values_are_counted(shown, number(window.first))
+  grid.same_order(window.first, window.last)
+  if shown.values().first_where(value => shown.bin_for(value) == number(window.first))
+      is some(value) {
+    prove between_edges.has(value, 0)
+  }
+}
+
+// Comparing a value with a bin's low edge says whether it's in a lower bin of the grid.
+proof fn edge_divides(shown: Histogram, edge: F64, bin_at: Int, value: Cell) {
+  require shown.starts_at(bin_at, edge), shown.has_in_range(value)
+  claim (value_of(value) < edge) == (shown.bin_for(value) < bin_at)
+  claim (edge <= value_of(value)) == (shown.bin_for(value) >= bin_at)
+
+  level = shown.tally.level
+  if shown.scale() is some(scale) {
+    if grid.cell_of(edge) is some(cell) {
+      readings.edge_divides(scale, cell, bin_at * (1 << level), value)
+      grid.small_bins(position_on(scale, value), level, bin_at)
+      grid.values_compare(cell, value)
+      grid.values_compare(value, cell)
+    }
+  } else {
+    grid.edge_divides(edge, bin_at, level, value)
+  }
+}
+
+proof fn edge_is_unique(shown: Histogram, a: F64, b: F64, bin_at: Int) {
+  require shown.starts_at(bin_at, a), shown.starts_at(bin_at, b)
+  claim identical(a, b)
+
+  start = bin_at * (1 << shown.tally.level)
+  if shown.scale() is some(scale) {
+    readings.typed_is_unique(a, b, (2 * start - 1) * scale.millionths)
+  } else {
+    grid.edge_is_unique(a, b, start)
+  }
+}
+
+proof fn shown_bin_covers(shown: Histogram, bin: Bin, bin_at: Int) {
+  spec size = 1 << shown.tally.level
+
+  require shown.scale() is not none, shown.can_show(bin_at), shown.shows(bin, bin_at)
+
+  claim shown.covers(bin, bin_at * size, size)
+
+  if shown.scale() is some(scale) {
+    readings.bin_starts_near(bin_at, shown.tally.level)
+    readings.bin_starts_near(bin_at + 1, shown.tally.level)
+    readings.edges_enclose(scale, bin.low, bin.high, bin_at * size, (bin_at + 1) * size)
+  }
+}
+
 // No value is in a bin whose number is between those of two consecutive cells.
 proof fn empty_between(shown: Histogram, cell: Cell) {
   claim every position: ends.Position {
     if number(cell - 1) < position.bin < number(cell) { shown.true_count(position.bin) == 0 }
   }
 
-  prove every value in shown.values() {
+  prove every value in shown.positions() {
     not number(cell - 1) < bin_number(value, shown.tally.level) < number(cell)
   } by {
     grid.same_order(cell - 1, grid.widen(value, shown.tally.level))
@@ -17,7 +162,7 @@ proof fn empty_between(shown: Histogram, cell: Cell) {
 proof fn counts_add_up(shown: Histogram, bins: [Bin], first: Int) {
   require every at, bin in bins { bin.count == shown.true_count(first + at) }
   claim bins.sum(bin => bin.count)
-      + ends.left_out(shown.values(), shown.tally.level, first, first + bins.size)
+      + ends.left_out(shown.positions(), shown.tally.level, first, first + bins.size)
     == shown.count
 
   if bins.size > 0 { counts_add_up(shown, bins[..bins.size - 1], first) }
@@ -25,13 +170,13 @@ proof fn counts_add_up(shown: Histogram, bins: [Bin], first: Int) {
 
 // Comparing a value with a bin's edges says whether it's in that bin of the grid.
 proof fn edges_decide(shown: Histogram, bin: Bin, bin_at: Int, value: Cell) {
-  require shown.shows(bin, bin_at)
-  claim (bin.low <= value_of(value) < bin.high) == (bin_number(value, shown.tally.level) == bin_at)
+  require shown.shows(bin, bin_at), shown.has_in_range(value)
+  claim (bin.low <= value_of(value) < bin.high) == (shown.bin_for(value) == bin_at)
   claim (value_of(value) < bin.low or value_of(value) >= bin.high)
-    == (bin_number(value, shown.tally.level) != bin_at)
+    == (shown.bin_for(value) != bin_at)
 
-  grid.edge_divides(bin.low, bin_at, shown.tally.level, value)
-  grid.edge_divides(bin.high, bin_at + 1, shown.tally.level, value)
+  edge_divides(shown, bin.low, bin_at, value)
+  edge_divides(shown, bin.high, bin_at + 1, value)
 }
 
 proof fn edges_hold_the_counts(shown: Histogram, bins: [Bin], first: Int) {
@@ -43,9 +188,9 @@ proof fn edges_hold_the_counts(shown: Histogram, bins: [Bin], first: Int) {
   prove every at, bin in bins {
     bin.count == shown.values().count(value => bin.low <= value_of(value) < bin.high)
   } by {
+    values_are_counted(shown, first + at)
     prove every value in shown.values() {
-      (bin.low <= value_of(value) < bin.high)
-        == (bin_number(value, shown.tally.level) == first + at)
+      (bin.low <= value_of(value) < bin.high) == (shown.bin_for(value) == first + at)
     } by {
       edges_decide(shown, bin, first + at, value)
     }
@@ -56,16 +201,16 @@ proof fn edges_leave_out_strays(shown: Histogram, bins: [Bin], window: Window) {
   require bins.size == number(window.last) - number(window.first) + 1
   require every at, bin in bins { shown.shows(bin, number(window.first) + at) }
   claim every bin in bins {
-    every value: Cell {
-      window.has(value, shown.tally.level)
+    every value in shown.values() {
+      window.has(position_on(shown.scale(), value), shown.tally.level)
         or value_of(value) < bin.low
         or value_of(value) >= bin.high
     }
   }
 
   prove every at, bin in bins {
-    every value: Cell {
-      window.has(value, shown.tally.level)
+    every value in shown.values() {
+      window.has(position_on(shown.scale(), value), shown.tally.level)
         or value_of(value) < bin.low
         or value_of(value) >= bin.high
     }
@@ -79,10 +224,10 @@ proof fn starts_lower(shown: Histogram, bin: Bin, bin_at: Int, later: Bin, later
   require shown.shows(bin, bin_at), shown.shows(later, later_at), bin_at < later_at
   claim bin.count <= 0 or bin.low < later.low
 
-  level = shown.tally.level
-  if shown.values().first_where(value => bin_number(value, level) == bin_at) is some(value) {
-    grid.edge_divides(bin.low, bin_at, level, value)
-    grid.edge_divides(later.low, later_at, level, value)
+  values_are_counted(shown, bin_at)
+  if shown.values().first_where(value => shown.bin_for(value) == bin_at) is some(value) {
+    edge_divides(shown, bin.low, bin_at, value)
+    edge_divides(shown, later.low, later_at, value)
   }
 }
 
@@ -104,6 +249,7 @@ proof fn occupied_are_listed(shown: Histogram, cells: [Cell], from: Cell, to: In
     every i in 0..j { cells[i] < cells[j] }
   }
 
+  require every cell in cells { shown.can_show(cell) }
   require every cell in cells { from <= cell < to and shown.tally.count_in(cell) > 0 }
   require every cell: Cell {
     if from <= cell < to and shown.tally.count_in(cell) > 0 { cells.has(cell) }
@@ -123,6 +269,7 @@ proof fn occupied_ascend(shown: Histogram, cells: [Cell]) {
     every i in 0..j { cells[i] < cells[j] }
   }
 
+  require every cell in cells { shown.can_show(cell) }
   claim bins_ascend(cells.map(cell => shown.bin_of(cell)))
 
   bins = cells.map(cell => shown.bin_of(cell))
@@ -134,12 +281,23 @@ proof fn occupied_ascend(shown: Histogram, cells: [Cell]) {
   }
 }
 
+proof fn same_positions(a: Histogram, b: Histogram) {
+  require a.has_settings_of(b), is_permutation(a.values(), b.values())
+  claim a.scale() == b.scale() and is_permutation(a.positions(), b.positions())
+
+  values_are_placed(a)
+  values_are_placed(b)
+  prove a.scale() == b.scale()
+  permutation_map(a.values(), b.values(), value => position_on(a.scale(), value))
+}
+
 proof fn same_level(a: Histogram, b: Histogram) {
   require a.has_settings_of(b), is_permutation(a.values(), b.values())
   claim a.tally.level == b.tally.level
 
-  ends.reordered_fit(a.values(), b.values(), a.tally.level, a.ends.budget)
-  ends.reordered_fit(b.values(), a.values(), b.tally.level, a.ends.budget)
+  same_positions(a, b)
+  ends.reordered_fit(a.positions(), b.positions(), a.tally.level, a.ends.budget)
+  ends.reordered_fit(b.positions(), a.positions(), b.tally.level, a.ends.budget)
   if a.tally.level < b.tally.level { no_narrower_width_fits(b, a.tally.level) }
   if b.tally.level < a.tally.level { no_narrower_width_fits(a, b.tally.level) }
 }
@@ -149,10 +307,11 @@ proof fn same_window(a: Histogram, b: Histogram) {
   claim a.tally.level == b.tally.level and a.count == b.count
   claim a.ends.window_at(a.tally.level) == b.ends.window_at(b.tally.level)
 
+  same_positions(a, b)
   same_level(a, b)
   level = a.tally.level
   if a.ends.window_at(level) is some(ours) and b.ends.window_at(level) is some(theirs) {
-    ends.best_is_unique(a.values(), b.values(), level, a.ends.budget, ours, theirs)
+    ends.best_is_unique(a.positions(), b.positions(), level, a.ends.budget, ours, theirs)
   }
 }
 
@@ -163,6 +322,13 @@ proof fn same_strays(a: Histogram, b: Histogram) {
   same_window(a, b)
   level = a.tally.level
   if a.ends.window_at(level) is some(window) {
+    same_positions(a, b)
+    ours = a.values().filter(value => not window.has(position_on(a.scale(), value), level))
+    theirs = b.values().filter(value => not window.has(position_on(a.scale(), value), level))
+    prove is_permutation(ours, theirs)
+    permutation_map(ours, theirs, value_of)
+    prove is_permutation(a.strays(), ours.map(value_of))
+    prove is_permutation(b.strays(), theirs.map(value_of))
     permutation_sorted(a.strays(), b.strays(), (x, y) => x < y)
   }
 }
@@ -171,29 +337,43 @@ proof fn same_bins(a: Histogram, b: Histogram) {
   require a.has_settings_of(b), is_permutation(a.values(), b.values())
   claim if a.bins() returns ours and b.bins() returns theirs { identical(ours, theirs) }
 
+  same_positions(a, b)
   same_window(a, b)
   level = a.tally.level
   if a.bins() returns ours and b.bins() returns theirs and a.ends.window_at(level) is some(window) {
     prove every at in 0..ours.size { identical(ours[at], theirs[at]) } by {
       bin_at = number(window.first) + at
-      grid.edge_is_unique(ours[at].low, theirs[at].low, bin_at * (1 << level))
-      grid.edge_is_unique(ours[at].high, theirs[at].high, (bin_at + 1) * (1 << level))
+      edge_is_unique(a, ours[at].low, theirs[at].low, bin_at)
+      edge_is_unique(a, ours[at].high, theirs[at].high, bin_at + 1)
     }
   }
 }
 
 proof fn same_occupied_between(a: Histogram, b: Histogram, from: Int, to: Int) {
-  require a.tally.level == b.tally.level, is_permutation(a.values(), b.values())
+  require a.scale() == b.scale(), a.tally.level == b.tally.level
+  require is_permutation(a.positions(), b.positions())
   decreases to - from
   claim identical(a.occupied_between(from, to), b.occupied_between(from, to))
 
-  if from < to { same_occupied_between(a, b, from, to - 1) }
+  if from < to {
+    same_occupied_between(a, b, from, to - 1)
+    if Cell.of(to - 1) is some(cell) {
+      prove a.tally.count_in(cell) == b.tally.count_in(cell)
+      if a.tally.count_in(cell) > 0 {
+        occupied_can_show(a, cell)
+        edge_is_unique(a, a.bin_of(cell).low, b.bin_of(cell).low, number(cell))
+        edge_is_unique(a, a.bin_of(cell).high, b.bin_of(cell).high, number(cell) + 1)
+        prove identical(a.bin_of(cell), b.bin_of(cell))
+      }
+    }
+  }
 }
 
 proof fn same_occupied(a: Histogram, b: Histogram) {
   require a.has_settings_of(b), is_permutation(a.values(), b.values())
   claim identical(a.occupied(), b.occupied())
 
+  same_positions(a, b)
   same_window(a, b)
   if a.ends.window_at(a.tally.level) is some(window) {
     same_occupied_between(a, b, window.first, window.last + 1)
