@@ -23,7 +23,7 @@ pub type Near = Int where -furthest <= it <= furthest
 // halfway to the next F64, and a tie goes to the one whose last digit is even.
 pub spec fn rounds_to_at_most(amount: Int, cell: Int) -> Bool {
   twice_exact = 2 * amount * (1 << 1074)
-  twice_halfway = (number(cell) + number(cell + 1)) * per_one
+  twice_halfway = (number(cell) + number(cell + 1)) * 2_000_000
   twice_exact < twice_halfway or (twice_exact == twice_halfway and cell % 2 == 0)
 }
 

@@ -380,6 +380,7 @@ fn Histogram.bin_of(self, cell: Cell) -> Bin {
 pub fn Histogram.readings_in(self, bin: Bin) -> Readings? {
   claim never panics
   claim terminates
+  claim if @step() is none { result is none }
 
   scale = (try @stepped).scale
   (lowest, highest) = try scale.between(bin.low, bin.high)

@@ -71,9 +71,10 @@ pub fn Scale.new(millionths: Millionths) -> Scale {
   Scale { millionths, limit: nearest(i128(2 * most_steps) * millionths) }
 }
 
-// Whether a value is no further from zero than the number that typing 10^15 steps gives.
+// Whether a value is no further from zero than the number that typing 10^15 steps gives. That
+// limit is written out, so that a slip in `most_steps` can't pass.
 pub spec fn Scale.has_in_range(self, value: Cell) -> Bool {
-  not rounds_to_at_most(2 * most_steps * @millionths, value.abs() - 1)
+  not rounds_to_at_most(2 * 1_000_000_000_000_000 * @millionths, value.abs() - 1)
 }
 
 // The reading that a value counts with, or none if it's out of range.
