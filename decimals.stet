@@ -3,7 +3,7 @@
 // Typing a decimal gives the nearest F64. Arithmetic on floats would round more than once and miss
 // it, as 181.5 * 0.1 does, so this module decides everything with integers.
 
-import ./grid { Cell, number, value_of }
+import ./grid { number }
 
 part proofs/decimals
 
@@ -15,7 +15,7 @@ pub const per_one = 2_000_000
 pub type Amount = i128 where -(1 << 91) <= it <= 1 << 91
 
 // The cell of 2^71, which is beyond every Amount.
-pub const furthest = (1023 + 71) << 52
+const furthest = (1023 + 71) << 52
 
 pub type Near = Int where -furthest <= it <= furthest
 
@@ -62,7 +62,6 @@ pub fn nearest(amount: Amount) -> Near {
   (high, low) = (Int(amount / (1 << 40)), Int(amount % (1 << 40)))
   guess = (F64(high) * F64(1 << 40) + F64(low)) / per_one
   proof small_floats_are_near(guess)
-  proof furthest_is_beyond(amount)
   var cell: Near = grid.cell_of(guess) else panic("an Amount is finite")
   while last_amount_up_to(cell) < amount {
     decreases furthest - cell

@@ -1,3 +1,5 @@
+import ./grid { value_of }
+
 fn shown(amount: Amount) -> F64 { value_of(nearest(amount)) }
 
 // Writes the decimal out, and has Stet's own reader of numbers round it.

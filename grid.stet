@@ -91,7 +91,6 @@ pub fn sum_with_next(cell: Cell) -> (Int, Int) {
 
   nearer_zero = if cell < 0 { -cell - 1 } else { cell }
   proof next_number(nearer_zero)
-  proof next_number(nearer_zero + 1)
   spare = zeros_of(nearer_zero)
   sum = 2 * without_zeros(nearer_zero, spare) + 1
   (if cell < 0 { -sum } else { sum }, spare)

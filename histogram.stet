@@ -393,6 +393,11 @@ pub fn Histogram.strays(self) -> List<F64> {
   claim terminates
   claim result.size <= @ends.budget.max_strays
   claim if @ends.window_at(@tally.level) is some(shown) {
+    result.size
+      == ends.left_out(@positions(), @tally.level, number(shown.first), number(shown.last) + 1)
+  }
+
+  claim if @ends.window_at(@tally.level) is some(shown) {
     is_permutation(
       result,
       @values()
@@ -424,7 +429,8 @@ pub fn Histogram.strays(self) -> List<F64> {
   spec left_out =
     @values().filter(value => not window.has(position_on(@scale(), value), @tally.level))
   prove is_permutation(cells, left_out)
-  proof permutation_map(cells, left_out, value_of)
+
+  // The cells ascend, so their values do.
   proof grid.values_keep_order(cells)
   cells.map(value_of)
 }

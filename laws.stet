@@ -54,7 +54,6 @@ internal proof fn bins_cover_equally_many(shown: Histogram) {
   if shown.ends.window_at(shown.tally.level) is some(window) and shown.bins() returns bins {
     window_can_show(shown, window)
     grid.small_number(window.first)
-    grid.small_number(window.last)
     prove every at, bin in bins { shown.covers(bin, (number(window.first) + at) * size, size) } by {
       shown_bin_covers(shown, bin, number(window.first) + at)
     }
@@ -132,8 +131,7 @@ fn filled(
   }
 
   spec empty = histogram
-  for at, value in values {
-    invariant histogram.values() == values[..at].map(cell_or_zero)
+  for value in values {
     invariant histogram.has_settings_of(empty) and histogram.scale() == scale_for(step)
 
     histogram.add(value)

@@ -3,7 +3,7 @@
 // Reading k is k steps from zero. A value counts with the reading whose two edges it's between, and
 // those are compared as they're shown, so rounding an edge can't put a value on its wrong side.
 
-import ./decimals { Amount, Near, last_amount_up_to, nearest, rounds_to, rounds_to_at_most }
+import ./decimals { Near, last_amount_up_to, nearest, rounds_to, rounds_to_at_most }
 import ./grid { Cell, Level, value_of }
 
 part proofs/readings
@@ -39,20 +39,7 @@ pub fn millionths_of(step: F64) -> Millionths? {
     every millionths: Millionths { not is_typed(step, 2 * millionths) }
   }
 
-  prove every millionths: Millionths {
-    if is_typed(step, 2 * millionths) and grid.cell_of(step) is some(cell) {
-      Near.of(cell) is some(near)
-        and last_amount_up_to(near) == 2 * millionths
-        and nearest(2 * millionths) == cell
-    }
-  } by {
-    step_is_found(step, millionths)
-    if is_typed(step, 2 * millionths) and grid.cell_of(step) is some(cell) {
-      decimals.rounding_divides(2 * millionths, cell, nearest(2 * millionths))
-      decimals.rounding_divides(2 * millionths, nearest(2 * millionths), cell)
-    }
-  }
-
+  proof every_step_is_found(step)
   cell = try Near.of(try grid.cell_of(step))
   millionths = try Millionths.of(last_amount_up_to(cell) / 2)
   if nearest(2 * millionths) == cell { millionths } else { none }
@@ -96,12 +83,9 @@ pub fn Scale.multiple(self, steps: Steps) -> F64 {
   claim is_typed(result, 2 * steps * @millionths)
   claim steps <= 0 or result > 0.0
 
-  proof decimals.rounding_divides(
-    2 * steps * @millionths,
-    nearest(i128(2 * steps) * @millionths),
-    0,
-  )
-  value_of(nearest(i128(2 * steps) * @millionths))
+  cell = nearest(i128(2 * steps) * @millionths)
+  proof decimals.rounding_divides(2 * steps * @millionths, cell, 0)
+  value_of(cell)
 }
 
 // The low edge of a bin of 2^level readings, which is half a step below the lowest of them.

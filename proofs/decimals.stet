@@ -14,10 +14,7 @@ proof fn without_zeros(amount: Int, cell: Int, sum: Int, zeros: Int) {
 
   claim rounds_to_at_most(amount, cell) == (exact < halfway or (exact == halfway and cell % 2 == 0))
 
-  shift_of_sum(1095 - zeros, zeros)
   scaling_keeps_order(exact, halfway, 1 << zeros)
-  prove exact * (1 << zeros) == amount * (1 << 1095)
-  prove halfway * (1 << zeros) == (number(cell) + number(cell + 1)) * (per_one << 20)
 }
 
 proof fn shift_rounds_down(n: i128, shift: Int) {
@@ -38,7 +35,7 @@ pub proof fn rounding_divides(amount: Int, rounded: Int, cell: Int) {
   grid.same_order(rounded, cell + 1)
 }
 
-// An amount's F64 isn't shared with one that's further away than a 2^52nd of it and a little more.
+// Two amounts are typed as different F64s, unless the distance between them is tiny for their size.
 pub proof fn rounding_is_close(amount: Int, rounded: Int, distance: Int) {
   require rounds_to(amount, rounded), distance >= 1
   require -(3 << 50) * distance <= amount <= (3 << 50) * distance
@@ -54,19 +51,10 @@ pub proof fn rounding_is_symmetric(amount: Int, rounded: Int) {
   claim rounds_to(-amount, -rounded)
 
   grid.negated(rounded - 1)
-  grid.negated(rounded)
-  grid.negated(rounded + 1)
 }
 
 pub proof fn furthest_is_beyond(amount: Amount) {
   claim rounds_to_at_most(amount, furthest) and not rounds_to_at_most(amount, -furthest)
-
-  prove number(furthest) == 1 << 1145 by { unfold number(furthest) 1 }
-
-  grid.negated(furthest)
-  grid.negated(furthest - 1)
-  grid.same_order(furthest, furthest + 1)
-  grid.gap_is_small(furthest - 1)
 }
 
 proof fn small_floats_are_near(value: F64) {

@@ -202,11 +202,7 @@ pub proof fn edge_is_unique(a: F64, b: F64, exact: Int) {
   same_order(pack(b) - 1, pack(a))
 }
 
-pub proof fn negated(cell: Int) {
-  claim number(-cell) == -number(cell)
-
-  next_number(max(cell, -cell))
-}
+pub proof fn negated(cell: Int) { claim number(-cell) == -number(cell) }
 
 // Neighboring F64s differ by a unit, or by no more than a 2^52nd of either.
 pub proof fn gap_is_small(cell: Int) {
@@ -217,7 +213,6 @@ pub proof fn gap_is_small(cell: Int) {
 
   low = if cell >= 0 { cell } else { -cell - 1 }
   next_number(low)
-  next_number(low + 1)
   prove zeros(low) == 0 or digits(low) >= 1 << 52
   prove zeros(low) == 0 or number(low) >= (1 << 52) * (1 << zeros(low))
 }
@@ -236,6 +231,4 @@ pub proof fn small_bins(cell: Int, level: Level, bin: Int) {
 
 pub proof fn values_compare(a: Cell, b: Cell) {
   claim (value_of(a) < value_of(b)) == (a < b) and (value_of(a) <= value_of(b)) == (a <= b)
-
-  float_order(value_of(a), value_of(b))
 }

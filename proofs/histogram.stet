@@ -16,8 +16,6 @@ proof fn values_are_placed(shown: Histogram) {
 
 proof fn values_are_counted(shown: Histogram, bin_at: Int) {
   claim shown.true_count(bin_at) == shown.values().count(value => shown.bin_for(value) == bin_at)
-
-  values_are_placed(shown)
 }
 
 // With a step, the bins stop widening once two of them hold the whole range.
@@ -70,6 +68,12 @@ proof fn edges_leave_out_the_same(shown: Histogram, window: Window, between_edge
     and shown.starts_at(number(window.last) + 1, value_of(end))
 
   claim between_edges.leaves_out_few(shown.values(), 0, shown.ends.budget)
+  claim ends.left_out(
+    shown.values(),
+    0,
+    number(between_edges.first),
+    number(between_edges.last) + 1,
+  ) == ends.left_out(shown.positions(), level, number(window.first), number(window.last) + 1)
   claim shown.values().filter(value => not between_edges.has(value, 0))
     == shown.values().filter(value => not window.has(position_on(shown.scale(), value), level))
 
@@ -81,7 +85,6 @@ proof fn edges_leave_out_the_same(shown: Histogram, window: Window, between_edge
     edge_divides(shown, value_of(between_edges.first), number(window.first), value)
     edge_divides(shown, value_of(between_edges.last + 1), number(window.last) + 1, value)
     grid.values_compare(between_edges.first, value)
-    grid.values_compare(between_edges.last + 1, value)
     grid.same_order(value, between_edges.first)
     grid.same_order(between_edges.last, value)
   }
@@ -94,6 +97,8 @@ proof fn edges_leave_out_the_same(shown: Histogram, window: Window, between_edge
   ) == ends.left_out(shown.positions(), level, number(window.first), number(window.last) + 1)
   values_are_counted(shown, number(window.first))
   grid.same_order(window.first, window.last)
+
+  // The first bin holds a value, so there's an F64 between the edges.
   if shown.values().first_where(value => shown.bin_for(value) == number(window.first))
       is some(value) {
     prove between_edges.has(value, 0)
@@ -112,7 +117,6 @@ proof fn edge_divides(shown: Histogram, edge: F64, bin_at: Int, value: Cell) {
       readings.edge_divides(scale, cell, bin_at * (1 << level), value)
       grid.small_bins(position_on(scale, value), level, bin_at)
       grid.values_compare(cell, value)
-      grid.values_compare(value, cell)
     }
   } else {
     grid.edge_divides(edge, bin_at, level, value)
@@ -285,7 +289,6 @@ proof fn same_positions(a: Histogram, b: Histogram) {
   require a.has_settings_of(b), is_permutation(a.values(), b.values())
   claim a.scale() == b.scale() and is_permutation(a.positions(), b.positions())
 
-  values_are_placed(a)
   values_are_placed(b)
   prove a.scale() == b.scale()
   permutation_map(a.values(), b.values(), value => position_on(a.scale(), value))
@@ -315,6 +318,19 @@ proof fn same_window(a: Histogram, b: Histogram) {
   }
 }
 
+// What `strays` claims, in terms that two histograms can share.
+proof fn strays_are_outside(shown: Histogram, scale: Scale?, window: Window, level: Level) {
+  spec outside = shown.values().filter(value => not window.has(position_on(scale, value), level))
+
+  require shown.scale() == scale, shown.tally.level == level
+  require shown.ends.window_at(level) == window
+
+  claim is_permutation(shown.strays(), outside.map(value_of))
+
+  prove outside == shown.values()
+    .filter(value => not window.has(position_on(shown.scale(), value), shown.tally.level))
+}
+
 proof fn same_strays(a: Histogram, b: Histogram) {
   require a.has_settings_of(b), is_permutation(a.values(), b.values())
   claim identical(a.strays(), b.strays())
@@ -325,10 +341,9 @@ proof fn same_strays(a: Histogram, b: Histogram) {
     same_positions(a, b)
     ours = a.values().filter(value => not window.has(position_on(a.scale(), value), level))
     theirs = b.values().filter(value => not window.has(position_on(a.scale(), value), level))
-    prove is_permutation(ours, theirs)
     permutation_map(ours, theirs, value_of)
-    prove is_permutation(a.strays(), ours.map(value_of))
-    prove is_permutation(b.strays(), theirs.map(value_of))
+    strays_are_outside(a, a.scale(), window, level)
+    strays_are_outside(b, a.scale(), window, level)
     permutation_sorted(a.strays(), b.strays(), (x, y) => x < y)
   }
 }

@@ -10,10 +10,6 @@ pub proof fn edge_divides(scale: Scale, edge: Cell, reading: Int, value: Cell) {
     prove if reading <= own {
       (2 * reading - 1) * scale.millionths <= (2 * own - 1) * scale.millionths
     }
-
-    prove if reading > own {
-      (2 * reading - 1) * scale.millionths >= (2 * own + 1) * scale.millionths
-    }
   }
 }
 
@@ -63,14 +59,34 @@ proof fn step_is_found(step: F64, millionths: Millionths) {
   }
 }
 
+// Whether `millionths_of` works its way from this F64 to these millionths.
+spec fn leads_to(step: F64, millionths: Millionths) -> Bool {
+  grid.cell_of(step) is some(cell)
+    and Near.of(cell) is some(near)
+    and last_amount_up_to(near) == 2 * millionths
+    and nearest(2 * millionths) == cell
+}
+
+proof fn every_step_is_found(step: F64) {
+  claim every millionths: Millionths {
+    not is_typed(step, 2 * millionths) or leads_to(step, millionths)
+  }
+
+  prove every millionths: Millionths {
+    not is_typed(step, 2 * millionths) or leads_to(step, millionths)
+  } by {
+    step_is_found(step, millionths)
+    if is_typed(step, 2 * millionths) and grid.cell_of(step) is some(cell) {
+      decimals.rounding_divides(2 * millionths, cell, nearest(2 * millionths))
+    }
+  }
+}
+
 pub proof fn step_decides(a: Scale, b: Scale) {
   claim (a == b) == (a.multiple(1) == b.multiple(1))
 
-  (ours, theirs) = (nearest(2 * a.millionths), nearest(2 * b.millionths))
   step_is_found(a.multiple(1), a.millionths)
   step_is_found(b.multiple(1), b.millionths)
-  grid.values_compare(ours, theirs)
-  grid.values_compare(theirs, ours)
   decimals.rounding_divides(2 * most_steps * a.millionths, a.limit, b.limit)
   decimals.rounding_divides(2 * most_steps * b.millionths, b.limit, a.limit)
 }
@@ -78,17 +94,11 @@ pub proof fn step_decides(a: Scale, b: Scale) {
 pub proof fn bin_starts_near(bin: Int, level: Level) {
   require level <= last_level, -(1 << (last_level - level)) <= bin <= 1 << (last_level - level)
   claim -(1 << last_level) <= bin * (1 << level) <= 1 << last_level
-
-  shift_of_sum(last_level - level, level)
 }
 
 pub proof fn reading_has_bin(reading: Reading, level: Level) {
   require level <= last_level
   claim has_bin(grid.bin_number(reading, level), level)
-
-  shift_of_sum(last_level - level, level)
-  grid.small_bins(reading, level, 1 << (last_level - level))
-  grid.small_bins(reading, level, -(1 << (last_level - level)))
 }
 
 // Even once they're rounded, a reading is above the edge below it, and below the next edge.
@@ -100,7 +110,6 @@ pub proof fn reading_is_inside(scale: Scale, edge: F64, start: Steps, reading: S
 
   amount = (2 * start - 1) * scale.millionths
   if grid.cell_of(edge) is some(cell) {
-    prove -(3 << 50) * scale.millionths <= amount <= (3 << 50) * scale.millionths
     decimals.rounding_is_close(amount, cell, scale.millionths)
     decimals.rounding_divides(amount, cell, nearest(i128(2 * start - 1) * scale.millionths))
     decimals.rounding_divides(amount, nearest(i128(2 * start - 1) * scale.millionths), cell)
@@ -108,14 +117,9 @@ pub proof fn reading_is_inside(scale: Scale, edge: F64, start: Steps, reading: S
     decimals.rounding_divides(2 * reading * scale.millionths, shown, cell - 1)
     prove if start <= reading { amount + scale.millionths <= 2 * reading * scale.millionths }
     prove if reading < start { 2 * reading * scale.millionths <= amount - scale.millionths }
-    grid.values_compare(cell, shown)
-    grid.values_compare(shown, cell)
     decimals.furthest_is_beyond(i128(2 * start - 1) * scale.millionths)
-    decimals.rounding_divides(amount, cell, -decimals.furthest)
     last = last_amount_up_to(cell - 1)
     prove amount - scale.millionths <= last < amount
-    prove (start - 1) * (2 * scale.millionths) <= last < start * (2 * scale.millionths)
-    prove last.floor_div(2 * scale.millionths) == start - 1
   }
 }
 
@@ -130,8 +134,6 @@ pub proof fn edges_enclose(scale: Scale, low: F64, high: F64, start: Steps, end:
     (low <= scale.multiple(reading) < high) == (start <= reading < end)
   }
 
-  reading_is_inside(scale, low, start, start)
-  reading_is_inside(scale, high, end, end)
   prove every reading: Steps {
     (low <= scale.multiple(reading) < high) == (start <= reading < end)
   } by {
