@@ -40,5 +40,5 @@ They all hold with a step, and all but 9 and 10 hold without one.
 - The readings are the step's whole multiples. Each bin covers 1, 2, 4 or more of them, its lowest is a multiple of the width, and its edges are halfway to the readings outside it.
 - Each edge, width and reading is the F64 that typing its exact decimal gives, so `high - low` may differ slightly from the width.
 - Values needn't be readings, and strays aren't rounded.
-- A bin's label is the lowest and highest reading that it covers, whether or not any value was there. Without a step there are no labels.
+- A bin's label is the lowest and highest reading that it covers, whether or not any value was there, and even if that reading is beyond the range that's accepted. Without a step there are no labels.
 - A value more than 10^15 steps from zero is refused as out of range. A value that isn't finite is refused before that, and a full count after it.

@@ -22,52 +22,86 @@ fn main() {
 strays: [9000]
 ```
 
+If your instrument reads in steps, such as tenths of a degree or cents, give the step. Every bin then covers the same number of readings, so the picture has no false peaks.
+
+```stet
+import local/histogram { Histogram }
+
+fn main() {
+  var degrees = Histogram.with_step(0.1, max_bins: 4, max_strays: 1)
+  for value in [18.0, 18.1, 18.299999, 18.3, 18.4, 18.7, 99.99] { degrees.add(value) }
+
+  for bin in degrees.bins() {
+    label = degrees.readings_in(bin) else panic("with a step, every bin has a label")
+    Console.print("{label.lowest} to {label.highest} ({bin.low} to {bin.high}): {bin.count}")
+  }
+
+  Console.print("strays: {degrees.strays()}")
+}
+```
+```text
+18 to 18.1 (17.95 to 18.15): 2
+18.2 to 18.3 (18.15 to 18.35): 2
+18.4 to 18.5 (18.35 to 18.55): 1
+18.6 to 18.7 (18.55 to 18.75): 1
+strays: [99.99]
+```
+
 demo/main.stet plots two histograms, and then merges them.
 
 | Call | What it does |
 |-|-|
 | `Histogram.new(max_bins, max_strays, start_width)` | Makes an empty one. By default it has up to 64 bins and 8 strays, and starts at the narrowest width there is. `max_bins` is at least 2, and `start_width` is a power of two. For whole numbers, pass `start_width: 1.0`. |
-| `add(value)` | Accepts any finite value. It fails with `:not_finite` for a NaN or an infinity. |
-| `merge(other)` | Takes in another histogram's values, whatever widths the two have reached. It fails with `:different_settings` unless both were made with the same arguments. |
-| `count` | How many values have been accepted. Past 2^63 - 1, `add` and `merge` fail with `:too_many_values`. |
+| `Histogram.with_step(step, max_bins, max_strays)` | Makes an empty one that has a step in place of a start width, with the same default budgets. A step is a decimal of at most six places, from 0.000001 to 1,000,000. `Step.of(x)` is none if `x` isn't one. |
+| `step()` | Its step, or none. |
+| `add(value)` | Accepts a value. It fails with `:not_finite` for a NaN or an infinity, and otherwise with `:out_of_range` if there's a step and the value is more than 10^15 steps from zero. |
+| `merge(other)` | Takes in another histogram's values, whatever widths the two have reached. It fails with `:different_settings` unless both have the same budgets, and the same start width or the same step. |
+| `count` | How many values have been accepted. Past 2^63 - 1, `add` and `merge` fail with `:too_many_values`, if they have no other reason to. |
 | `width()` | How wide each bin is now. |
 | `bins()` | Each bin's `low`, `high` and `count`, from the first that holds a value to the last. A bin includes `low` and not `high`. |
 | `fullest_bins(limit)` | The `limit` fullest bins, or by default just one. |
+| `readings_in(bin)` | The `lowest` and `highest` reading that a bin from `bins` or `fullest_bins` covers. It's none without a step. |
 | `strays()` | The values that are in no bin, in ascending order. |
 
-The width is always a power of two, and the bins start at multiples of it. It's the narrowest at which some run of `max_bins` bins leaves out at most `max_strays` values, and the bins go where they leave out the fewest. What you see depends only on the values, and not on their order or on how they were merged, so a wild value does no more harm for coming first.
+Without a step, the width is a power of two, and the bins start at multiples of it. With one, the readings are the step's whole multiples, and a bin covers 1, 2, 4 or more of them. Its lowest reading is a multiple of the width, and its edges are halfway to the readings outside it, so a value that's slightly off counts with its reading. Each edge, width and reading is the F64 that typing its decimal gives, and strays aren't rounded. The first and last bins may cover readings beyond your data, and so be less full.
 
-The side list is used up before the bins widen, so a stray needn't be far off, and a short stream may be nearly all strays. Each repeat of a stray takes its own place there. If the values are all the same, or nearly so, `width()` can be far less than the gap between two F64s, so pass a `start_width` if you divide by it.
+Either way, the width is the narrowest at which some run of `max_bins` bins leaves out at most `max_strays` values, and the bins go where they leave out the fewest. What you see depends only on the values, and not on their order or on how they were merged, so a wild value does no more harm for coming first.
 
-Memory grows with the two budgets, and not with the number of values. With the defaults, `add` took about 10 ns for values in random order, and 30 ns for sorted ones. A merge takes time that grows with `max_strays`, and so does adding a value that's among the `max_strays + 1` lowest or highest so far, so keep that small. `bins` lists the empty bins between the first and the last, so it may need memory for all `max_bins` of them, even with only two values. No other call pays for empty bins, so with a huge budget, use `fullest_bins(max_bins)` to get all that hold a value.
+The side list is used up before the bins widen, so a stray needn't be far off, and a short stream may be nearly all strays. Each repeat of a stray takes its own place there. If the values are all the same, or nearly so, `width()` can be far less than the gap between two F64s, so give a `start_width` or a step if you divide by it.
+
+Memory grows with the two budgets, and not with the number of values. With the defaults, `add` took about 10 ns for values in random order, and 30 ns for sorted ones. With a step it takes up to about three times as long. A merge takes time that grows with `max_strays`, and so does adding a value that's among the `max_strays + 1` lowest or highest so far, so keep that small. `bins` lists the empty bins between the first and the last, so it may need memory for all `max_bins` of them, even with only two values. No other call pays for empty bins, so with a huge budget, use `fullest_bins(max_bins)` to get all that hold a value.
 
 ## What's proved
-These hold for any settings, after any sequence of adds and merges. The claims are in histogram.stet and laws.stet.
+These hold for any settings, with a step or without, after any sequence of adds and merges. The claims are in histogram.stet and laws.stet, and those about a step itself are in readings.stet.
 - **Nothing is lost.** The bins' counts and the strays add up to the number of values accepted.
 - **Counts are exact.** A bin's count is the number of accepted values with `low <= value < high`. The strays are exactly the other values, repeats included, in ascending order.
-- **Bins are of equal width.** `width()` is a power of two, and starts as `start_width`. The bins' edges are consecutive multiples of it, each rounded up if no F64 can hold it. A width or an edge of 2^1024 or more, of either sign, is shown as an infinity.
+- **Without a step, bins are of equal width.** `width()` is a power of two, and starts as `start_width`. The bins' edges are consecutive multiples of it, each rounded up if no F64 can hold it. A width or an edge of 2^1024 or more, of either sign, is shown as an infinity.
+- **With a step, every bin covers the same number of readings.** `width()` is the step times a power of two, and starts as the step. Exactly that many readings are between the edges of each bin that `bins` lists, from a multiple of that number on, and `readings_in` gives the lowest and highest of them.
+- **With a step, the numbers shown are those you'd type.** The step, the width, each edge and each label is the F64 nearest to its exact decimal, with a tie going to the even one. `Step.of` accepts exactly the F64s that typing a step gives.
 - **The budgets are kept.** There are never more than `max_bins` bins or `max_strays` strays.
 - **Bins only widen when they must.** At any narrower width, down to the starting one, no run of `max_bins` bins would leave out few enough values for the side list.
 - **Bins are in the best place.** The first and the last hold a value. No run of `max_bins` bins of that width would leave out fewer values, and one that started at a lower value's bin would leave out more.
 - **`fullest_bins` returns the top bins.** It returns `limit` of them, or all that hold a value if those are fewer. They're fullest first, the lower first in a tie, and no bin that's left out ranks above one of them.
 - **Order and merging don't matter.** Two histograms that have the same settings and the same values show the same count, width, bins, strays and fullest bins. So a merge shows what one histogram of all the values would.
-- **Valid calls succeed.** `add` fails exactly when the value isn't finite or the count is full, and `merge` exactly when a setting differs or the count would overflow. Each gives the failure that the table names, and a call that fails changes nothing.
-- **What's stored is bounded.** A histogram holds at most `max_bins + max_strays` counts, and `2 * (max_strays + 1)` of its lowest and highest values.
-- **Every call ends, and none panics.** The three `panic` calls in the code can't be reached.
+- **Valid calls succeed.** `add` fails exactly when the value isn't finite, is out of range or the count is full, and `merge` exactly when a setting differs or the count would overflow. Each gives the failure that the table names, and a call that fails changes nothing.
+- **What's stored is bounded.** A histogram holds at most `max_bins + max_strays` counts, and `2 * (max_strays + 1)` of its lowest and highest values. With a step, it holds as many numbers of readings too.
+- **Every call ends, and none panics.** The five `panic` calls in the code can't be reached.
 
 ### Where the proofs stop
 - They assume that memory doesn't run out, and that Stet's standard library does what it says. Some of that library's own claims aren't proved, and the proofs about `fullest_bins` and about order and merging rely on those.
 - The claims about equal widths read an F64's exact size from its bits, by `units` in grid.stet. That's a definition, and it's only tested, against big integers and `ldexp`. The claim that counts agree with `low` and `high` uses F64's own comparisons.
+- What typing a decimal gives is a definition too, `rounds_to` in decimals.stet, which reads an F64's size in the same way. That it agrees with Stet's own reader of numbers is only tested.
 - The bound on what's stored counts entries, and not bytes. It doesn't cover spare room, or what a call uses while it runs.
 
 ## What's only tested
-- The default arguments of `new` and `fullest_bins`.
+- The default arguments of `new`, `with_step` and `fullest_bins`.
+- What `readings_in` gives for a bin that isn't one of the present ones, such as one that was listed before the bins widened.
 - The failures' messages.
-- That the bytes held don't grow with the number of values. tests/memory.tests keeps a default histogram under 8 KB through long streams and many merges.
+- That the bytes held don't grow with the number of values. tests/memory.tests keeps a default histogram, with a step or without, under 8 KB through long streams and many merges.
 - That the number of values limits what every call but `bins` allocates, however large the budgets are.
 - The demo.
 
-tests/model.tests also checks the results against a plain list of the values, using big integers, with budgets of up to 130 bins and 24 strays. The times above were measured by hand, and nothing checks them.
+tests/model.tests also checks the results against a plain list of the values, using big integers, with budgets of up to 130 bins and 24 strays. tests/step_model.tests does so with a step, using decimals that it writes out and reads back. The times above were measured by hand, and nothing checks them.
 
 ## What's checked at run time
-Passing `new` or `fullest_bins` an argument that's out of range panics before the call starts, so check one that comes from outside with `Width.of`, `BinCount.of` or `Size.of`. Those allow budgets far larger than memory, so put a limit of your own on a budget that comes from outside.
+Passing `new`, `with_step` or `fullest_bins` an argument that's out of range panics before the call starts, so check one that comes from outside with `Width.of`, `Step.of`, `BinCount.of` or `Size.of`. Those allow budgets far larger than memory, so put a limit of your own on a budget that comes from outside.
