@@ -13,10 +13,10 @@
 7. Memory doesn't grow with the number of values.
 8. A large budget costs me nothing until my values fill it, unless I ask `bins` to list the empty bins.
 9. With a step, every bin covers the same number of readings, so evenly spread readings never show false peaks.
-10. With a step, a value is in a bin exactly when it's at least the low edge shown and less than the high edge shown.
+10. A value is in a bin exactly when it's at least the low edge shown and less than the high edge shown.
 11. The order of the values never changes what I see.
 
-They all hold with a step, and all but 9 and 10 hold without one.
+All but rule 9 hold with a step or without.
 
 ## Other rules
 - The side list is used up before the bins widen, even in a short stream.
