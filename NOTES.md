@@ -1,7 +1,7 @@
 # Notes
 
 ## Open questions about the spec
-- **Is the reading at exactly 10^15 steps in range when no F64 can hold it?** That can only happen with a step over 4,611. With a step of 999,999.999999, typing that reading gives an F64 that's a little more than 10^15 steps from zero. It's accepted, since a reading is the number that typing it gives, and the next F64 is refused. The alternative is to compare exactly, which would refuse that last reading.
+- **Should a larger bin budget be refused when it would have kept the bins narrower?** With 4 bins, no strays and a step of 1, the values 0 and 7 give a width of 2, where 8 bins would have kept it at 1. Bins only ever combine, so allowing 8 would leave them wider than they have to be, and what's shown would depend on which values came before the change. That breaks rules 3, 5 and 11, so it's refused. Once the bins have widened, that stops most large increases, and going back after a smaller budget has widened them. The alternative is to allow it and keep the width, and have those three rules leave out such histograms.
 
 ## Rules that must always hold
 1. No value is lost or counted twice: the bins' counts and the strays add up to the number of values accepted.
@@ -9,12 +9,14 @@
 3. My bins are never wider than they have to be: they widen only when the values can't fit the bin budget and the side list together.
 4. I never get more bins or more strays than I allowed.
 5. Merging two histograms gives what one histogram would show if it had been given all the values.
-6. A value or a merge that's refused changes nothing.
+6. A value, a merge or a change of budget that's refused changes nothing.
 7. Memory doesn't grow with the number of values.
 8. A large budget costs me nothing until my values fill it, unless I ask `bins` to list the empty bins.
 9. With a step, every bin covers the same number of readings, so evenly spread readings never show false peaks.
 10. A value is in a bin exactly when it's at least the low edge shown and less than the high edge shown.
 11. The order of the values never changes what I see.
+12. Changing the bin budget loses no value: each count is still exact, and the counts and the strays still add up to the values accepted.
+13. After a change, I never get more bins than the new budget allows.
 
 All but rule 9 hold with a step or without.
 
@@ -22,13 +24,19 @@ All but rule 9 hold with a step or without.
 - The side list is used up before the bins widen, even in a short stream.
 - The budget counts the empty bins between the first and the last, and not only those that hold a value.
 - A value is a stray only if the bins can't reach it. Of the places for the bins that leave out equally few values, the lowest is used.
-- Which values are strays can change with each add or merge, in both directions. With no more than `max_strays` + 1 values the bins don't widen at all, so all but one may be strays.
+- Which values are strays can change with each add, merge or change of budget, in both directions. With no more than `max_strays` + 1 values the bins don't widen at all, so all but one may be strays.
 - Each repeat of a stray takes its own place in the side list.
 - Listing the bins includes the empty ones, under any budget.
 - Any difference in settings refuses a merge. That includes different steps, or a step and none.
 - The fullest bins are the top few, and strays aren't ranked.
 - `fullest_bins` never returns an empty bin, and puts the lower of two equally full bins first.
 - -0.0 counts as 0.0, and is reported so if it's a stray.
+
+### Changing the bin budget
+- It can be changed at any time, to any budget that a new histogram may have. The count, the side list's budget and the step or start width stay as they were.
+- From then on the histogram is as if it had always had the new budget, for what it shows, for adding and for which histograms it merges with.
+- A smaller budget is never refused, and widens the bins only if the values no longer fit. The present one changes nothing.
+- A larger budget never changes the width. It's refused exactly when the bins have widened and the values would fit narrower ones under it, even if the values are few.
 
 ### Without a step
 - A bin may be narrower than the gap between neighboring F64s.
@@ -41,4 +49,4 @@ All but rule 9 hold with a step or without.
 - Each edge, width and reading is the F64 that typing its exact decimal gives, so `high - low` may differ slightly from the width.
 - Values needn't be readings, and strays aren't rounded.
 - A bin's label is the lowest and highest reading that it covers, whether or not any value was there, and even if that reading is beyond the range that's accepted. Without a step there are no labels.
-- A value more than 10^15 steps from zero is refused as out of range. A value that isn't finite is refused before that, and a full count after it.
+- The number that typing exactly 10^15 steps gives is in range, on either side of zero, even if that F64 is a little further out than the decimal. The next one is refused as out of range, as are all beyond it. A value that isn't finite is refused before that, and a full count after it.
