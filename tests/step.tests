@@ -121,6 +121,14 @@ test "a value more than 10^15 steps from zero is refused, and changes nothing" {
   expect histogram.bins() == [Bin { low: 19.95, high: 20.05, count: 2 }]
 }
 
+// No F64 holds this reading, and typing it gives 999,999,999,999,000,051,712.
+test "the number that typing 10^15 steps gives is in range, and the next one isn't" {
+  last: F64 = each(999_999.999999e15, -999_999.999999e15)
+  var histogram = histogram_of([last], 999_999.999999)
+  expect histogram.add(last.nextafter(2.0 * last)) fails :out_of_range
+  expect histogram.count == 1
+}
+
 test "a full count is the last of the reasons to refuse a value" {
   var histogram = histogram_of([1.0], 0.1)
   for _ in 0..62 {
