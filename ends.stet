@@ -127,6 +127,9 @@ pub fn Ends.merge(edit self, other: Ends) {
   @highest.merge(other.highest)
 }
 
+// Which values are kept doesn't depend on the bin budget, so the same ones serve for any other.
+pub fn Ends.set_max_bins(edit self, max_bins: BinCount) { @budget.max_bins = max_bins }
+
 // The first level, from `start` on, at which the values fit the budget.
 pub fn Ends.level_needed(self, start: Level) -> Level {
   claim result >= start and fits(@values(), result, @budget)

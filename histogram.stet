@@ -39,7 +39,12 @@ pub data Bin { low: F64, high: F64, count: Int }
 // The lowest and highest reading that a bin covers.
 pub data Readings { lowest: F64, highest: F64 }
 
-pub type Problem = not_finite | too_many_values | different_settings | out_of_range
+pub type Problem =
+  | not_finite
+  | too_many_values
+  | different_settings
+  | out_of_range
+  | already_widened
 
 Problem is Shown {
   fn text(self) -> Text {
@@ -49,6 +54,8 @@ Problem is Shown {
       :different_settings =>
         "histograms must have the same max_bins, max_strays and start_width or step to merge"
       :out_of_range => "a histogram can't hold a value that's more than 10^15 steps from zero"
+      :already_widened =>
+        "a histogram can't raise max_bins so far that its bins would have to split"
     }
   }
 }
@@ -204,6 +211,23 @@ pub fn Histogram.step(self) -> F64? {
   }
 
   (try @stepped).scale.multiple(1)
+}
+
+// The bin budget that it has now.
+pub fn Histogram.max_bins(self) -> BinCount { @ends.budget.max_bins }
+
+// Changes the bin budget, with the same result as if it had been this one from the start. Bins can
+// combine but can't split, so a larger budget is refused if it would have kept them narrower than
+// they are. A smaller one is never refused. A call that fails changes nothing.
+pub fn Histogram.set_max_bins(edit self, max_bins: BinCount) fails Problem {
+  var resized = copy @ends
+  resized.set_max_bins(max_bins)
+  level = resized.level_needed(@start_level)
+  if level < @tally.level { fail :already_widened }
+
+  @ends = resized
+  if edit @stepped is some(stepped) { stepped.unrounded.set_max_bins(max_bins) }
+  @tally.widen_to(level)
 }
 
 // Accepts any finite value, or with a step any that's within 10^15 steps of zero. A call that fails
