@@ -64,6 +64,14 @@ test "a histogram stays small through many merges" {
   }
 }
 
+test "a histogram whose large budget is cut to the default becomes as small as a default one" {
+  var histogram = each(Histogram.new(100_000, 8, 1.0), Histogram.with_step(1.0, 100_000))
+  for at in 0..100_000 { histogram.add(F64(at)) }
+  expect bytes_held(histogram) > most_bytes
+  histogram.set_max_bins(64)
+  expect 0 < bytes_held(histogram) <= most_bytes
+}
+
 test "adding values that the bins already hold allocates nothing" {
   var histogram = each(Histogram.new(), Histogram.with_step(0.1))
   for at in 0..1000 { histogram.add(F64(at)) }
@@ -93,6 +101,8 @@ fn use_histogram(values: [F64], step: Step?, max_bins: BinCount, max_strays: Siz
   _ = histogram.width()
   _ = histogram.strays()
   for bin in histogram.fullest_bins(1 << 56) { _ = histogram.readings_in(bin) }
+  histogram.set_max_bins(max(histogram.max_bins() / 2, 2))
+  histogram.set_max_bins(max_bins) catch :already_widened {}
 }
 
 // The budgets go up in small steps, so that a call that grows with them fails this test long before

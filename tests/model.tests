@@ -42,13 +42,17 @@ fn fewest_left_out(values: [F64], exponent: Int, max_bins: Int) -> Int {
   left_out_from_each(values, exponent, max_bins).min() else 0
 }
 
+fn exponent_of(shown: Histogram) -> Int {
+  if shown.width().is_finite() { shown.width().frexp().1 - 1 } else { 1024 }
+}
+
 fn expect_to_show(shown: Histogram, values: [F64], settings: Settings) {
   bins = shown.bins()
   strays = shown.strays()
-  exponent = if shown.width().is_finite() { shown.width().frexp().1 - 1 } else { 1024 }
+  exponent = exponent_of(shown)
 
   // Nothing is lost, and the budgets are kept.
-  expect shown.count == values.size
+  expect shown.count == values.size and shown.max_bins() == settings.max_bins
   expect bins.sum(bin => bin.count) + strays.size == values.size
   expect bins.size <= settings.max_bins and strays.size <= settings.max_strays
 
@@ -198,6 +202,64 @@ test "it's right after any mix of adds and merges" (
   var rng = random.new(seed)
   values = each(crowded_values(edit rng), quarters.map(count => F64(count) / 4.0))
   expect_merges(values, budget.starting_at(each(-1074, 0)), edit rng)
+}
+
+// A budget is refused exactly when the values would fit narrower bins under it.
+fn expect_change(
+  edit shown: Histogram,
+  values: [F64],
+  edit settings: Settings,
+  max_bins: BinCount,
+) {
+  narrower = exponent_of(shown) - 1
+  if narrower >= settings.start_exponent
+      and fewest_left_out(values, narrower, max_bins) <= settings.max_strays {
+    expect shown.set_max_bins(max_bins) fails :already_widened
+  } else {
+    shown.set_max_bins(max_bins)
+    settings.max_bins = max_bins
+  }
+
+  expect_to_show(shown, values, settings)
+}
+
+test "it's right after any mix of adds, merges and changes of budget" (
+  seed: Int,
+  quarters: Few<i8>,
+  budget: SmallBudget,
+) {
+  var rng = random.new(seed)
+  values = each(crowded_values(edit rng), quarters.map(count => F64(count) / 4.0))
+  start = budget.starting_at(each(-1074, 0))
+  var shown = List.filled(2, empty_histogram(start)), held = List.filled(2, List<F64>())
+  var settings = List.filled(2, start)
+  for value in values {
+    (to, from) = (rng.below(2), rng.below(2))
+    max_bins = if rng.chance(0.3) { settings[from].max_bins } else { rng.between(2, 12) }
+    expect_change(edit shown[to], held[to], edit settings[to], max_bins)
+    shown[to].add(value)
+    held[to].push(value)
+    if settings[to] != settings[from] {
+      expect shown[to].merge(copy shown[from]) fails :different_settings
+    } else if rng.chance(0.5) and held[to].size + held[from].size <= 30 {
+      shown[to].merge(copy shown[from])
+      held[to] = held[to] + held[from]
+    }
+
+    expect_to_show(shown[to], held[to], settings[to])
+  }
+}
+
+test "every change between small budgets is right, for every short stream of a few values" {
+  choices = [-9.0, -1.0, 0.0, 2.0, 3.0]
+  (from, to, max_strays) = (each(2..=5), each(2..=5), each(0..=1))
+  for stream in 0..choices.size.pow(3) {
+    values = List.filled_by(3, at => choices[stream / choices.size.pow(at) % choices.size])
+    var settings = Settings { max_bins: from, max_strays, start_exponent: 0 }
+    var shown = empty_histogram(settings)
+    for value in values { shown.add(value) }
+    expect_change(edit shown, values, edit settings, to)
+  }
 }
 
 test "neither order nor merging changes what's shown" (

@@ -42,11 +42,18 @@ fn Settings.best_run(self, steps: [Int], size: Int) -> List<Int> {
   best
 }
 
+// The fewest readings that a bin can cover if the values are to fit both budgets.
+fn Settings.size_needed(self, steps: [Int]) -> Int {
+  var size = 1
+  while steps.size - @best_run(steps, size).size > @max_strays { size *= 2 }
+  size
+}
+
 fn expect_to_show(shown: Histogram, values: [F64], settings: Settings) {
   steps = values.map(value => settings.steps_to(value))
-  var size = 1
-  while values.size - settings.best_run(steps, size).size > settings.max_strays { size *= 2 }
+  size = settings.size_needed(steps)
   expect shown.count == values.size and shown.width() == settings.reading(size)
+  expect shown.max_bins() == settings.max_bins
 
   run = settings.best_run(steps, size)
   var bins = List<Bin>()
@@ -113,6 +120,51 @@ test "it's right after any mix of adds and merges" (
     }
 
     expect_to_show(shown[to], held[to], settings)
+  }
+}
+
+// A budget is refused exactly when the values would need narrower bins under it.
+fn expect_change(
+  edit shown: Histogram,
+  values: [F64],
+  edit settings: Settings,
+  max_bins: BinCount,
+) {
+  steps = values.map(value => settings.steps_to(value))
+  wanted = Settings { ..settings, max_bins }
+  if wanted.size_needed(steps) < settings.size_needed(steps) {
+    expect shown.set_max_bins(max_bins) fails :already_widened
+  } else {
+    shown.set_max_bins(max_bins)
+    settings = wanted
+  }
+
+  expect_to_show(shown, values, settings)
+}
+
+test "it's right after any mix of adds, merges and changes of budget" (
+  seed: Int,
+  millionths: Millionths,
+  first_max_bins: FewBins,
+  max_strays: FewStrays,
+) {
+  start = Settings { millionths, max_bins: first_max_bins, max_strays }
+  var rng = random.new(seed), settings = List.filled(2, start)
+  var shown = List.filled(2, start.empty()), held = List.filled(2, List<F64>())
+  for value in drawn_values(start, 20, edit rng) {
+    (to, from) = (rng.below(2), rng.below(2))
+    max_bins = if rng.chance(0.3) { settings[from].max_bins } else { rng.between(2, 12) }
+    expect_change(edit shown[to], held[to], edit settings[to], max_bins)
+    shown[to].add(value)
+    held[to].push(value)
+    if settings[to] != settings[from] {
+      expect shown[to].merge(copy shown[from]) fails :different_settings
+    } else if rng.chance(0.5) and held[to].size + held[from].size <= 30 {
+      shown[to].merge(copy shown[from])
+      held[to] = held[to] + held[from]
+    }
+
+    expect_to_show(shown[to], held[to], settings[to])
   }
 }
 
