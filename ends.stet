@@ -128,7 +128,11 @@ pub fn Ends.merge(edit self, other: Ends) {
 }
 
 // Which values are kept doesn't depend on the bin budget, so the same ones serve for any other.
-pub fn Ends.set_max_bins(edit self, max_bins: BinCount) { @budget.max_bins = max_bins }
+pub fn Ends.set_max_bins(edit self, max_bins: BinCount) {
+  claim identical(self, Ends { ..old self, budget: Budget { ..old @budget, max_bins } })
+
+  @budget.max_bins = max_bins
+}
 
 // The first level, from `start` on, at which the values fit the budget.
 pub fn Ends.level_needed(self, start: Level) -> Level {

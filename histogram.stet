@@ -214,15 +214,35 @@ pub fn Histogram.step(self) -> F64? {
 }
 
 // The bin budget that it has now.
-pub fn Histogram.max_bins(self) -> BinCount { @ends.budget.max_bins }
+pub fn Histogram.max_bins(self) -> BinCount {
+  claim never panics
+  claim terminates
+
+  @ends.budget.max_bins
+}
 
 // Changes the bin budget, with the same result as if it had been this one from the start. Bins can
 // combine but can't split, so a larger budget is refused if it would have kept them narrower than
 // they are. A smaller one is never refused. A call that fails changes nothing.
 pub fn Histogram.set_max_bins(edit self, max_bins: BinCount) fails Problem {
+  spec budget = Budget { max_bins, max_strays: old @ends.budget.max_strays }
+
+  claim never panics
+  claim terminates
+  claim fails
+    == (old @tally.level > @start_level and fits(@positions(), old @tally.level - 1, budget))
+  claim if fails { (fails :already_widened) and identical(self, old self) }
+  claim if succeeds { @max_bins() == max_bins and @ends.budget == budget }
+  claim @count == old @count and @values() == old @values()
+  claim @start_level == old @start_level and @scale() == old @scale()
+  claim if max_bins <= old @max_bins() { succeeds and @tally.level >= old @tally.level }
+  claim if max_bins >= old @max_bins() { @tally.level == old @tally.level }
+  claim if max_bins == old @max_bins() { identical(self, old self) }
+
   var resized = copy @ends
   resized.set_max_bins(max_bins)
   level = resized.level_needed(@start_level)
+  proof levels_compare(self, budget, level)
   if level < @tally.level { fail :already_widened }
 
   @ends = resized

@@ -109,6 +109,55 @@ internal fn merging_is_adding(
   (merged, whole)
 }
 
+// A change of budget gives what a histogram would show if it had always had that budget, as `other`
+// may have. It's only refused if that one's bins are narrower.
+internal fn changing_is_starting_over(shown: Histogram, other: Histogram) -> Histogram
+    fails Problem {
+  proved require is_permutation(shown.values(), other.values())
+  proved require shown.ends.budget.max_strays == other.ends.budget.max_strays
+  proved require shown.start_level == other.start_level and shown.scale() == other.scale()
+  claim fails == (other.tally.level < shown.tally.level)
+  claim if succeeds { result.has_settings_of(other) and show_alike(result, other) }
+
+  proof values_are_placed(shown)
+  proof values_are_placed(other)
+  proof permutation_map(shown.values(), other.values(), value => position_on(shown.scale(), value))
+  proof ends.reordered_fit(
+    other.positions(),
+    shown.positions(),
+    other.tally.level,
+    other.ends.budget,
+  )
+  proof ends.reordered_fit(
+    shown.positions(),
+    other.positions(),
+    other.tally.level - 1,
+    other.ends.budget,
+  )
+  proof levels_compare(shown, other.ends.budget, other.tally.level)
+  var changed = copy shown
+  changed.set_max_bins(other.max_bins())
+  proof same_values_show_alike(changed, other)
+  changed
+}
+
+// After a change, the chart fits the room that was asked for, and accounts for every value that was
+// accepted before it.
+internal fn changing_loses_nothing(shown: Histogram, max_bins: BinCount) -> (List<Bin>, List<F64>)
+    fails Problem {
+  claim if succeeds {
+    result.0.size <= max_bins
+      and result.0.sum(bin => bin.count) + result.1.size == shown.count
+      and every bin in result.0 {
+        bin.count == shown.values().count(value => bin.low <= value_of(value) < bin.high)
+      }
+  }
+
+  var changed = copy shown
+  changed.set_max_bins(max_bins)
+  (changed.bins(), changed.strays())
+}
+
 fn filled(
   max_bins: BinCount,
   max_strays: Size,

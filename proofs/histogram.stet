@@ -34,6 +34,35 @@ proof fn level_is_in_range(shown: Histogram) {
   }
 }
 
+// How the level that the values need under another bin budget compares with the present one.
+proof fn levels_compare(shown: Histogram, budget: Budget, level: Level) {
+  spec values = shown.positions()
+  spec present = shown.tally.level
+
+  require budget.max_strays == shown.ends.budget.max_strays
+  require level >= shown.start_level, fits(values, level, budget)
+  require level == shown.start_level or not fits(values, level - 1, budget)
+
+  claim (level < present) == (present > shown.start_level and fits(values, present - 1, budget))
+  claim if budget.max_bins <= shown.max_bins() { level >= present }
+  claim if budget.max_bins >= shown.max_bins() { level <= present }
+
+  if level < present {
+    ends.wider_bins_fit(values, level, present - 1, budget)
+  } else if present > shown.start_level {
+    ends.wider_bins_fit(values, present - 1, level - 1, budget)
+  }
+
+  if budget.max_bins <= shown.max_bins() {
+    ends.more_bins_fit(values, present - 1, budget, shown.ends.budget)
+  }
+
+  if budget.max_bins >= shown.max_bins() and level > present {
+    ends.more_bins_fit(values, present, shown.ends.budget, budget)
+    ends.wider_bins_fit(values, present, level - 1, budget)
+  }
+}
+
 proof fn occupied_can_show(shown: Histogram, cell: Cell) {
   claim if shown.true_count(number(cell)) > 0 { shown.can_show(cell) }
 
