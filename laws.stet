@@ -119,9 +119,7 @@ internal fn changing_is_starting_over(shown: Histogram, other: Histogram) -> His
   claim fails == (other.tally.level < shown.tally.level)
   claim if succeeds { result.has_settings_of(other) and show_alike(result, other) }
 
-  proof values_are_placed(shown)
   proof values_are_placed(other)
-  proof permutation_map(shown.values(), other.values(), value => position_on(shown.scale(), value))
   proof ends.reordered_fit(
     other.positions(),
     shown.positions(),

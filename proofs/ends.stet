@@ -373,15 +373,6 @@ pub proof fn wider_bins_fit(values: [Cell], narrow: Int, wide: Int, budget: Budg
 pub proof fn more_bins_fit(values: [Cell], level: Int, small: Budget, large: Budget) {
   require small.max_bins <= large.max_bins, small.max_strays == large.max_strays
   claim if fits(values, level, small) { fits(values, level, large) }
-
-  prove every start: Position {
-    if left_out(values, level, start.bin, start.bin + small.max_bins) <= small.max_strays {
-      fits(values, level, large)
-    }
-  } by {
-    longer_run(values, level, start.bin, start.bin + small.max_bins, 0, start.bin + large.max_bins)
-    fits_from(values, level, large, start)
-  }
 }
 
 proof fn reordered_left_out(a: [Cell], b: [Cell], level: Int, from: Int, to: Int) {

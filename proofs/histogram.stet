@@ -59,7 +59,6 @@ proof fn levels_compare(shown: Histogram, budget: Budget, level: Level) {
 
   if budget.max_bins >= shown.max_bins() and level > present {
     ends.more_bins_fit(values, present, shown.ends.budget, budget)
-    ends.wider_bins_fit(values, present, level - 1, budget)
   }
 }
 
@@ -318,6 +317,7 @@ proof fn same_positions(a: Histogram, b: Histogram) {
   require a.has_settings_of(b), is_permutation(a.values(), b.values())
   claim a.scale() == b.scale() and is_permutation(a.positions(), b.positions())
 
+  // Both place their values by the same scale, so their positions are only reordered too.
   values_are_placed(b)
   prove a.scale() == b.scale()
   permutation_map(a.values(), b.values(), value => position_on(a.scale(), value))
@@ -356,6 +356,7 @@ proof fn strays_are_outside(shown: Histogram, scale: Scale?, window: Window, lev
 
   claim is_permutation(shown.strays(), outside.map(value_of))
 
+  // It's the very list that `strays` names in its claim.
   prove outside == shown.values()
     .filter(value => not window.has(position_on(shown.scale(), value), shown.tally.level))
 }
