@@ -47,6 +47,28 @@ fn main() {
 strays: [99.99]
 ```
 
+If the chart turns out to have less room, change the bin budget. Neighbors combine if they have to.
+
+```stet
+import local/histogram { Histogram }
+
+fn main() {
+  var sizes = Histogram.new(max_bins: 8, max_strays: 0, start_width: 1.0)
+  for size in [0.0, 1.0, 1.0, 2.0, 5.0, 7.0] { sizes.add(size) }
+
+  sizes.set_max_bins(2)
+  for bin in sizes.bins() { Console.print("{bin.low} to {bin.high}: {bin.count}") }
+
+  // Bins that have combined can't split again.
+  sizes.set_max_bins(8) catch :already_widened { Console.print("still {sizes.max_bins()} bins") }
+}
+```
+```text
+0 to 4: 4
+4 to 8: 2
+still 2 bins
+```
+
 demo/main.stet plots two histograms, and then merges them.
 
 | Call | What it does |
@@ -54,7 +76,9 @@ demo/main.stet plots two histograms, and then merges them.
 | `Histogram.new(max_bins, max_strays, start_width)` | Makes an empty one. By default it has up to 64 bins and 8 strays, and starts at the narrowest width there is. `max_bins` is at least 2, and `start_width` is a power of two. For whole numbers, pass `start_width: 1.0`. |
 | `Histogram.with_step(step, max_bins, max_strays)` | Makes an empty one that has a step in place of a start width, with the same default budgets. A step is a decimal of at most six places, from 0.000001 to 1,000,000. `Step.of(x)` is none if `x` isn't one. |
 | `step()` | Its step, or none. |
-| `add(value)` | Accepts a value. It fails with `:not_finite` for a NaN or an infinity, and otherwise with `:out_of_range` if there's a step and the value is more than 10^15 steps from zero. |
+| `max_bins()` | Its bin budget now. |
+| `set_max_bins(max_bins)` | Changes the bin budget, to any that `new` allows. It fails with `:already_widened` if the budget is larger and would have kept the bins narrower than they are. A smaller one is never refused. |
+| `add(value)` | Accepts a value. It fails with `:not_finite` for a NaN or an infinity, and otherwise with `:out_of_range` if there's a step and the value is further from zero than the number that typing 10^15 steps gives. |
 | `merge(other)` | Takes in another histogram's values, whatever widths the two have reached. It fails with `:different_settings` unless both have the same budgets, and the same start width or the same step. |
 | `count` | How many values have been accepted. Past 2^63 - 1, `add` and `merge` fail with `:too_many_values`, if they have no other reason to. |
 | `width()` | How wide each bin is now. |
@@ -67,23 +91,26 @@ Without a step, the width is a power of two, and the bins start at multiples of 
 
 Either way, the width is the narrowest at which some run of `max_bins` bins leaves out at most `max_strays` values, and the bins go where they leave out the fewest. What you see depends only on the values, and not on their order or on how they were merged, so a wild value does no more harm for coming first.
 
+After `set_max_bins`, a histogram shows, adds and merges as if it had always had the new budget. That's why a larger one can be refused: bins never split, so once they've widened, the budget can only grow while the values still need bins that wide. Until they first widen, any budget is allowed, but without a step or a `start_width` they widen almost at once. So if you're unsure, start large and lower it later, and lower a copy if you may want the detail back. To merge histograms whose bin budgets differ, lower the larger to the smaller.
+
 The side list is used up before the bins widen, so a stray needn't be far off, and a short stream may be nearly all strays. Each repeat of a stray takes its own place there. If the values are all the same, or nearly so, `width()` can be far less than the gap between two F64s, so give a `start_width` or a step if you divide by it.
 
-Memory grows with the two budgets, and not with the number of values. With the defaults, `add` took about 10 ns for values in random order, and 30 ns for sorted ones. With a step it takes up to about three times as long. A merge takes time that grows with `max_strays`, and so does adding a value that's among the `max_strays + 1` lowest or highest so far, so keep that small. `bins` lists the empty bins between the first and the last, so it may need memory for all `max_bins` of them, even with only two values. No other call pays for empty bins, so with a huge budget, use `fullest_bins(max_bins)` to get all that hold a value.
+Memory grows with the two budgets, and not with the number of values. With the defaults, `add` took about 10 ns for values in random order, and 30 ns for sorted ones. With a step it takes up to about three times as long. A merge takes time that grows with `max_strays`, and so does adding a value that's among the `max_strays + 1` lowest or highest so far, so keep that small. So does a change of budget, which also goes through the bins that hold a value if they have to widen. `bins` lists the empty bins between the first and the last, so it may need memory for all `max_bins` of them, even with only two values. No other call pays for empty bins, so with a huge budget, use `fullest_bins(max_bins)` to get all that hold a value.
 
 ## What's proved
-These hold for any settings, with a step or without, after any sequence of adds and merges. The claims are in histogram.stet and laws.stet, and those about a step itself are in readings.stet.
+These hold for any settings, with a step or without, after any sequence of adds, merges and changes of budget. The claims are in histogram.stet and laws.stet, and those about a step itself are in readings.stet.
 - **Nothing is lost.** The bins' counts and the strays add up to the number of values accepted.
 - **Counts are exact.** A bin's count is the number of accepted values with `low <= value < high`. The strays are exactly the other values, repeats included, in ascending order.
 - **Without a step, bins are of equal width.** `width()` is a power of two, and starts as `start_width`. The bins' edges are consecutive multiples of it, each rounded up if no F64 can hold it. A width or an edge of 2^1024 or more, of either sign, is shown as an infinity.
 - **With a step, every bin covers the same number of readings.** `width()` is the step times a power of two, and starts as the step. Exactly that many readings are between the edges of each bin that `bins` lists, from a multiple of that number on, and `readings_in` gives the lowest and highest of them.
 - **With a step, the numbers shown are those you'd type.** The step, the width, each edge and each label is the F64 nearest to its exact decimal, with a tie going to the even one. `Step.of` accepts exactly the F64s that typing a step gives.
-- **The budgets are kept.** There are never more than `max_bins` bins or `max_strays` strays.
+- **The budgets are kept.** There are never more than `max_bins` bins or `max_strays` strays. After a change of budget, `max_bins` is the new one, here and below.
 - **Bins only widen when they must.** At any narrower width, down to the starting one, no run of `max_bins` bins would leave out few enough values for the side list.
 - **Bins are in the best place.** The first and the last hold a value. No run of `max_bins` bins of that width would leave out fewer values, and one that started at a lower value's bin would leave out more.
 - **`fullest_bins` returns the top bins.** It returns `limit` of them, or all that hold a value if those are fewer. They're fullest first, the lower first in a tie, and no bin that's left out ranks above one of them.
 - **Order and merging don't matter.** Two histograms that have the same settings and the same values show the same count, width, bins, strays and fullest bins. So a merge shows what one histogram of all the values would.
-- **Valid calls succeed.** `add` fails exactly when the value isn't finite, is out of range or the count is full, and `merge` exactly when a setting differs or the count would overflow. Each gives the failure that the table names, and a call that fails changes nothing.
+- **Changing the budget loses nothing.** The count, the values accepted, `max_strays` and the step or start width stay as they were. If the call succeeds, `max_bins()` is the new budget, and the histogram has the same settings, and shows the same, as one that was given those values under that budget. A smaller budget never narrows the bins, a larger one never changes their width, and the present one changes nothing at all.
+- **Valid calls succeed.** `add` fails exactly when the value isn't finite, is out of range or the count is full, and `merge` exactly when a setting differs or the count would overflow. `set_max_bins` fails exactly when the same values would have narrower bins under the new budget, so never for a smaller one. Each gives the failure that the table names, and a call that fails changes nothing.
 - **What's stored is bounded.** A histogram holds at most `max_bins + max_strays` counts, and `2 * (max_strays + 1)` of its lowest and highest values. With a step, it holds as many numbers of readings too.
 - **Every call ends, and none panics.** The five `panic` calls in the code can't be reached.
 
@@ -97,11 +124,11 @@ These hold for any settings, with a step or without, after any sequence of adds 
 - The default arguments of `new`, `with_step` and `fullest_bins`.
 - What `readings_in` gives for a bin that isn't one of the present ones, such as one that was listed before the bins widened.
 - The failures' messages.
-- That the bytes held don't grow with the number of values. tests/memory.tests keeps a default histogram, with a step or without, under 8 KB through long streams and many merges.
+- That the bytes held don't grow with the number of values. tests/memory.tests keeps a default histogram, with a step or without, under 8 KB through long streams and many merges, and one whose large budget is cut to the default.
 - That the number of values limits what every call but `bins` allocates, however large the budgets are.
 - The demo.
 
-tests/model.tests also checks the results against a plain list of the values, using big integers, with budgets of up to 130 bins and 24 strays. tests/step_model.tests does so with a step, using decimals that it writes out and reads back. The times above were measured by hand, and nothing checks them.
+tests/model.tests also checks the results against a plain list of the values, using big integers, with budgets of up to 130 bins and 24 strays. tests/step_model.tests does so with a step, using decimals that it writes out and reads back. Both mix in changes of budget, and work out which should be refused. The times above were measured by hand, and nothing checks them.
 
 ## What's checked at run time
-Passing `new`, `with_step` or `fullest_bins` an argument that's out of range panics before the call starts, so check one that comes from outside with `Width.of`, `Step.of`, `BinCount.of` or `Size.of`. Those allow budgets far larger than memory, so put a limit of your own on a budget that comes from outside.
+Passing `new`, `with_step`, `set_max_bins` or `fullest_bins` an argument that's out of range panics before the call starts, so check one that comes from outside with `Width.of`, `Step.of`, `BinCount.of` or `Size.of`. Those allow budgets far larger than memory, so put a limit of your own on a budget that comes from outside.
