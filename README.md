@@ -98,26 +98,27 @@ The side list is used up before the bins widen, so a stray needn't be far off, a
 Memory grows with the two budgets, and not with the number of values. With the defaults, `add` took about 10 ns for values in random order, and 30 ns for sorted ones. With a step it takes up to about three times as long. A merge takes time that grows with `max_strays`, and so does adding a value that's among the `max_strays + 1` lowest or highest so far, so keep that small. So does a change of budget, which also goes through the bins that hold a value if they have to widen. `bins` lists the empty bins between the first and the last, so it may need memory for all `max_bins` of them, even with only two values. No other call pays for empty bins, so with a huge budget, use `fullest_bins(max_bins)` to get all that hold a value.
 
 ## What's proved
-These hold for any settings, with a step or without, after any sequence of adds, merges and changes of budget. The claims are in histogram.stet and laws.stet, and those about a step itself are in readings.stet.
+These hold for any settings, with a step or without, after any sequence of adds, merges and changes of budget. `max_bins` means the bin budget now. The claims are in histogram.stet and laws.stet, and those about a step itself are in readings.stet.
 - **Nothing is lost.** The bins' counts and the strays add up to the number of values accepted.
 - **Counts are exact.** A bin's count is the number of accepted values with `low <= value < high`. The strays are exactly the other values, repeats included, in ascending order.
 - **Without a step, bins are of equal width.** `width()` is a power of two, and starts as `start_width`. The bins' edges are consecutive multiples of it, each rounded up if no F64 can hold it. A width or an edge of 2^1024 or more, of either sign, is shown as an infinity.
 - **With a step, every bin covers the same number of readings.** `width()` is the step times a power of two, and starts as the step. Exactly that many readings are between the edges of each bin that `bins` lists, from a multiple of that number on, and `readings_in` gives the lowest and highest of them.
 - **With a step, the numbers shown are those you'd type.** The step, the width, each edge and each label is the F64 nearest to its exact decimal, with a tie going to the even one. `Step.of` accepts exactly the F64s that typing a step gives.
-- **The budgets are kept.** There are never more than `max_bins` bins or `max_strays` strays. After a change of budget, `max_bins` is the new one, here and below.
-- **Bins only widen when they must.** At any narrower width, down to the starting one, no run of `max_bins` bins would leave out few enough values for the side list.
-- **Bins are in the best place.** The first and the last hold a value. No run of `max_bins` bins of that width would leave out fewer values, and one that started at a lower value's bin would leave out more.
+- **The budgets are kept.** There are never more than `max_bins` bins or `max_strays` strays.
+- **Bins only widen when they must.** At half the width, or any further halving down to the starting width, the values wouldn't fit in `max_bins` bins and the side list together. This rule and the next only compare bins on the fixed grid, and other widths or edges might fit more closely.
+- **Bins are in the best place.** The first and the last hold a value. No other run of `max_bins` bins of that width would leave out fewer values. Of equally good runs whose first bin holds a value, the lowest is used.
 - **`fullest_bins` returns the top bins.** It returns `limit` of them, or all that hold a value if those are fewer. They're fullest first, the lower first in a tie, and no bin that's left out ranks above one of them.
 - **Order and merging don't matter.** Two histograms that have the same settings and the same values show the same count, width, bins, strays and fullest bins. So a merge shows what one histogram of all the values would.
-- **Changing the budget loses nothing.** The count, the values accepted, `max_strays` and the step or start width stay as they were. If the call succeeds, `max_bins()` is the new budget, and the histogram has the same settings, and shows the same, as one that was given those values under that budget. A smaller budget never narrows the bins, a larger one never changes their width, and the present one changes nothing at all.
+- **Changing the budget loses nothing.** The count, the values accepted, `max_strays` and the step or start width stay as they were. A smaller budget never narrows the bins, a larger one never changes their width, and the present one changes nothing at all.
+- **A change of budget is like starting over with it.** If the call succeeds, `max_bins()` is the new budget. The histogram then shows what it would if it had always had that budget, and merges with the same histograms.
 - **Valid calls succeed.** `add` fails exactly when the value isn't finite, is out of range or the count is full, and `merge` exactly when a setting differs or the count would overflow. `set_max_bins` fails exactly when the same values would have narrower bins under the new budget, so never for a smaller one. Each gives the failure that the table names, and a call that fails changes nothing.
-- **What's stored is bounded.** A histogram holds at most `max_bins + max_strays` counts, and `2 * (max_strays + 1)` of its lowest and highest values. With a step, it holds as many numbers of readings too.
-- **Every call ends, and none panics.** The five `panic` calls in the code can't be reached.
+- **What's stored is bounded.** A histogram holds at most `max_bins + max_strays` counts, and `2 * (max_strays + 1)` of its lowest and highest values. With a step, each of those values is held twice: as it was given, and as its reading.
+- **Every call ends, and none panics.** That's for arguments that are in range (see the last section). The five `panic` calls in the code can't be reached.
 
 ### Where the proofs stop
-- They assume that memory doesn't run out, and that Stet's standard library does what it says. Some of that library's own claims aren't proved, and the proofs about `fullest_bins` and about order and merging rely on those.
-- The claims about equal widths read an F64's exact size from its bits, by `units` in grid.stet. That's a definition, and it's only tested, against big integers and `ldexp`. The claim that counts agree with `low` and `high` uses F64's own comparisons.
-- What typing a decimal gives is a definition too, `rounds_to` in decimals.stet, which reads an F64's size in the same way. That it agrees with Stet's own reader of numbers is only tested.
+- They assume that memory doesn't run out. Under a huge budget, `bins` can use it all up, even with only two values.
+- They assume that Stet's standard library does what it says, and some of its claims aren't proved. Three rules rely on those: the ones about `fullest_bins`, about order and merging, and about starting over with a new budget.
+- The rules about widths, edges and labels rest on two definitions that are only tested. `units` in grid.stet says what number an F64's bits stand for, and is tested against big integers and `ldexp`. `rounds_to` in decimals.stet says which F64 typing a decimal gives, and is tested against Stet's own reader of numbers. That counts agree with `low` and `high` is claimed with F64's own comparisons.
 - The bound on what's stored counts entries, and not bytes. It doesn't cover spare room, or what a call uses while it runs.
 
 ## What's only tested
