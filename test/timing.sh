@@ -6,4 +6,4 @@ work=$(mktemp -d)
 trap 'rm -rf "$work"' EXIT
 
 stet build timing/main.stet -o "$work/timing"
-"$work/timing"
+"$work/timing" "$@"
