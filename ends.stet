@@ -28,7 +28,7 @@ pub type Ends { pub readonly budget: Budget, lowest: Smallest, highest: Smallest
 pub spec fn Ends.values(self) -> [Cell] { @lowest.offered }
 
 // How many of them it holds in memory.
-pub spec fn Ends.stored(self) -> Int { @lowest.cells.size + @highest.cells.size }
+pub spec fn Ends.stored(self) -> Int { @lowest.kept() + @highest.kept() }
 
 // Any bin number, even one that no Int can hold.
 pub spec data Position { bin: Int }
@@ -151,7 +151,7 @@ fn Ends.fit_at(self, level: Level) -> Bool {
   claim result == fits(@values(), level, @budget)
 
   proof ends_decide(self, level)
-  kept = @lowest.cells.size
+  kept = @lowest.kept()
   kept == 0 or kept.any_below(below => {
     @reaches(@low_bin(below, level), @high_bin(kept - 1 - below, level))
   })
@@ -167,14 +167,14 @@ pub fn Ends.window_at(self, level: Level) -> Window? {
     @values().size == 0
   }
 
-  if @lowest.cells.is_empty() { return none }
+  if @lowest.kept() == 0 { return none }
 
   var best_below = 0, best_above = @count_beyond(@low_bin(0, level), level)
-  for below in 1..@lowest.cells.size {
-    invariant best_above == @highest.cells.size or @spans(best_below, best_above, level)
+  for below in 1..@lowest.kept() {
+    invariant best_above == @highest.kept() or @spans(best_below, best_above, level)
     invariant every tried in 0..below {
-      best_below + best_above < @lowest.cells.size
-        or not @spans(tried, @lowest.cells.size - 1 - tried, level)
+      best_below + best_above < @lowest.kept()
+        or not @spans(tried, @lowest.kept() - 1 - tried, level)
     }
 
     // The best so far is the first of the cheapest.
@@ -192,7 +192,7 @@ pub fn Ends.window_at(self, level: Level) -> Window? {
   proof ends_decide(self, level)
 
   // Some way of sharing the side list works, and the best is no worse than that one.
-  prove best_below + best_above < @lowest.cells.size
+  prove best_below + best_above < @lowest.kept()
   proof trimming(self, best_below, best_above, level)
   proof grid.same_order(@low_bin(best_below, level), @high_bin(best_above, level))
   window = Window { first: @low_bin(best_below, level), last: @high_bin(best_above, level) }
@@ -207,8 +207,8 @@ pub fn Ends.outside(self, window: Window, level: Level) -> List<Cell> {
   claim result.size == left_out(@values(), level, number(window.first), number(window.last) + 1)
   claim grid.ascends(result)
 
-  below = @lowest.cells.filter(value => grid.widen(value, level) < window.first)
-  highest: List<Cell> = @highest.cells.reversed().map(negated => -negated)
+  below = @lowest.list().filter(value => grid.widen(value, level) < window.first)
+  highest: List<Cell> = @highest.list().reversed().map(negated => -negated)
   above = highest.filter(value => grid.widen(value, level) > window.last)
   proof strays_are_kept(self, window, level, below, highest, above)
   prove grid.ascends(below)
@@ -226,18 +226,17 @@ pub fn Ends.outside(self, window: Window, level: Level) -> List<Cell> {
 
 // How many of the highest values are past the end of a full run of bins that starts at `first`.
 fn Ends.count_beyond(self, first: Cell, level: Level) -> Int {
-  claim 0 <= result <= @highest.cells.size
-  claim result == @highest.cells.size
-    or @high_number(result, level) - number(first) < @budget.max_bins
+  claim 0 <= result <= @highest.kept()
+  claim result == @highest.kept() or @high_number(result, level) - number(first) < @budget.max_bins
   claim every rank in 0..result {
     @high_number(rank, level) - number(first) >= @budget.max_bins
   }
 
   claim result
-    == min(count_above(@values(), level, number(first) + @budget.max_bins - 1), @highest.cells.size)
+    == min(count_above(@values(), level, number(first) + @budget.max_bins - 1), @highest.kept())
 
   proof highest_fall(self, level)
-  beyond = @highest.cells.size.partition_point(rank => not @reaches(first, @high_bin(rank, level)))
+  beyond = @highest.kept().partition_point(rank => not @reaches(first, @high_bin(rank, level)))
   proof beyond_is_counted(self, beyond, level, number(first) + @budget.max_bins - 1)
   beyond
 }
@@ -252,14 +251,14 @@ fn Ends.reaches(self, first: Cell, bin: Cell) -> Bool {
 
 // The bin of the lowest value once `rank` values have been left out.
 fn Ends.low_bin(self, rank: Int, level: Level) -> Cell {
-  require 0 <= rank < @lowest.cells.size
+  require 0 <= rank < @lowest.kept()
 
-  grid.widen(@lowest.cells[rank], level)
+  grid.widen(@lowest.at(rank), level)
 }
 
 // The bin of the highest value once `rank` values have been left out.
 fn Ends.high_bin(self, rank: Int, level: Level) -> Cell {
-  require 0 <= rank < @highest.cells.size
+  require 0 <= rank < @highest.kept()
 
-  grid.widen(-@highest.cells[rank], level)
+  grid.widen(-@highest.at(rank), level)
 }

@@ -1,47 +1,100 @@
-// Keeps the few smallest of the cells that it's offered.
+// Keeps the smallest of the cells that it's offered.
+//
+// Inserting into one long sorted list would move most of it each time. So new cells go in a second,
+// short one, which is merged into the first only now and then. That's a sort, which
+// finds the two runs and takes time in proportion to their length.
 
-import ./grid { Cell }
+import ./grid { Cell, ascends }
 
 part proofs/smallest
 
-// The cells are in ascending order, and a repeated one is kept as often as there's room for it.
+// A list that's shorter than this is quick to insert into.
+const short = 32
+
+// A repeated cell is kept as often as there's room for it.
 pub type Smallest {
   pub readonly capacity: Int,
-  pub readonly cells: List<Cell>,
+  settled: List<Cell>,
+  recent: List<Cell>,
   // Every cell that has been offered. Only proofs use it, and it takes no memory.
   pub readonly offered: ProofOnly<List<Cell>>,
 } where capacity >= 1
-  claim @cells.size == min(@offered.size, @capacity)
-  claim every j in 0..@cells.size {
-    every i in 0..j { @cells[i] <= @cells[j] }
-  }
+  claim @settled.size + @recent.size == min(@offered.size, @capacity)
+  claim ascends(@settled) and ascends(@recent)
   claim every limit: Int {
-    up_to(@cells, limit) == min(up_to(@offered, limit), @capacity)
+    up_to(@settled, limit) + up_to(@recent, limit) == min(up_to(@offered, limit), @capacity)
   }
 
 pub spec fn up_to(cells: [Cell], limit: Int) -> Int { cells.count(cell => cell <= limit) }
+
+// The cells that it keeps, in ascending order.
+pub spec fn Smallest.cells(self) -> [Cell] { (@settled + @recent).sorted() }
 
 pub fn Smallest.new(capacity: Int) -> Smallest {
   require capacity >= 1
 
   claim result.capacity == capacity and result.offered.size == 0
 
-  Smallest { capacity, cells: [], offered: proof_only([]) }
+  Smallest { capacity, settled: [], recent: [], offered: proof_only([]) }
+}
+
+// How many cells it keeps.
+pub fn Smallest.kept(self) -> Int { @settled.size + @recent.size }
+
+// The cell that has `rank` others before it.
+pub fn Smallest.at(self, rank: Int) -> Cell {
+  require 0 <= rank < @kept()
+
+  claim result == @cells()[rank]
+
+  if @recent.is_empty() { return @settled[rank] }
+
+  // The cells before it are the first few of each list, and it's the lesser of the two that follow.
+  in_recent = min(rank, @recent.size).partition_point(before => {
+    rival = rank - 1 - before
+    rival >= @settled.size or @recent[before] < @settled[rival]
+  })
+
+  in_settled = rank - in_recent
+  if in_recent == @recent.size { return @settled[in_settled] }
+  if in_settled == @settled.size { return @recent[in_recent] }
+  min(@settled[in_settled], @recent[in_recent])
+}
+
+pub fn Smallest.list(self) -> List<Cell> {
+  claim result == @cells()
+
+  var cells = @settled + @recent
+  cells.sort()
+  cells
 }
 
 // Returns whether the cell was kept.
 pub fn Smallest.offer(edit self, cell: Cell) -> Bool {
   claim @offered == old @offered + [cell] and @capacity == old @capacity
-  claim result or @cells == old @cells
+  claim result or @cells() == old @cells()
 
+  is_full = @kept() == @capacity
   @offered = proof_only(@offered + [cell])
-  if @cells.size == @capacity {
-    if cell >= @cells[@capacity - 1] { return false }
-    _ = @cells.pop()
+  if is_full {
+    if cell >= last_of(@settled) and cell >= last_of(@recent) { return false }
+    _ = if last_of(@recent) > last_of(@settled) { @recent.pop() } else { @settled.pop() }
   }
 
-  @cells.insert(@cells.partition_point(kept => kept <= cell), cell)
+  insert(edit @settled, edit @recent, cell)
   true
+}
+
+fn insert(edit settled: List<Cell>, edit recent: List<Cell>, cell: Cell) {
+  edit cells = if settled.size < short { settled } else { recent }
+  cells.insert(cells.partition_point(kept => kept <= cell), cell)
+
+  // At a few times the square root, a merge costs about as much as the inserts since the last one.
+  if recent.size > short and recent.size > 4 * settled.size.isqrt() {
+    settled.extend(recent)
+    settled.sort()
+    recent.clear()
+  }
 }
 
 // Whatever the other one has dropped is no smaller than all that it kept, so it isn't missed.
@@ -51,7 +104,17 @@ pub fn Smallest.merge(edit self, other: Smallest) {
   claim @offered == old @offered + other.offered and @capacity == old @capacity
 
   @offered = proof_only(@offered + other.offered)
-  @cells.extend(other.cells)
-  @cells.sort()
-  @cells.truncate(@capacity)
+  if @recent.size + other.recent.size > 0 {
+    @settled.extend(@recent + other.recent)
+    @recent.clear()
+  }
+
+  @settled.extend(other.settled)
+  @settled.sort()
+  @settled.truncate(@capacity)
+}
+
+// An empty list's is below every cell.
+fn last_of(cells: [Cell]) -> Int {
+  if cells.last() is some(last) { last } else { Int.min_value() }
 }

@@ -1,11 +1,11 @@
 part of ends
 
 spec fn Ends.low_number(self, rank: Int, level: Int) -> Int {
-  bin_number(@lowest.cells.get(rank) else 0, level)
+  bin_number(@lowest.cells().get(rank) else 0, level)
 }
 
 spec fn Ends.high_number(self, rank: Int, level: Int) -> Int {
-  bin_number(-(@highest.cells.get(rank) else 0), level)
+  bin_number(-(@highest.cells().get(rank) else 0), level)
 }
 
 // Whether the bin budget covers what's left once this many values are left out at each end.
@@ -14,7 +14,7 @@ spec fn Ends.spans(self, below: Int, above: Int, level: Int) -> Bool {
 }
 
 spec fn Ends.some_share_spans(self, level: Int) -> Bool {
-  kept = @lowest.cells.size
+  kept = @lowest.kept()
   kept == 0 or any below in 0..kept { @spans(below, kept - 1 - below, level) }
 }
 
@@ -39,10 +39,10 @@ proof fn left_out_at_each_end(values: [Cell], level: Int, from: Int, to: Int) {
 
 // At most `rank` values are below a bin exactly when the kept value of that rank isn't.
 proof fn low_rank(ends: Ends, rank: Int, level: Int, bin: Int) {
-  require 0 <= rank < ends.lowest.cells.size
+  require 0 <= rank < ends.lowest.kept()
   claim (count_below(ends.values(), level, bin) <= rank) == (ends.low_number(rank, level) >= bin)
 
-  kept = ends.lowest.cells[rank]
+  kept = ends.lowest.cells()[rank]
   smallest.has_rank(ends.lowest, rank)
   if ends.low_number(rank, level) >= bin {
     prove every value in ends.values() { bin_number(value, level) >= bin or value <= kept - 1 } by {
@@ -57,10 +57,10 @@ proof fn low_rank(ends: Ends, rank: Int, level: Int, bin: Int) {
 
 // The same, from the top.
 proof fn high_rank(ends: Ends, rank: Int, level: Int, bin: Int) {
-  require 0 <= rank < ends.highest.cells.size
+  require 0 <= rank < ends.highest.kept()
   claim (count_above(ends.values(), level, bin) <= rank) == (ends.high_number(rank, level) <= bin)
 
-  kept = ends.highest.cells[rank]
+  kept = ends.highest.cells()[rank]
   smallest.has_rank(ends.highest, rank)
   if ends.high_number(rank, level) <= bin {
     prove every value in ends.values() {
@@ -76,20 +76,20 @@ proof fn high_rank(ends: Ends, rank: Int, level: Int, bin: Int) {
 }
 
 proof fn highest_fall(ends: Ends, level: Int) {
-  claim every j in 0..ends.highest.cells.size {
+  claim every j in 0..ends.highest.kept() {
     every i in 0..j { ends.high_number(i, level) >= ends.high_number(j, level) }
   }
 
-  prove every j in 0..ends.highest.cells.size {
+  prove every j in 0..ends.highest.kept() {
     every i in 0..j { ends.high_number(i, level) >= ends.high_number(j, level) }
   } by {
-    grid.bins_keep_order(-ends.highest.cells[j], -ends.highest.cells[i], level)
+    grid.bins_keep_order(-ends.highest.cells()[j], -ends.highest.cells()[i], level)
   }
 }
 
 // The bins from one kept value to another leave out only the values that rank outside those two.
 proof fn trimming(ends: Ends, below: Int, above: Int, level: Int) {
-  require below >= 0, above >= 0, below + above < ends.lowest.cells.size
+  require below >= 0, above >= 0, below + above < ends.lowest.kept()
   claim ends.low_number(below, level) <= ends.high_number(above, level)
   claim left_out(
     ends.values(),
@@ -107,16 +107,16 @@ proof fn trimming(ends: Ends, below: Int, above: Int, level: Int) {
 // How many values `window_at` reckons to leave out if the bins start at the value of this rank.
 spec fn Ends.cost(self, rank: Int, level: Int) -> Int {
   last = @low_number(rank, level) + @budget.max_bins - 1
-  rank + min(count_above(@values(), level, last), @highest.cells.size)
+  rank + min(count_above(@values(), level, last), @highest.kept())
 }
 
 proof fn beyond_is_counted(ends: Ends, beyond: Int, level: Int, last: Int) {
-  require 0 <= beyond <= ends.highest.cells.size
-  require beyond == ends.highest.cells.size or ends.high_number(beyond, level) <= last
+  require 0 <= beyond <= ends.highest.kept()
+  require beyond == ends.highest.kept() or ends.high_number(beyond, level) <= last
   require beyond == 0 or ends.high_number(beyond - 1, level) > last
-  claim beyond == min(count_above(ends.values(), level, last), ends.highest.cells.size)
+  claim beyond == min(count_above(ends.values(), level, last), ends.highest.kept())
 
-  if beyond < ends.highest.cells.size { high_rank(ends, beyond, level, last) }
+  if beyond < ends.highest.kept() { high_rank(ends, beyond, level, last) }
   if beyond > 0 { high_rank(ends, beyond - 1, level, last) }
 }
 
@@ -133,17 +133,17 @@ proof fn run_was_tried(ends: Ends, start: Int, level: Int) {
   spec strays = left_out(ends.values(), level, start, start + ends.budget.max_bins)
 
   claim 0 <= below <= strays
-  claim if below < ends.lowest.cells.size { ends.cost(below, level) <= strays }
+  claim if below < ends.lowest.kept() { ends.cost(below, level) <= strays }
 
-  if below < ends.lowest.cells.size { low_rank(ends, below, level, start) }
+  if below < ends.lowest.kept() { low_rank(ends, below, level, start) }
 }
 
 // The first of the cheapest ranks is where the best window starts.
 proof fn cheapest_is_best(ends: Ends, below: Int, above: Int, level: Int, window: Window) {
-  require below >= 0, above >= 0, below + above < ends.lowest.cells.size
+  require below >= 0, above >= 0, below + above < ends.lowest.kept()
   require number(window.first) == ends.low_number(below, level)
   require number(window.last) == ends.high_number(above, level)
-  require every rank in 0..ends.lowest.cells.size { ends.cost(rank, level) >= below + above }
+  require every rank in 0..ends.lowest.kept() { ends.cost(rank, level) >= below + above }
   require every rank in 0..below { ends.cost(rank, level) > below + above }
   claim window.is_best(ends.values(), level, ends.budget)
 
@@ -184,11 +184,10 @@ proof fn fits_from(values: [Cell], level: Int, budget: Budget, start: Position) 
 
 // If the ends say that the values fit, they do.
 proof fn span_fits(ends: Ends, below: Int, level: Int) {
-  require 0 <= below < ends.lowest.cells.size,
-    ends.spans(below, ends.lowest.cells.size - 1 - below, level)
+  require 0 <= below < ends.lowest.kept(), ends.spans(below, ends.lowest.kept() - 1 - below, level)
   claim fits(ends.values(), level, ends.budget)
 
-  above = ends.lowest.cells.size - 1 - below
+  above = ends.lowest.kept() - 1 - below
   trimming(ends, below, above, level)
 }
 
@@ -198,7 +197,7 @@ proof fn fit_spans(ends: Ends, first: Int, level: Int) {
     <= ends.budget.max_strays
   claim ends.some_share_spans(level)
 
-  kept = ends.lowest.cells.size
+  kept = ends.lowest.kept()
   if kept == ends.values().size and kept > 0 {
     // With so few values, all but the lowest can be strays.
     lowest = ends.low_number(0, level)
@@ -216,7 +215,7 @@ proof fn fit_spans(ends: Ends, first: Int, level: Int) {
 proof fn ends_decide(ends: Ends, level: Int) {
   claim fits(ends.values(), level, ends.budget) == ends.some_share_spans(level)
 
-  kept = ends.lowest.cells.size
+  kept = ends.lowest.kept()
 
   prove every below in 0..kept {
     if ends.spans(below, kept - 1 - below, level) { fits(ends.values(), level, ends.budget) }
@@ -235,7 +234,9 @@ proof fn ends_decide(ends: Ends, level: Int) {
 }
 
 proof fn same_ends_fit_alike(a: Ends, b: Ends, level: Int) {
-  require a.budget == b.budget, a.lowest.cells == b.lowest.cells, a.highest.cells == b.highest.cells
+  require a.budget == b.budget,
+    a.lowest.cells() == b.lowest.cells(),
+    a.highest.cells() == b.highest.cells()
   claim fits(a.values(), level, a.budget) == fits(b.values(), level, b.budget)
 
   // Both answers come from the ends alone.
@@ -264,7 +265,7 @@ pub proof fn two_bins_fit(values: [Cell], level: Int, budget: Budget) {
 proof fn low_stray_is_kept(ends: Ends, window: Window, level: Int, cell: Cell) {
   require window.leaves_out_few(ends.values(), level, ends.budget),
     bin_number(cell, level) < number(window.first)
-  claim ends.lowest.cells.count_of(cell) == ends.values().count_of(cell)
+  claim ends.lowest.cells().count_of(cell) == ends.values().count_of(cell)
 
   prove every value in ends.values() { value > cell or not window.has(value, level) } by {
     grid.bins_keep_order(value, cell, level)
@@ -276,7 +277,7 @@ proof fn low_stray_is_kept(ends: Ends, window: Window, level: Int, cell: Cell) {
 proof fn high_stray_is_kept(ends: Ends, window: Window, level: Int, cell: Cell) {
   require window.leaves_out_few(ends.values(), level, ends.budget),
     bin_number(cell, level) > number(window.last)
-  claim ends.highest.cells.count_of(-cell) == ends.values().count_of(cell)
+  claim ends.highest.cells().count_of(-cell) == ends.values().count_of(cell)
 
   prove every value in ends.values() { value < cell or not window.has(value, level) } by {
     grid.bins_keep_order(cell, value, level)
@@ -308,8 +309,8 @@ proof fn strays_are_kept(
   above: [Cell],
 ) {
   require window.leaves_out_few(ends.values(), level, ends.budget)
-  require below == ends.lowest.cells.filter(value => grid.widen(value, level) < window.first)
-  require highest == ends.highest.cells.reversed().map(negated => -negated)
+  require below == ends.lowest.cells().filter(value => grid.widen(value, level) < window.first)
+  require highest == ends.highest.cells().reversed().map(negated => -negated)
   require above == highest.filter(value => grid.widen(value, level) > window.last)
   claim is_permutation(below + above, ends.values().filter(value => not window.has(value, level)))
   claim below.size + above.size
@@ -321,11 +322,11 @@ proof fn strays_are_kept(
   } by {
     grid.same_order(grid.widen(cell, level), window.first)
     grid.same_order(window.last, grid.widen(cell, level))
-    mirrored_repeats(ends.highest.cells.reversed(), cell)
+    mirrored_repeats(ends.highest.cells().reversed(), cell)
     if grid.widen(cell, level) < window.first { low_stray_is_kept(ends, window, level, cell) }
     if grid.widen(cell, level) > window.last { high_stray_is_kept(ends, window, level, cell) }
-    prove ends.highest.cells.reversed().count_of(-cell) == ends.highest.cells.count_of(-cell)
-    prove highest.count_of(cell) == ends.highest.cells.count_of(-cell)
+    prove ends.highest.cells().reversed().count_of(-cell) == ends.highest.cells().count_of(-cell)
+    prove highest.count_of(cell) == ends.highest.cells().count_of(-cell)
   }
 
   permutation_size(below + above, ends.values().filter(value => not window.has(value, level)))
