@@ -17,7 +17,13 @@ pub data Budget { max_bins: BinCount, max_strays: Size }
 pub data Window { first: Cell, last: Cell }
 
 // The highest values are kept negated. While there are few values, some are in both lists.
-pub type Ends { pub readonly budget: Budget, lowest: Smallest, highest: Smallest }
+pub type Ends {
+  pub readonly budget: Budget,
+  lowest: Smallest,
+  highest: Smallest,
+  // Where `level_needed` starts to look. It only saves time, so any number gives the same answers.
+  last_share: Size,
+}
   claim @lowest.capacity == @budget.max_strays + 1 and @highest.capacity == @lowest.capacity
   claim @highest.offered.size == @lowest.offered.size
   claim every limit: Int {
@@ -90,7 +96,7 @@ pub fn Ends.new(budget: Budget) -> Ends {
   claim result.budget == budget and result.values().size == 0
 
   capacity = budget.max_strays + 1
-  Ends { budget, lowest: Smallest.new(capacity), highest: Smallest.new(capacity) }
+  Ends { budget, lowest: Smallest.new(capacity), highest: Smallest.new(capacity), last_share: 0 }
 }
 
 // Returns whether either end changed. If not, the values fit wherever they did before.
@@ -135,26 +141,56 @@ pub fn Ends.set_max_bins(edit self, max_bins: BinCount) {
 }
 
 // The first level, from `start` on, at which the values fit the budget.
-pub fn Ends.level_needed(self, start: Level) -> Level {
+pub fn Ends.level_needed(edit self, start: Level) -> Level {
+  claim identical(self, Ends { ..old self, last_share: @last_share })
   claim result >= start and fits(@values(), result, @budget)
   claim result == start or not fits(@values(), result - 1, @budget)
 
-  if @fit_at(start) { return start }
+  // More values never make a share work that didn't, so until the bins widen, each is tried once.
+  if @working_share(@last_share, start) is some(share) {
+    @last_share = share
+    return start
+  }
+
+  @last_share = 0
   proof all_fit_at_last(@values(), @budget)
 
   // Whatever fits at one level fits at the next, and everything fits at the last.
   start + (grid.last_level - start).partition_point(step => not @fit_at(start + step))
 }
 
-// Tries each way of sharing the side list between the two ends.
 fn Ends.fit_at(self, level: Level) -> Bool {
   claim result == fits(@values(), level, @budget)
 
+  @working_share(0, level) is not none
+}
+
+// A share is how much of the side list the low end gets, and the high end has the rest. Returns the
+// first, from `from` on, with which the bins reach all of the other values.
+fn Ends.working_share(self, from: Size, level: Level) -> Size? {
+  claim if result is not none { fits(@values(), level, @budget) }
+  claim if result is none and from == 0 { not fits(@values(), level, @budget) }
+
   proof ends_decide(self, level)
   kept = @lowest.kept()
-  kept == 0 or kept.any_below(below => {
-    @reaches(@low_bin(below, level), @high_bin(kept - 1 - below, level))
-  })
+  if kept == 0 { return 0 }
+
+  var share: Int = from, skip = 0
+  while share < kept {
+    last = @high_bin(kept - 1 - share, level)
+    if @reaches(@low_bin(share, level), last) { return share }
+
+    // A larger share has to reach at least as far. If one falls short of that, so do those between.
+    if skip < kept - share and not @reaches(@low_bin(share + skip, level), last) {
+      share += skip + 1
+      skip = 2 * skip + 1
+    } else {
+      share += 1
+      skip /= 2
+    }
+  }
+
+  none
 }
 
 // The window that leaves out the fewest values, or the lowest such. It's none if there are no

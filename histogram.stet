@@ -239,6 +239,8 @@ pub fn Histogram.set_max_bins(edit self, max_bins: BinCount) fails Problem {
   claim if max_bins >= old @max_bins() { @tally.level == old @tally.level }
   claim if max_bins == old @max_bins() { identical(self, old self) }
 
+  if max_bins == @max_bins() { return }
+
   var resized = copy @ends
   resized.set_max_bins(max_bins)
   level = resized.level_needed(@start_level)
