@@ -205,7 +205,8 @@ pub fn Ends.window_at(self, level: Level) -> Window? {
 
   if @lowest.kept() == 0 { return none }
 
-  var best_below = 0, best_above = @count_beyond(@low_bin(0, level), level)
+  var above = @count_beyond(@low_bin(0, level), level, @highest.kept())
+  var best_below = 0, best_above = above
   for below in 1..@lowest.kept() {
     invariant best_above == @highest.kept() or @spans(best_below, best_above, level)
     invariant every tried in 0..below {
@@ -218,7 +219,7 @@ pub fn Ends.window_at(self, level: Level) -> Window? {
     invariant every tried in 0..below { @cost(tried, level) >= best_below + best_above }
     invariant every tried in 0..best_below { @cost(tried, level) > best_below + best_above }
 
-    above = @count_beyond(@low_bin(below, level), level)
+    above = @count_beyond(@low_bin(below, level), level, above)
     if below + above < best_below + best_above {
       best_below = below
       best_above = above
@@ -261,7 +262,10 @@ pub fn Ends.outside(self, window: Window, level: Level) -> List<Cell> {
 }
 
 // How many of the highest values are past the end of a full run of bins that starts at `first`.
-fn Ends.count_beyond(self, first: Cell, level: Level) -> Int {
+// It counts down from `most`, so moving the run up one value at a time goes through them only once.
+fn Ends.count_beyond(self, first: Cell, level: Level, most: Int) -> Int {
+  require 0 <= most <= @highest.kept()
+
   claim 0 <= result <= @highest.kept()
   claim result == @highest.kept() or @high_number(result, level) - number(first) < @budget.max_bins
   claim every rank in 0..result {
@@ -272,7 +276,8 @@ fn Ends.count_beyond(self, first: Cell, level: Level) -> Int {
     == min(count_above(@values(), level, number(first) + @budget.max_bins - 1), @highest.kept())
 
   proof highest_fall(self, level)
-  beyond = @highest.kept().partition_point(rank => not @reaches(first, @high_bin(rank, level)))
+  var beyond = most
+  while beyond > 0 and @reaches(first, @high_bin(beyond - 1, level)) { beyond -= 1 }
   proof beyond_is_counted(self, beyond, level, number(first) + @budget.max_bins - 1)
   beyond
 }
