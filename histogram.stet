@@ -72,11 +72,13 @@ pub type Histogram {
   // How many values have been accepted.
   pub readonly count: Int,
   start_level: Level,
+  level: Level,
   tally: Tally,
   ends: Ends,
   stepped: Stepped?,
 }
   claim @count == @ends.values().size and @tally.values == @ends.values()
+  claim @tally.level == @level
   claim if @stepped is some(stepped) {
     @start_level == 0
       and stepped.unrounded.budget == @ends.budget
@@ -86,8 +88,8 @@ pub type Histogram {
   }
 
   // The bins are wide enough, and they've only widened as far as they had to.
-  claim @tally.level >= @start_level and fits(@ends.values(), @tally.level, @ends.budget)
-  claim @tally.level == @start_level or not fits(@ends.values(), @tally.level - 1, @ends.budget)
+  claim @level >= @start_level and fits(@ends.values(), @level, @ends.budget)
+  claim @level == @start_level or not fits(@ends.values(), @level - 1, @ends.budget)
 
 // Every value that has been accepted, which only proofs can see.
 spec fn Histogram.values(self) -> [Cell] {
@@ -113,9 +115,7 @@ spec fn is_accepted(scale: Scale?, value: F64) -> Bool {
 }
 
 // How many values are in the bin that has this number.
-spec fn Histogram.true_count(self, bin: Int) -> Int {
-  ends.count_in(@positions(), @tally.level, bin)
-}
+spec fn Histogram.true_count(self, bin: Int) -> Int { ends.count_in(@positions(), @level, bin) }
 
 // Whether `bin` has the count and the edges of the grid's bin that has this number.
 spec fn Histogram.shows(self, bin: Bin, bin_at: Int) -> Bool {
@@ -127,7 +127,7 @@ spec fn Histogram.shows(self, bin: Bin, bin_at: Int) -> Bool {
 // Whether `edge` is the low edge of the bin that has this number. With a step, that's half a step
 // below the bin's lowest reading.
 spec fn Histogram.starts_at(self, bin_at: Int, edge: F64) -> Bool {
-  start = bin_at * (1 << @tally.level)
+  start = bin_at * (1 << @level)
   if @scale() is some(scale) {
     is_typed(edge, (2 * start - 1) * scale.millionths)
   } else {
@@ -137,7 +137,7 @@ spec fn Histogram.starts_at(self, bin_at: Int, edge: F64) -> Bool {
 
 // Whether a bin has edges to show. With a step, one that's far out of range doesn't.
 spec fn Histogram.can_show(self, bin_at: Int) -> Bool {
-  @scale() is none or readings.has_bin(bin_at, @tally.level)
+  @scale() is none or readings.has_bin(bin_at, @level)
 }
 
 // The bins of the cells `from..to` that hold a value, found by looking at every one of them.
@@ -152,7 +152,7 @@ spec fn Histogram.occupied_between(self, from: Int, to: Int) -> [Bin] {
 
 // The histogram's bins, without the empty ones.
 spec fn Histogram.occupied(self) -> [Bin] {
-  window = @ends.window_at(@tally.level) else return []
+  window = @ends.window_at(@level) else return []
   @occupied_between(window.first, window.last + 1)
 }
 
@@ -173,6 +173,7 @@ pub fn Histogram.new(
   Histogram {
     count: 0,
     start_level,
+    level: start_level,
     tally: Tally.new(start_level),
     ends: Ends.new(Budget { max_bins, max_strays }),
     stepped: none,
@@ -194,6 +195,7 @@ pub fn Histogram.with_step(step: Step, max_bins: BinCount = 64, max_strays: Size
   Histogram {
     count: 0,
     start_level: 0,
+    level: 0,
     tally: Tally.new(0),
     ends: Ends.new(budget),
     stepped: Stepped { scale, unrounded: Ends.new(budget) },
@@ -229,14 +231,13 @@ pub fn Histogram.set_max_bins(edit self, max_bins: BinCount) fails Problem {
 
   claim never panics
   claim terminates
-  claim fails
-    == (old @tally.level > @start_level and fits(@positions(), old @tally.level - 1, budget))
+  claim fails == (old @level > @start_level and fits(@positions(), old @level - 1, budget))
   claim if fails { (fails :already_widened) and identical(self, old self) }
   claim if succeeds { @max_bins() == max_bins and @ends.budget == budget }
   claim @count == old @count and @values() == old @values()
   claim @start_level == old @start_level and @scale() == old @scale()
-  claim if max_bins <= old @max_bins() { succeeds and @tally.level >= old @tally.level }
-  claim if max_bins >= old @max_bins() { @tally.level == old @tally.level }
+  claim if max_bins <= old @max_bins() { succeeds and @level >= old @level }
+  claim if max_bins >= old @max_bins() { @level == old @level }
   claim if max_bins == old @max_bins() { identical(self, old self) }
 
   if max_bins == @max_bins() { return }
@@ -245,10 +246,11 @@ pub fn Histogram.set_max_bins(edit self, max_bins: BinCount) fails Problem {
   resized.set_max_bins(max_bins)
   level = resized.level_needed(@start_level)
   proof levels_compare(self, budget, level)
-  if level < @tally.level { fail :already_widened }
+  if level < @level { fail :already_widened }
 
   @ends = resized
   if edit @stepped is some(stepped) { stepped.unrounded.set_max_bins(max_bins) }
+  @level = level
   @tally.widen_to(level)
 }
 
@@ -281,8 +283,9 @@ pub fn Histogram.add(edit self, value: F64) fails Problem {
 
   @count = @count.checked_add(1) else fail :too_many_values
   if edit @stepped is some(stepped) { _ = stepped.unrounded.offer(cell) }
-  proof ends.parts_fit(@ends.values(), [position], @tally.level - 1, @ends.budget)
-  if @ends.offer(position) { @tally.widen_to(@ends.level_needed(@tally.level)) }
+  proof ends.parts_fit(@ends.values(), [position], @level - 1, @ends.budget)
+  if @ends.offer(position) { @level = @ends.level_needed(@level) }
+  @tally.widen_to(@level)
   @tally.add(position)
 }
 
@@ -308,11 +311,12 @@ pub fn Histogram.merge(edit self, other: Histogram) fails Problem {
   proof ends.parts_fit(
     @ends.values(),
     other.positions(),
-    max(@tally.level, other.tally.level) - 1,
+    max(@level, other.level) - 1,
     @ends.budget,
   )
   @ends.merge(other.ends)
-  @tally.widen_to(@ends.level_needed(max(@tally.level, other.tally.level)))
+  @level = @ends.level_needed(max(@level, other.level))
+  @tally.widen_to(@level)
   @tally.absorb(other.tally)
 }
 
@@ -339,14 +343,14 @@ pub fn Histogram.width(self) -> F64 {
   claim terminates
   claim result > 0.0
   claim if @scale() is some(scale) {
-    is_typed(result, 2 * (1 << @tally.level) * scale.millionths)
+    is_typed(result, 2 * (1 << @level) * scale.millionths)
   } else {
-    units(result) == 1 << @tally.level
+    units(result) == 1 << @level
   }
 
   proof level_is_in_range(self)
-  if @stepped is some(stepped) { return stepped.scale.multiple(1 << @tally.level) }
-  grid.width_at(@tally.level)
+  if @stepped is some(stepped) { return stepped.scale.multiple(1 << @level) }
+  grid.width_at(@level)
 }
 
 // The bins in ascending order, from the first that holds a value to the last, including the empty
@@ -356,10 +360,10 @@ pub fn Histogram.bins(self) -> List<Bin> {
   claim terminates
   claim result.size <= @ends.budget.max_bins and bins_ascend(result)
   claim result.sum(bin => bin.count) + @strays().size == @count
-  claim if @ends.window_at(@tally.level) is some(shown) {
+  claim if @ends.window_at(@level) is some(shown) {
     result.size == number(shown.last) - number(shown.first) + 1
       and every at, bin in result { @shows(bin, number(shown.first) + at) }
-      and shown.is_best(@positions(), @tally.level, @ends.budget)
+      and shown.is_best(@positions(), @level, @ends.budget)
   } else {
     result.size == 0 and @count == 0
   }
@@ -375,7 +379,7 @@ pub fn Histogram.bins(self) -> List<Bin> {
     every stray in @strays() { stray < bin.low or stray >= bin.high }
   }
 
-  window = @ends.window_at(@tally.level) else return []
+  window = @ends.window_at(@level) else return []
   proof window_can_show(self, window)
   var bins = List<Bin>()
   for cell in window.first..window.last + 1 {
@@ -410,14 +414,14 @@ fn Histogram.bin_of(self, cell: Cell) -> Bin {
   count = @tally.count_in(cell)
   if @stepped is some(stepped) {
     return Bin {
-      low: value_of(stepped.scale.start_of(cell, @tally.level)),
-      high: value_of(stepped.scale.start_of(cell + 1, @tally.level)),
+      low: value_of(stepped.scale.start_of(cell, @level)),
+      high: value_of(stepped.scale.start_of(cell + 1, @level)),
       count,
     }
   }
 
   proof grid.same_order(cell - 1, cell)
-  Bin { low: grid.lower_edge(cell, @tally.level), high: grid.upper_edge(cell, @tally.level), count }
+  Bin { low: grid.lower_edge(cell, @level), high: grid.upper_edge(cell, @level), count }
 }
 
 // The readings that a bin from `bins` or `fullest_bins` covers, to label an axis. It's none if
@@ -438,17 +442,14 @@ pub fn Histogram.strays(self) -> List<F64> {
   claim never panics
   claim terminates
   claim result.size <= @ends.budget.max_strays
-  claim if @ends.window_at(@tally.level) is some(shown) {
-    result.size
-      == ends.left_out(@positions(), @tally.level, number(shown.first), number(shown.last) + 1)
+  claim if @ends.window_at(@level) is some(shown) {
+    result.size == ends.left_out(@positions(), @level, number(shown.first), number(shown.last) + 1)
   }
 
-  claim if @ends.window_at(@tally.level) is some(shown) {
+  claim if @ends.window_at(@level) is some(shown) {
     is_permutation(
       result,
-      @values()
-        .filter(value => not shown.has(position_on(@scale(), value), @tally.level))
-        .map(value_of),
+      @values().filter(value => not shown.has(position_on(@scale(), value), @level)).map(value_of),
     )
   } else {
     result.size == 0
@@ -458,22 +459,21 @@ pub fn Histogram.strays(self) -> List<F64> {
     every i in 0..j { result[i] < result[j] or identical(result[i], result[j]) }
   }
 
-  window = @ends.window_at(@tally.level) else return []
+  window = @ends.window_at(@level) else return []
   proof window_can_show(self, window)
   cells = if @stepped is some(stepped) {
     between_edges = Window {
-      first: stepped.scale.start_of(window.first, @tally.level),
-      last: stepped.scale.start_of(window.last + 1, @tally.level) - 1,
+      first: stepped.scale.start_of(window.first, @level),
+      last: stepped.scale.start_of(window.last + 1, @level) - 1,
     }
 
     proof edges_leave_out_the_same(self, window, between_edges)
     stepped.unrounded.outside(between_edges, 0)
   } else {
-    @ends.outside(window, @tally.level)
+    @ends.outside(window, @level)
   }
 
-  spec left_out =
-    @values().filter(value => not window.has(position_on(@scale(), value), @tally.level))
+  spec left_out = @values().filter(value => not window.has(position_on(@scale(), value), @level))
   prove is_permutation(cells, left_out)
 
   // The cells ascend, so their values do.
@@ -500,7 +500,7 @@ fn Histogram.occupied_bins(self) -> List<Bin> {
   claim identical(result, @occupied())
   claim bins_ascend(result) and every bin in result { bin.count > 0 }
 
-  window = @ends.window_at(@tally.level) else return []
+  window = @ends.window_at(@level) else return []
   cells = @tally.occupied().filter(cell => window.first <= cell <= window.last)
   proof window_can_show(self, window)
   proof occupied_are_listed(self, cells, window.first, window.last + 1)
