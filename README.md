@@ -112,7 +112,7 @@ These hold for any settings, with a step or without, after any sequence of adds,
 - **Changing the budget loses nothing.** The count, the values accepted, `max_strays` and the step or start width stay as they were. A smaller budget never narrows the bins, a larger one never changes their width, and the present one changes nothing at all.
 - **A change of budget is like starting over with it.** If the call succeeds, `max_bins()` is the new budget. The histogram then shows what it would if it had always had that budget, and merges with the same histograms.
 - **Valid calls succeed.** `add` fails exactly when the value isn't finite, is out of range or the count is full, and `merge` exactly when a setting differs or the count would overflow. `set_max_bins` fails exactly when the same values would have narrower bins under the new budget, so never for a smaller one. Each gives the failure that the table names, and a call that fails changes nothing.
-- **What's stored is bounded.** A histogram holds at most `max_bins + max_strays` counts, and `2 * (max_strays + 1)` of its lowest and highest values. With a step, each of those values is held twice: as it was given, and as its reading.
+- **What's stored is bounded.** A histogram holds at most `max_bins + max_strays` counts, or `2 * max_strays` if that's more, and `2 * (max_strays + 1)` of its lowest and highest values. With a step, each of those values is held twice: as it was given, and as its reading.
 - **Every call ends, and none panics.** That's for arguments that are in range (see the last section). The five `panic` calls in the code can't be reached.
 
 ### Where the proofs stop

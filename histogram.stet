@@ -60,6 +60,9 @@ Problem is Shown {
   }
 }
 
+// A tally of no more counts than this is quick to widen.
+const few_counts = 32
+
 // Strays aren't rounded, so a histogram with a step also keeps its ends as they were given.
 type Stepped { scale: Scale, unrounded: Ends }
 
@@ -78,7 +81,7 @@ pub type Histogram {
   stepped: Stepped?,
 }
   claim @count == @ends.values().size and @tally.values == @ends.values()
-  claim @tally.level == @level
+  claim @tally.level == @level or (@tally.level < @level and may_lag(@tally, @ends.budget))
   claim if @stepped is some(stepped) {
     @start_level == 0
       and stepped.unrounded.budget == @ends.budget
@@ -147,7 +150,14 @@ spec fn Histogram.occupied_between(self, from: Int, to: Int) -> [Bin] {
   if to <= from { return [] }
   cell = Cell.of(to - 1) else return []
   proof occupied_can_show(self, cell)
-  @occupied_between(from, to - 1) + if @tally.count_in(cell) > 0 { [@bin_of(cell)] } else { [] }
+  @occupied_between(from, to - 1)
+    + if @true_count(number(cell)) > 0 { [@true_bin(cell)] } else { [] }
+}
+
+spec fn Histogram.true_bin(self, cell: Cell) -> Bin {
+  require @can_show(cell)
+
+  @bin_of(cell, @true_count(number(cell)))
 }
 
 // The histogram's bins, without the empty ones.
@@ -285,8 +295,15 @@ pub fn Histogram.add(edit self, value: F64) fails Problem {
   if edit @stepped is some(stepped) { _ = stepped.unrounded.offer(cell) }
   proof ends.parts_fit(@ends.values(), [position], @level - 1, @ends.budget)
   if @ends.offer(position) { @level = @ends.level_needed(@level) }
-  @tally.widen_to(@level)
   @tally.add(position)
+  if @tally.level < @level and not may_lag(@tally, @ends.budget) { @tally.widen_to(@level) }
+}
+
+// Whether a tally may keep narrower bins than are shown. Far-off strays each have a count that
+// widening doesn't combine, and the bins can widen two thousand times, so going through all of them
+// each time would be slow. Waiting until there are twice as many spreads that over as many adds.
+fn may_lag(tally: Tally, budget: Budget) -> Bool {
+  few_counts < tally.stored() <= 2 * budget.max_strays
 }
 
 // Takes in another histogram's values, with the same result as adding them one at a time. The two
@@ -381,6 +398,7 @@ pub fn Histogram.bins(self) -> List<Bin> {
 
   window = @ends.window_at(@level) else return []
   proof window_can_show(self, window)
+  tally = if @tally.level < @level { @tally.widened_to(@level) } else { @tally }
   var bins = List<Bin>()
   for cell in window.first..window.last + 1 {
     invariant bins.size
@@ -391,7 +409,7 @@ pub fn Histogram.bins(self) -> List<Bin> {
     proof empty_between(self, cell)
     proof grid.same_order(cell - 1, cell)
     proof grid.same_order(window.last, cell)
-    bin = @bin_of(cell)
+    bin = @bin_of(cell, tally.count_in(cell))
 
     // Where bins are narrower than the gaps between F64s, most can't hold one, and have no cell.
     position = grid.distance(window.first, cell) else panic("a window is within the bin budget")
@@ -406,12 +424,11 @@ pub fn Histogram.bins(self) -> List<Bin> {
   bins
 }
 
-fn Histogram.bin_of(self, cell: Cell) -> Bin {
+fn Histogram.bin_of(self, cell: Cell, count: Int) -> Bin {
   proved require @can_show(cell)
-  claim @shows(result, number(cell))
+  claim if count == @true_count(number(cell)) { @shows(result, number(cell)) }
 
   proof grid.small_number(cell)
-  count = @tally.count_in(cell)
   if @stepped is some(stepped) {
     return Bin {
       low: value_of(stepped.scale.start_of(cell, @level)),
@@ -501,11 +518,12 @@ fn Histogram.occupied_bins(self) -> List<Bin> {
   claim bins_ascend(result) and every bin in result { bin.count > 0 }
 
   window = @ends.window_at(@level) else return []
-  cells = @tally.occupied().filter(cell => window.first <= cell <= window.last)
+  tally = if @tally.level < @level { @tally.widened_to(@level) } else { @tally }
+  cells = tally.occupied().filter(cell => window.first <= cell <= window.last)
   proof window_can_show(self, window)
   proof occupied_are_listed(self, cells, window.first, window.last + 1)
   proof occupied_ascend(self, cells)
-  cells.map(cell => @bin_of(cell))
+  cells.map(cell => @bin_of(cell, tally.count_in(cell)))
 }
 
 // Whether `chosen` is the first `limit` of the bins that hold a value, once those are ranked.

@@ -96,6 +96,24 @@ test "each repeat of a stray takes a place in the side list" {
   expect histogram.width() == 8.0 and histogram.counts() == [3, 3]
 }
 
+test "a tally that lags behind the bins shows the same as one that doesn't" {
+  empty = each(Histogram.new(4, 40, 1.0), Histogram.with_step(1.0, 4, 40))
+  var histogram = copy empty, times_behind = 0
+  for value in 0..300 {
+    histogram.add(F64(value))
+    if histogram.tally.level < histogram.level { times_behind += 1 }
+
+    // A merge always widens the tally.
+    var merged = copy empty
+    merged.merge(histogram)
+    expect merged.tally.level == merged.level
+    expect histogram.shown() == merged.shown()
+    expect histogram.fullest_bins(4) == merged.fullest_bins(4)
+  }
+
+  expect 0 < times_behind and histogram.tally.level > 0
+}
+
 test "the fullest bins come first, and ties go to the lower" {
   histogram = histogram_of([5.0, 5.0, 3.0, 3.0, 3.0, 1.0, 1.0, 0.0], 8, 0)
   expect histogram.fullest_bins() == [Bin { low: 3.0, high: 4.0, count: 3 }]

@@ -17,7 +17,7 @@ pub type Tally {
   claim every _, count in @counts { count > 0 }
 
 // How many counts it holds in memory.
-pub spec fn Tally.stored(self) -> Int { @counts.size }
+pub fn Tally.stored(self) -> Int { @counts.size }
 
 pub fn Tally.new(level: Level) -> Tally {
   claim result.level == level and result.values.size == 0
@@ -100,8 +100,16 @@ pub fn Tally.widen_to(edit self, level: Level) {
   proved require @values.size <= Int.max_value()
   claim @values == old @values and @level == level
 
-  if level == @level { return }
+  if level > @level { self = @widened_to(level) }
+}
+
+pub fn Tally.widened_to(self, level: Level) -> Tally {
+  require level >= @level
+
+  proved require @values.size <= Int.max_value()
+  claim result.values == @values and result.level == level
+
   var wider = Tally.new(level)
   wider.absorb(self)
-  self = wider
+  wider
 }

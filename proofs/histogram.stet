@@ -282,13 +282,13 @@ proof fn occupied_are_listed(shown: Histogram, cells: [Cell], from: Cell, to: In
   }
 
   require every cell in cells { shown.can_show(cell) }
-  require every cell in cells { from <= cell < to and shown.tally.count_in(cell) > 0 }
+  require every cell in cells { from <= cell < to and shown.true_count(number(cell)) > 0 }
   require every cell: Cell {
-    if from <= cell < to and shown.tally.count_in(cell) > 0 { cells.has(cell) }
+    if from <= cell < to and shown.true_count(number(cell)) > 0 { cells.has(cell) }
   }
 
   decreases to - from
-  claim identical(cells.map(cell => shown.bin_of(cell)), shown.occupied_between(from, to))
+  claim identical(cells.map(cell => shown.true_bin(cell)), shown.occupied_between(from, to))
 
   if from < to {
     rest = if cells.last() == to - 1 { cells[..cells.size - 1] } else { cells[..] }
@@ -302,9 +302,9 @@ proof fn occupied_ascend(shown: Histogram, cells: [Cell]) {
   }
 
   require every cell in cells { shown.can_show(cell) }
-  claim bins_ascend(cells.map(cell => shown.bin_of(cell)))
+  claim bins_ascend(cells.map(cell => shown.true_bin(cell)))
 
-  bins = cells.map(cell => shown.bin_of(cell))
+  bins = cells.map(cell => shown.true_bin(cell))
   prove every j in 0..bins.size {
     every i in 0..j { bins[i].count <= 0 or bins[i].low < bins[j].low }
   } by {
@@ -403,12 +403,12 @@ proof fn same_occupied_between(a: Histogram, b: Histogram, from: Int, to: Int) {
   if from < to {
     same_occupied_between(a, b, from, to - 1)
     if Cell.of(to - 1) is some(cell) {
-      prove a.tally.count_in(cell) == b.tally.count_in(cell)
-      if a.tally.count_in(cell) > 0 {
+      prove a.true_count(number(cell)) == b.true_count(number(cell))
+      if a.true_count(number(cell)) > 0 {
         occupied_can_show(a, cell)
-        edge_is_unique(a, a.bin_of(cell).low, b.bin_of(cell).low, number(cell))
-        edge_is_unique(a, a.bin_of(cell).high, b.bin_of(cell).high, number(cell) + 1)
-        prove identical(a.bin_of(cell), b.bin_of(cell))
+        edge_is_unique(a, a.true_bin(cell).low, b.true_bin(cell).low, number(cell))
+        edge_is_unique(a, a.true_bin(cell).high, b.true_bin(cell).high, number(cell) + 1)
+        prove identical(a.true_bin(cell), b.true_bin(cell))
       }
     }
   }

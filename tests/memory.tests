@@ -64,6 +64,17 @@ test "a histogram stays small through many merges" {
   }
 }
 
+test "a long side list takes memory by its budget, and not by the number of values" {
+  stream = each(Stream.all)
+  var rng = random.new(4), histogram = Histogram.new(max_strays: 200)
+  for at in 0..50_000 {
+    histogram.add(stream.value(at, edit rng))
+
+    // That allows 464 counts and 402 values, which is 10,640 bytes before any spare room.
+    if at % 500 == 0 { expect 0 < bytes_held(histogram) <= 4 * most_bytes }
+  }
+}
+
 test "a histogram whose large budget is cut to the default becomes as small as a default one" {
   var histogram = each(Histogram.new(100_000, 8, 1.0), Histogram.with_step(1.0, 100_000))
   for at in 0..100_000 { histogram.add(F64(at)) }

@@ -317,6 +317,34 @@ test "it's right with the default budgets and larger ones, whole or merged" (see
   expect merged.bins() == whole.bins() and merged.strays() == whole.strays()
 }
 
+// Values of many scales keep the bins widening while the side list is full.
+test "it's right with a long side list, whole, merged or resized" (seed: Int) {
+  var rng = random.new(seed)
+  var settings = Settings {
+    max_bins: rng.between(2, 20),
+    max_strays: rng.between(17, 50),
+    start_exponent: -40,
+  }
+
+  scales = rng.between(1, 40)
+  var values = List.filled_by(rng.between(60, 110), _ => rng.normal().ldexp(rng.below(scales)))
+  if rng.chance(0.5) { values.sort_by(value => value.abs()) }
+  var first = empty_histogram(settings), second = empty_histogram(settings)
+  split = rng.below(values.size + 1)
+  for value in values[..split] { first.add(value) }
+  for value in values[split..] { second.add(value) }
+  expect_to_show(first, values[..split], settings)
+
+  if rng.chance(0.5) {
+    first.merge(second)
+  } else {
+    for value in values[split..] { first.add(value) }
+  }
+
+  expect_to_show(first, values, settings)
+  expect_change(edit first, values, edit settings, rng.between(2, 20))
+}
+
 test "a long stream with early and late outliers keeps exact, narrow bins" {
   var rng = random.new(7)
   var values = List.filled_by(200_000, at => F64(at) / 1000.0 - 50.0 + rng.float())
