@@ -175,7 +175,7 @@ fn Ends.working_share(self, from: Size, level: Level) -> Size? {
   kept = @lowest.kept()
   if kept == 0 { return 0 }
 
-  var share: Int = from, skip = 0
+  var share: Int = from, skip = 1
   while share < kept {
     last = @high_bin(kept - 1 - share, level)
     if @reaches(@low_bin(share, level), last) { return share }
@@ -183,10 +183,10 @@ fn Ends.working_share(self, from: Size, level: Level) -> Size? {
     // A larger share has to reach at least as far. If one falls short of that, so do those between.
     if skip < kept - share and not @reaches(@low_bin(share + skip, level), last) {
       share += skip + 1
-      skip = 2 * skip + 1
+      skip *= 2
     } else {
       share += 1
-      skip /= 2
+      skip -= skip / 2
     }
   }
 

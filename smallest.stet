@@ -16,11 +16,14 @@ pub type Smallest {
   pub readonly capacity: Int,
   settled: List<Cell>,
   recent: List<Cell>,
+  // Only a cell that's below this is kept. Most aren't, so it's worked out in advance.
+  cutoff: Int,
   // Every cell that has been offered. Only proofs use it, and it takes no memory.
   pub readonly offered: ProofOnly<List<Cell>>,
 } where capacity >= 1
   claim @settled.size + @recent.size == min(@offered.size, @capacity)
   claim ascends(@settled) and ascends(@recent)
+  claim @cutoff == cutoff_for(@settled, @recent, @capacity)
   claim every limit: Int {
     up_to(@settled, limit) + up_to(@recent, limit) == min(up_to(@offered, limit), @capacity)
   }
@@ -35,7 +38,7 @@ pub fn Smallest.new(capacity: Int) -> Smallest {
 
   claim result.capacity == capacity and result.offered.size == 0
 
-  Smallest { capacity, settled: [], recent: [], offered: proof_only([]) }
+  Smallest { capacity, settled: [], recent: [], cutoff: Int.max_value(), offered: proof_only([]) }
 }
 
 // How many cells it keeps.
@@ -74,23 +77,32 @@ pub fn Smallest.offer(edit self, cell: Cell) -> Bool {
   claim @offered == old @offered + [cell] and @capacity == old @capacity
   claim result or @cells() == old @cells()
 
-  is_full = @kept() == @capacity
   @offered = proof_only(@offered + [cell])
-  if is_full {
-    if cell >= last_of(@settled) and cell >= last_of(@recent) { return false }
-    _ = if last_of(@recent) > last_of(@settled) { @recent.pop() } else { @settled.pop() }
+  if cell >= @cutoff { return false }
+
+  if @settled.size + @recent.size == @capacity {
+    _ = if last_of(@settled) == @cutoff { @settled.pop() } else { @recent.pop() }
   }
 
   insert(edit @settled, edit @recent, cell)
+  @cutoff = cutoff_for(@settled, @recent, @capacity)
   true
 }
 
+fn cutoff_for(settled: [Cell], recent: [Cell], capacity: Int) -> Int {
+  if settled.size + recent.size < capacity { return Int.max_value() }
+  max(last_of(settled), last_of(recent))
+}
+
 fn insert(edit settled: List<Cell>, edit recent: List<Cell>, cell: Cell) {
-  edit cells = if settled.size < short { settled } else { recent }
-  cells.insert(cells.partition_point(kept => kept <= cell), cell)
+  if settled.size < short {
+    settled.insert(settled.partition_point(kept => kept <= cell), cell)
+    return
+  }
 
   // At a few times the square root, a merge costs about as much as the inserts since the last one.
-  if recent.size > short and recent.size > 4 * settled.size.isqrt() {
+  recent.insert(recent.partition_point(kept => kept <= cell), cell)
+  if recent.size > 4 * settled.size.isqrt() {
     settled.extend(recent)
     settled.sort()
     recent.clear()
@@ -112,6 +124,7 @@ pub fn Smallest.merge(edit self, other: Smallest) {
   @settled.extend(other.settled)
   @settled.sort()
   @settled.truncate(@capacity)
+  @cutoff = cutoff_for(@settled, @recent, @capacity)
 }
 
 // An empty list's is below every cell.
