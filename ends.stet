@@ -177,11 +177,16 @@ fn Ends.working_share(self, from: Size, level: Level) -> Size? {
 
   var share: Int = from, skip = 1
   while share < kept {
+    invariant share >= from and 1 <= skip <= share + 1
+    invariant every tried in from..min(share, kept) { not @spans(tried, kept - 1 - tried, level) }
+    decreases kept - share
+
     last = @high_bin(kept - 1 - share, level)
     if @reaches(@low_bin(share, level), last) { return share }
 
     // A larger share has to reach at least as far. If one falls short of that, so do those between.
     if skip < kept - share and not @reaches(@low_bin(share + skip, level), last) {
+      proof skipped_shares_fail(self, share, share + skip, level)
       share += skip + 1
       skip *= 2
     } else {
@@ -208,17 +213,14 @@ pub fn Ends.window_at(self, level: Level) -> Window? {
   var above = @count_beyond(@low_bin(0, level), level, @highest.kept())
   var best_below = 0, best_above = above
   for below in 1..@lowest.kept() {
-    invariant best_above == @highest.kept() or @spans(best_below, best_above, level)
-    invariant every tried in 0..below {
-      best_below + best_above < @lowest.kept()
-        or not @spans(tried, @lowest.kept() - 1 - tried, level)
-    }
+    invariant 0 <= above <= @highest.kept() and below - 1 + above == @cost(below - 1, level)
 
     // The best so far is the first of the cheapest.
     invariant 0 <= best_below < below and best_below + best_above == @cost(best_below, level)
     invariant every tried in 0..below { @cost(tried, level) >= best_below + best_above }
     invariant every tried in 0..best_below { @cost(tried, level) > best_below + best_above }
 
+    proof fewer_beyond(self, below, level)
     above = @count_beyond(@low_bin(below, level), level, above)
     if below + above < best_below + best_above {
       best_below = below
@@ -226,10 +228,11 @@ pub fn Ends.window_at(self, level: Level) -> Window? {
     }
   }
 
-  proof ends_decide(self, level)
+  proof some_share_is_cheap(self, level)
 
   // Some way of sharing the side list works, and the best is no worse than that one.
   prove best_below + best_above < @lowest.kept()
+  proof high_rank(self, best_above, level, @low_number(best_below, level) + @budget.max_bins - 1)
   proof trimming(self, best_below, best_above, level)
   proof grid.same_order(@low_bin(best_below, level), @high_bin(best_above, level))
   window = Window { first: @low_bin(best_below, level), last: @high_bin(best_above, level) }
@@ -266,19 +269,20 @@ pub fn Ends.outside(self, window: Window, level: Level) -> List<Cell> {
 fn Ends.count_beyond(self, first: Cell, level: Level, most: Int) -> Int {
   require 0 <= most <= @highest.kept()
 
-  claim 0 <= result <= @highest.kept()
-  claim result == @highest.kept() or @high_number(result, level) - number(first) < @budget.max_bins
-  claim every rank in 0..result {
-    @high_number(rank, level) - number(first) >= @budget.max_bins
+  claim 0 <= result <= most
+  claim result == min(count_above(@values(), level, number(first) + @budget.max_bins - 1), most)
+
+  spec last = number(first) + @budget.max_bins - 1
+  var beyond = most
+  while beyond > 0 and @reaches(first, @high_bin(beyond - 1, level)) {
+    invariant 0 <= beyond <= most
+    invariant beyond == most or count_above(@values(), level, last) <= beyond
+
+    proof high_rank(self, beyond - 1, level, last)
+    beyond -= 1
   }
 
-  claim result
-    == min(count_above(@values(), level, number(first) + @budget.max_bins - 1), @highest.kept())
-
-  proof highest_fall(self, level)
-  var beyond = most
-  while beyond > 0 and @reaches(first, @high_bin(beyond - 1, level)) { beyond -= 1 }
-  proof beyond_is_counted(self, beyond, level, number(first) + @budget.max_bins - 1)
+  proof if beyond > 0 { high_rank(self, beyond - 1, level, last) }
   beyond
 }
 

@@ -399,6 +399,7 @@ pub fn Histogram.bins(self) -> List<Bin> {
   window = @ends.window_at(@level) else return []
   proof window_can_show(self, window)
   tally = if @tally.level < @level { @tally.widened_to(@level) } else { @tally }
+  prove tally.level == @level and tally.values == @positions()
   var bins = List<Bin>()
   for cell in window.first..window.last + 1 {
     invariant bins.size
@@ -409,7 +410,10 @@ pub fn Histogram.bins(self) -> List<Bin> {
     proof empty_between(self, cell)
     proof grid.same_order(cell - 1, cell)
     proof grid.same_order(window.last, cell)
-    bin = @bin_of(cell, tally.count_in(cell))
+    count = tally.count_in(cell)
+    prove count == @true_count(number(cell))
+    bin = @bin_of(cell, count)
+    prove @shows(bin, number(cell)) and identical(bin, @true_bin(cell))
 
     // Where bins are narrower than the gaps between F64s, most can't hold one, and have no cell.
     position = grid.distance(window.first, cell) else panic("a window is within the bin budget")
@@ -519,6 +523,7 @@ fn Histogram.occupied_bins(self) -> List<Bin> {
 
   window = @ends.window_at(@level) else return []
   tally = if @tally.level < @level { @tally.widened_to(@level) } else { @tally }
+  prove tally.level == @level and tally.values == @positions()
   cells = tally.occupied().filter(cell => window.first <= cell <= window.last)
   proof window_can_show(self, window)
   proof occupied_are_listed(self, cells, window.first, window.last + 1)

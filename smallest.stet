@@ -1,8 +1,8 @@
 // Keeps the smallest of the cells that it's offered.
 //
 // Inserting into one long sorted list would move most of it each time. So new cells go in a second,
-// short one, which is merged into the first only now and then. That's a sort, which
-// finds the two runs and takes time in proportion to their length.
+// short one, which is merged into the first only now and then. That's a sort, which finds the
+// two runs and takes time in proportion to their length.
 
 import ./grid { Cell, ascends }
 
@@ -31,7 +31,32 @@ pub type Smallest {
 pub spec fn up_to(cells: [Cell], limit: Int) -> Int { cells.count(cell => cell <= limit) }
 
 // The cells that it keeps, in ascending order.
-pub spec fn Smallest.cells(self) -> [Cell] { (@settled + @recent).sorted() }
+pub spec fn Smallest.cells(self) -> [Cell] {
+  claim result.size == @kept() and ascends(result)
+  claim every limit: Int {
+    up_to(result, limit) == min(up_to(@offered, limit), @capacity)
+  }
+
+  merged(@settled, @recent)
+}
+
+spec fn merged(a: [Cell], b: [Cell]) -> [Cell] {
+  opaque
+
+  decreases a.size + b.size
+  claim result.size == a.size + b.size and is_permutation(result, a + b)
+  claim every limit: Int { up_to(result, limit) == up_to(a, limit) + up_to(b, limit) }
+  claim every cell in result { a.has(cell) or b.has(cell) }
+  claim if ascends(a) and ascends(b) { ascends(result) }
+
+  ours = a.last() else return b
+  theirs = b.last() else return a
+  if ours >= theirs {
+    merged(a[..a.size - 1], b) + [ours]
+  } else {
+    merged(a, b[..b.size - 1]) + [theirs]
+  }
+}
 
 pub fn Smallest.new(capacity: Int) -> Smallest {
   require capacity >= 1
@@ -50,7 +75,10 @@ pub fn Smallest.at(self, rank: Int) -> Cell {
 
   claim result == @cells()[rank]
 
-  if @recent.is_empty() { return @settled[rank] }
+  if @recent.is_empty() {
+    proof split_has_rank(self, rank, 0, @settled[rank])
+    return @settled[rank]
+  }
 
   // The cells before it are the first few of each list, and it's the lesser of the two that follow.
   in_recent = min(rank, @recent.size).partition_point(before => {
@@ -59,9 +87,11 @@ pub fn Smallest.at(self, rank: Int) -> Cell {
   })
 
   in_settled = rank - in_recent
-  if in_recent == @recent.size { return @settled[in_settled] }
-  if in_settled == @settled.size { return @recent[in_recent] }
-  min(@settled[in_settled], @recent[in_recent])
+  is_recent = in_settled == @settled.size
+    or (in_recent < @recent.size and @recent[in_recent] < @settled[in_settled])
+  cell = if is_recent { @recent[in_recent] } else { @settled[in_settled] }
+  proof split_has_rank(self, in_settled, in_recent, cell)
+  cell
 }
 
 pub fn Smallest.list(self) -> List<Cell> {
@@ -69,6 +99,7 @@ pub fn Smallest.list(self) -> List<Cell> {
 
   var cells = @settled + @recent
   cells.sort()
+  proof permutation_sorted(cells, @cells(), (a, b) => a < b)
   cells
 }
 
@@ -95,6 +126,13 @@ fn cutoff_for(settled: [Cell], recent: [Cell], capacity: Int) -> Int {
 }
 
 fn insert(edit settled: List<Cell>, edit recent: List<Cell>, cell: Cell) {
+  claim if ascends(old settled) and ascends(old recent) { ascends(settled) and ascends(recent) }
+  claim settled.size + recent.size == old settled.size + old recent.size + 1
+  claim every limit: Int {
+    up_to(settled, limit) + up_to(recent, limit)
+      == up_to(old settled, limit) + up_to(old recent, limit) + Int(cell <= limit)
+  }
+
   if settled.size < short {
     settled.insert(settled.partition_point(kept => kept <= cell), cell)
     return

@@ -75,15 +75,19 @@ proof fn high_rank(ends: Ends, rank: Int, level: Int, bin: Int) {
   }
 }
 
-proof fn highest_fall(ends: Ends, level: Int) {
-  claim every j in 0..ends.highest.kept() {
-    every i in 0..j { ends.high_number(i, level) >= ends.high_number(j, level) }
-  }
+// If the bins can't reach from the low value of one share to the high value of a smaller share, no
+// share between the two works.
+proof fn skipped_shares_fail(ends: Ends, from: Int, to: Int, level: Int) {
+  spec kept = ends.lowest.kept()
 
-  prove every j in 0..ends.highest.kept() {
-    every i in 0..j { ends.high_number(i, level) >= ends.high_number(j, level) }
-  } by {
-    grid.bins_keep_order(-ends.highest.cells()[j], -ends.highest.cells()[i], level)
+  require 0 <= from <= to < kept, not ends.spans(to, kept - 1 - from, level)
+
+  claim every share in from..to + 1 { not ends.spans(share, kept - 1 - share, level) }
+
+  (lowest, highest) = (ends.lowest.cells(), ends.highest.cells())
+  prove every share in from..to + 1 { not ends.spans(share, kept - 1 - share, level) } by {
+    grid.bins_keep_order(lowest[share], lowest[to], level)
+    grid.bins_keep_order(-highest[kept - 1 - from], -highest[kept - 1 - share], level)
   }
 }
 
@@ -110,14 +114,32 @@ spec fn Ends.cost(self, rank: Int, level: Int) -> Int {
   rank + min(count_above(@values(), level, last), @highest.kept())
 }
 
-proof fn beyond_is_counted(ends: Ends, beyond: Int, level: Int, last: Int) {
-  require 0 <= beyond <= ends.highest.kept()
-  require beyond == ends.highest.kept() or ends.high_number(beyond, level) <= last
-  require beyond == 0 or ends.high_number(beyond - 1, level) > last
-  claim beyond == min(count_above(ends.values(), level, last), ends.highest.kept())
+// Moving the bins up to the next low value leaves no more values beyond them.
+proof fn fewer_beyond(ends: Ends, rank: Int, level: Int) {
+  require 1 <= rank < ends.lowest.kept()
+  claim ends.cost(rank, level) <= ends.cost(rank - 1, level) + 1
 
-  if beyond < ends.highest.kept() { high_rank(ends, beyond, level, last) }
-  if beyond > 0 { high_rank(ends, beyond - 1, level, last) }
+  grid.bins_keep_order(ends.lowest.cells()[rank - 1], ends.lowest.cells()[rank], level)
+}
+
+proof fn some_share_is_cheap(ends: Ends, level: Int) {
+  spec kept = ends.lowest.kept()
+
+  require kept > 0, fits(ends.values(), level, ends.budget)
+
+  claim any share in 0..kept { ends.cost(share, level) < kept }
+
+  ends_decide(ends, level)
+  prove every share in 0..kept {
+    if ends.spans(share, kept - 1 - share, level) { ends.cost(share, level) < kept }
+  } by {
+    high_rank(
+      ends,
+      kept - 1 - share,
+      level,
+      ends.low_number(share, level) + ends.budget.max_bins - 1,
+    )
+  }
 }
 
 proof fn count_in_between(values: [Cell], level: Int, bin: Int) {
