@@ -8,8 +8,9 @@
 
 pub module
 
-// A panic partway through a change would cost the caller its counts.
-must only panic explicitly
+// A panic partway through a change would cost the caller its counts, and a caller can only say
+// `must not panic` if this package does.
+must not panic
 
 import ./ends { Budget, Ends, Window, fits }
 import ./grid { Cell, Level, bin_number, is_edge, number, units, value_of }

@@ -38,3 +38,26 @@ fn main() {
   Console.print("{h.count} {h.width()}")
 }
 END
+
+# This one makes every call, with settings and values that the build can't know.
+releases '2 1 1 1 1 0 1' <<'END'
+must not panic
+
+import local/histogram { BinCount, Histogram, Step, Width }
+
+fn main() {
+  given = F64(Env.args().size) + 1.0
+  max_bins = BinCount.of(Env.args().size + 64) else return
+  var plain = Histogram.new(max_bins, Env.args().size, Width.of(given) else return)
+  var stepped = Histogram.with_step(Step.of(given) else return, max_bins)
+  plain.add(given) catch e { Console.print("{e}") }
+  stepped.add(given) catch e { Console.print("{e}") }
+  plain.merge(copy plain) catch e { Console.print("{e}") }
+  plain.set_max_bins(stepped.max_bins()) catch e { Console.print("{e}") }
+  [bin] = stepped.fullest_bins() else return
+  label = stepped.readings_in(bin) else return
+  step = stepped.step() else return
+  sizes = "{plain.bins().size} {plain.strays().size} {stepped.bins().size}"
+  Console.print("{plain.count} {plain.width()} {step} {label.lowest} {sizes}")
+}
+END
