@@ -7,10 +7,15 @@ part proofs/tally
 // Only bins that hold a value have an entry, so a far-off value costs no more than a near one.
 pub type Tally {
   pub readonly level: Level,
+  // This lets a plain `require` rule out overflow. A caller's release has to prove a
+  // `proved require` on `values` again, and Stet then refuses it `must not panic`. slow/release.sh
+  // checks that.
+  pub readonly total: Int,
   counts: Map<Cell, Int>,
   // Every value that has been counted. Only proofs use it, and it takes no memory.
   pub readonly values: ProofOnly<List<Cell>>,
 }
+  claim @total == @values.size
   claim every bin: Cell {
     (@counts.get(bin) else 0) == @values.count(value => grid.widen(value, @level) == bin)
   }
@@ -22,7 +27,7 @@ pub fn Tally.stored(self) -> Int { @counts.size }
 pub fn Tally.new(level: Level) -> Tally {
   claim result.level == level and result.values.size == 0
 
-  Tally { level, counts: Map(), values: proof_only([]) }
+  Tally { level, total: 0, counts: Map(), values: proof_only([]) }
 }
 
 pub fn Tally.count_in(self, bin: Cell) -> Int {
@@ -49,19 +54,20 @@ pub fn Tally.occupied(self) -> List<Cell> {
 }
 
 pub fn Tally.add(edit self, value: Cell) {
-  proved require @values.size < Int.max_value()
+  require @total < Int.max_value()
+
   claim never panics
   claim @values == old @values + [value] and @level == old @level
 
   @counts.get_or_insert(grid.widen(value, @level), 0) += 1
+  @total += 1
   @values = proof_only(@values + [value])
 }
 
 // Adds the counts of a tally whose bins are no wider than this one's.
 pub fn Tally.absorb(edit self, other: Tally) {
-  require other.level <= @level
+  require other.level <= @level, @total + other.total <= Int.max_value()
 
-  proved require @values.size + other.values.size <= Int.max_value()
   claim never panics
   claim @values == old @values + other.values and @level == old @level
 
@@ -91,13 +97,13 @@ pub fn Tally.absorb(edit self, other: Tally) {
     total = total.checked_add(count) else panic("the count of all values fits in an Int")
   }
 
+  @total += other.total
   @values = proof_only(@values + other.values)
 }
 
 pub fn Tally.widen_to(edit self, level: Level) {
   require level >= @level
 
-  proved require @values.size <= Int.max_value()
   claim @values == old @values and @level == level
 
   if level > @level { self = @widened_to(level) }
@@ -106,7 +112,6 @@ pub fn Tally.widen_to(edit self, level: Level) {
 pub fn Tally.widened_to(self, level: Level) -> Tally {
   require level >= @level
 
-  proved require @values.size <= Int.max_value()
   claim result.values == @values and result.level == level
 
   var wider = Tally.new(level)
