@@ -61,3 +61,17 @@ fn main() {
   Console.print("{plain.count} {plain.width()} {step} {label.lowest} {sizes}")
 }
 END
+
+releases '1' <<'END'
+import local/histogram { Histogram }
+
+fn base() -> Histogram {
+  var h = Histogram.with_step(0.1)
+  h.add(18.0) catch _ { panic("in range") }
+  h
+}
+
+const baked = base()
+
+fn main() { Console.print("{baked.count}") }
+END
