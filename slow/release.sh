@@ -75,3 +75,29 @@ const baked = base()
 
 fn main() { Console.print("{baked.count}") }
 END
+
+# These constants have been through every kind of change, and are read and changed again.
+releases '4 0 1, 4 0 1, 801 51.2' <<'END'
+import local/histogram { Histogram }
+
+fn filled(take histogram: Histogram) -> Histogram {
+  for at in 0..200 { histogram.add(F64(at)) catch _ {} }
+  histogram.merge(copy histogram) catch _ {}
+  histogram.set_max_bins(4) catch _ {}
+  histogram
+}
+
+const plain = filled(Histogram.new(max_strays: 40))
+const stepped = filled(Histogram.with_step(0.1, max_strays: 40))
+
+fn show(histogram: Histogram) -> Text {
+  "{histogram.bins().size} {histogram.strays().size} {histogram.fullest_bins().size}"
+}
+
+fn main() {
+  var later = copy stepped
+  later.add(F64(Env.args().size)) catch _ { return }
+  later.merge(stepped) catch _ { return }
+  Console.print("{show(plain)}, {show(stepped)}, {later.count} {later.width()}")
+}
+END
