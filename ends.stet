@@ -200,7 +200,7 @@ fn Ends.working_share(self, from: Size, level: Level) -> Size? {
 
 // The window that leaves out the fewest values, or the lowest such. It's none if there are no
 // values.
-pub fn Ends.window_at(self, level: Level) -> Window? {
+internal fn Ends.window_at(self, level: Level) -> Window? {
   proved require fits(@values(), level, @budget)
   claim if result is some(window) {
     window.suits(@values(), level, @budget) and window.is_best(@values(), level, @budget)
@@ -241,7 +241,7 @@ pub fn Ends.window_at(self, level: Level) -> Window? {
 }
 
 // The values that the window leaves out, in ascending order.
-pub fn Ends.outside(self, window: Window, level: Level) -> List<Cell> {
+internal fn Ends.outside(self, window: Window, level: Level) -> List<Cell> {
   proved require window.leaves_out_few(@values(), level, @budget)
   claim is_permutation(result, @values().filter(value => not window.has(value, level)))
   claim result.size == left_out(@values(), level, number(window.first), number(window.last) + 1)

@@ -5,11 +5,13 @@
 //     for time in [9000.0, 10.5, 11.0, 11.5, 13.5] { times.add(time) }
 //     expect times.bins().map(bin => bin.count) == [1, 2, 0, 1]
 //     expect times.strays() == [9000.0]
+//
+// In this package, a function that has a `proved require` is never `pub`. Every caller's release
+// would prove it again, which fails if a constant holds a histogram. slow/release.sh checks that.
 
 pub module
 
-// A panic partway through a change would cost the caller its counts, and a caller can only say
-// `must not panic` if this package does.
+// A panic partway through a change would cost the caller its counts.
 must not panic
 
 import ./ends { Budget, Ends, Window, fits }

@@ -89,7 +89,7 @@ pub fn Scale.multiple(self, steps: Steps) -> F64 {
 }
 
 // The low edge of a bin of 2^level readings, which is half a step below the lowest of them.
-pub fn Scale.start_of(self, bin: Int, level: Level) -> Near {
+internal fn Scale.start_of(self, bin: Int, level: Level) -> Near {
   proved require has_bin(bin, level) or has_bin(bin - 1, level)
   claim rounds_to((2 * bin * (1 << level) - 1) * @millionths, result)
 
