@@ -160,7 +160,15 @@ pub fn Smallest.merge(edit self, other: Smallest) {
   }
 
   @settled.extend(other.settled)
+
+  // Without these steps, the search for a proof is too long for some callers' builds.
+  prove every limit: Int {
+    up_to(@settled, limit)
+      == min(up_to(old @offered, limit), @capacity) + min(up_to(other.offered, limit), @capacity)
+  }
+
   @settled.sort()
+  proof start_is_counted(@settled, min(@settled.size, @capacity))
   @settled.truncate(@capacity)
   @cutoff = cutoff_for(@settled, @recent, @capacity)
 }

@@ -68,10 +68,18 @@ proof fn high_rank(ends: Ends, rank: Int, level: Int, bin: Int) {
     } by {
       grid.bins_keep_order(value, -kept, level)
     }
+
+    // Without this step and the next, the search is too long for some callers' builds.
+    prove count_above(ends.values(), level, bin) <= ends.values().count(value => -value <= kept - 1)
   } else {
     prove every value in ends.values() { -value > kept or bin_number(value, level) > bin } by {
       grid.bins_keep_order(-kept, value, level)
     }
+
+    // These are the values that the highest end has counted.
+    prove rank
+      < ends.values().count(value => -value <= kept)
+      <= count_above(ends.values(), level, bin)
   }
 }
 

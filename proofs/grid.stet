@@ -161,7 +161,13 @@ proof fn start_is_edge(cell: Packed, level: Level) {
       same_order(widen(start - 1, level), cell)
       same_order(cell - 1, widen(start - 1, level))
       halved_reaches(number(start - 1), level, bin)
+      prove number(start - 1) < bin * (1 << level)
     }
+
+    // Without the two halves of `is_edge` spelled out, the search is too long for some builds.
+    infinity = number(largest_cell + 1)
+    prove number(start - 1) < max(-infinity, min(bin * (1 << level), infinity))
+    prove max(-infinity, min(bin * (1 << level), infinity)) <= number(start)
   }
 }
 

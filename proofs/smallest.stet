@@ -60,3 +60,10 @@ proof fn split_has_rank(smallest: Smallest, in_settled: Int, in_recent: Int, cel
   counted_around(smallest.cells(), in_settled + in_recent, cell)
   counted_around(smallest.cells(), in_settled + in_recent + 1, cell - 1)
 }
+
+proof fn start_is_counted(cells: [Cell], size: Int) {
+  require ascends(cells), 0 <= size <= cells.size
+  claim every limit: Int {
+    up_to(cells[..size], limit) == min(up_to(cells, limit), size)
+  }
+}

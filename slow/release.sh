@@ -101,3 +101,21 @@ fn main() {
   Console.print("{show(plain)}, {show(stepped)}, {later.count} {later.width()}")
 }
 END
+
+# Under `must not panic`, a constant may hold a filled histogram that has no step, or any one's bins.
+releases '2 1' <<'END'
+must not panic
+
+import local/histogram { Histogram }
+
+fn filled(take histogram: Histogram) -> Histogram {
+  histogram.add(18.0) catch _ {}
+  histogram.merge(copy histogram) catch _ {}
+  histogram
+}
+
+const plain = filled(Histogram.new())
+const stepped_bins = filled(Histogram.with_step(0.1)).bins()
+
+fn main() { Console.print("{plain.bins().first()?.count else 0} {stepped_bins.size}") }
+END
