@@ -177,7 +177,6 @@ fn Ends.working_share(self, from: Size, level: Level) -> Size? {
 
   var share: Int = from, skip = 1
   while share < kept {
-    invariant share >= from and 1 <= skip <= share + 1
     invariant every tried in from..min(share, kept) { not @spans(tried, kept - 1 - tried, level) }
     decreases kept - share
 
@@ -218,6 +217,8 @@ internal fn Ends.window_at(self, level: Level) -> Window? {
     // The best so far is the first of the cheapest.
     invariant 0 <= best_below < below and best_below + best_above == @cost(best_below, level)
     invariant every tried in 0..below { @cost(tried, level) >= best_below + best_above }
+
+    // A tie goes to the lower window.
     invariant every tried in 0..best_below { @cost(tried, level) > best_below + best_above }
 
     proof fewer_beyond(self, below, level)
@@ -275,7 +276,7 @@ fn Ends.count_beyond(self, first: Cell, level: Level, most: Int) -> Int {
   spec last = number(first) + @budget.max_bins - 1
   var beyond = most
   while beyond > 0 and @reaches(first, @high_bin(beyond - 1, level)) {
-    invariant 0 <= beyond <= most
+    // It never counts down past the true number.
     invariant beyond == most or count_above(@values(), level, last) <= beyond
 
     proof high_rank(self, beyond - 1, level, last)

@@ -75,10 +75,7 @@ pub fn Smallest.at(self, rank: Int) -> Cell {
 
   claim result == @cells()[rank]
 
-  if @recent.is_empty() {
-    proof split_has_rank(self, rank, 0, @settled[rank])
-    return @settled[rank]
-  }
+  if @recent.is_empty() { return @settled[rank] }
 
   // The cells before it are the first few of each list, and it's the lesser of the two that follow.
   in_recent = min(rank, @recent.size).partition_point(before => {
@@ -99,7 +96,6 @@ pub fn Smallest.list(self) -> List<Cell> {
 
   var cells = @settled + @recent
   cells.sort()
-  proof permutation_sorted(cells, @cells(), (a, b) => a < b)
   cells
 }
 

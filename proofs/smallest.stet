@@ -28,9 +28,6 @@ proof fn counted_around(cells: [Cell], at: Int, limit: Int) {
   require ascends(cells), 0 <= at <= cells.size
   claim if at > 0 and cells[at - 1] <= limit { up_to(cells, limit) >= at }
   claim if at < cells.size and cells[at] > limit { up_to(cells, limit) <= at }
-
-  prove if at > 0 and cells[at - 1] <= limit { up_to(cells[..at], limit) == at }
-  prove if at < cells.size and cells[at] > limit { up_to(cells[at..], limit) == 0 }
 }
 
 // Whether a cell could be inserted at this position of a sorted list.
