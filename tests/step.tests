@@ -45,6 +45,21 @@ test "evenly spread tenths show no false peaks, even if they were rounded to 32 
     == Readings { lowest: 18.0, highest: 18.1 }
 }
 
+test "readings that are half a step off show false peaks, unless the offset is taken off" {
+  readings = List.filled_by(20, at => F64(F32(F64(2 * at + 1) / 20.0)))
+  expect counts(histogram_of(readings, 0.1, 64, 0)).starts_with([1, 1, 2, 1, 0, 2, 0])
+  centered = readings.map(reading => reading - 0.05)
+  expect counts(histogram_of(centered, 0.1, 64, 0)) == List.filled(20, 1)
+}
+
+test "a fraction that can't be a step shows no false peaks once it's scaled to 1" {
+  parts = each(128.0, 3.0)
+  expect Step.of(1.0 / parts) is none
+  readings = List.filled_by(200, at => F64(F32(F64(at) / parts)))
+  scaled = readings.map(reading => reading * parts)
+  expect counts(histogram_of(scaled, 1.0, 64, 0)) == List.filled(50, 4)
+}
+
 test "a value that's slightly off counts with its reading, and one on an edge with the next" {
   histogram = histogram_of([0.7, 0.7999999999999999, 0.8, 0.84, 0.85], 0.1, 4, 0)
   expect histogram.width() == 0.1
