@@ -1,7 +1,7 @@
 # Notes
 
 ## Open questions about the spec
-- **Should a larger bin budget be refused when it would have kept the bins narrower?** With 4 bins, no strays and a step of 1, the values 0 and 7 give a width of 2, where 8 bins would have kept it at 1. Bins only ever combine, so allowing 8 would leave them wider than they have to be, and what's shown would depend on which values came before the change. That breaks rules 3, 5 and 11, so it's refused. Once the bins have widened, that stops most large increases, and going back after a smaller budget has widened them. The alternative is to allow it and keep the width, and have those three rules leave out such histograms.
+None.
 
 ## Rules that must always hold
 1. No value is lost or counted twice: the bins' counts and the strays add up to the number of values accepted.
@@ -12,11 +12,12 @@
 6. A value, a merge or a change of budget that's refused changes nothing.
 7. Memory doesn't grow with the number of values.
 8. A large budget costs me nothing until my values fill it, unless I ask `bins` to list the empty bins.
-9. With a step, every bin covers the same number of readings, so evenly spread readings never show false peaks.
+9. With a step, every bin covers the same number of readings, so evenly spread readings that are multiples of the step never show false peaks.
 10. A value is in a bin exactly when it's at least the low edge shown and less than the high edge shown.
 11. The order of the values never changes what I see.
 12. Changing the bin budget loses no value: each count is still exact, and the counts and the strays still add up to the values accepted.
 13. After a change, I never get more bins than the new budget allows.
+14. A large side list doesn't turn seconds of adding into minutes.
 
 All but rule 9 hold with a step or without.
 
@@ -26,6 +27,7 @@ All but rule 9 hold with a step or without.
 - A value is a stray only if the bins can't reach it. Of the places for the bins that leave out equally few values, the lowest is used.
 - Which values are strays can change with each add, merge or change of budget, in both directions. With no more than `max_strays` + 1 values the bins don't widen at all, so all but one may be strays.
 - Each repeat of a stray takes its own place in the side list.
+- With any side list of up to 100,000, adding a million values and reading the result takes a few seconds at most, whatever their order or repeats.
 - Listing the bins includes the empty ones, under any budget.
 - Any difference in settings refuses a merge. That includes different steps, or a step and none.
 - The fullest bins are the top few, and strays aren't ranked.

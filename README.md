@@ -22,7 +22,7 @@ fn main() {
 strays: [9000]
 ```
 
-If your instrument reads in steps, such as tenths of a degree or cents, give the step. Every bin then covers the same number of readings, so the picture has no false peaks.
+If your instrument reads in steps, such as tenths of a degree or cents, give the step. Every bin then covers the same number of readings, so the picture has no false peaks, as long as the readings are multiples of the step.
 
 ```stet
 import local/histogram { Histogram }
@@ -46,6 +46,8 @@ fn main() {
 18.6 to 18.7 (18.55 to 18.75): 1
 strays: [99.99]
 ```
+
+Readings that are offset from the multiples can still give false peaks. With a step of 0.1, the readings 0.05, 0.15 and so on fall on the bins' edges, where the slightest rounding decides their side. Take the offset off each value before you add it, and add it back to the edges, labels and strays. A fraction that needs more than six places, such as 1/128 or 1/3, can't be a step. Multiply each value by 128 or 3, use a step of 1, and divide what's shown.
 
 If the chart turns out to have less room, change the bin budget. Neighbors combine if they have to.
 
@@ -93,9 +95,22 @@ Either way, the width is the narrowest at which some run of `max_bins` bins leav
 
 After `set_max_bins`, a histogram shows, adds and merges as if it had always had the new budget. That's why a larger one can be refused: bins never split, so once they've widened, the budget can only grow while the values still need bins that wide. Until they first widen, any budget is allowed, but without a step or a `start_width` they widen almost at once. So if you're unsure, start large and lower it later, and lower a copy if you may want the detail back. To merge histograms whose bin budgets differ, lower the larger to the smaller.
 
-The side list is used up before the bins widen, so a stray needn't be far off, and a short stream may be nearly all strays. Each repeat of a stray takes its own place there. If the values are all the same, or nearly so, `width()` can be far less than the gap between two F64s, so give a `start_width` or a step if you divide by it.
+A histogram can't be saved, or rebuilt from its bins, so merging only works within one process. You can save or send its bins and strays, but not add to them later.
 
-Memory grows with the two budgets, and not with the number of values. With the defaults, `add` took about 10 ns for values in random order, and 30 ns for sorted ones. With a step it takes up to about three times as long. A merge takes time that grows with `max_strays`, and so does adding a value that's among the `max_strays + 1` lowest or highest so far, so keep that small. So does a change of budget, which also goes through the bins that hold a value if they have to widen. `bins` lists the empty bins between the first and the last, so it may need memory for all `max_bins` of them, even with only two values. No other call pays for empty bins, so with a huge budget, use `fullest_bins(max_bins)` to get all that hold a value.
+The side list is used up before the bins widen, so a stray needn't be far off, and a short stream may be nearly all strays. Each repeat of a stray takes its own place there, so for an error code that repeats, make room for all of its repeats. If the values are all the same, or nearly so, `width()` can be far less than the gap between two F64s, so give a `start_width` or a step if you divide by it.
+
+## Time and memory
+Memory grows with the two budgets, and not with the number of values.
+- **`add`** took about 10 ns with the defaults for values in random order, and 35 ns for sorted ones. With a step it takes up to about three times as long. With room for 100,000 strays, a million values took about a second at most, in each order that was tried. The odd add takes longer, when the bins widen or the side list is tidied.
+- **`bins`, `strays`, `fullest_bins`, a merge and a change of budget** each go through the side list. With room for 100,000 strays, reading took about 10 ms. The other calls that read a histogram take no longer for its budgets.
+- **`fullest_bins`** also takes time for every bin that holds a value. With a million bins and 20,000 values, asking after each add took 14 s in all, so ask when you redraw.
+- **A merge** takes time for every such bin of the histogram that's taken in, so merge the smaller into the larger. With those 20,000 values, merging the total into each new one-value histogram took 6 s, and the other way round took 0.01 s. An add, a merge or a change of budget that widens the bins goes through the histogram's own too.
+- **`bins`** lists the empty bins between the first and the last, so it may need memory for all `max_bins` of them, even with only two values. No other call pays for empty bins, so with a huge budget, use `fullest_bins(max_bins)` to get all that hold a value.
+
+## Releasing a program that uses it
+A program may say `must not panic`, or have a constant that holds a filled histogram.
+
+One mix is still refused: a constant that holds a filled histogram with a step, in a program that says `must not panic` or has claims of its own that rely on this package's. The release then has to prove the package's claims again, and Stet's prover won't try one of them beside such a constant. Make that histogram at run time, or keep only its `bins()` in the constant, or say `must only panic explicitly` in place of `must not panic`.
 
 ## What's proved
 These hold for any settings, with a step or without, after any sequence of adds, merges and changes of budget. `max_bins` means the bin budget now. The claims are in histogram.stet and laws.stet, and those about a step itself are in readings.stet.
@@ -113,7 +128,7 @@ These hold for any settings, with a step or without, after any sequence of adds,
 - **A change of budget is like starting over with it.** If the call succeeds, `max_bins()` is the new budget. The histogram then shows what it would if it had always had that budget, and merges with the same histograms.
 - **Valid calls succeed.** `add` fails exactly when the value isn't finite, is out of range or the count is full, and `merge` exactly when a setting differs or the count would overflow. `set_max_bins` fails exactly when the same values would have narrower bins under the new budget, so never for a smaller one. Each gives the failure that the table names, and a call that fails changes nothing.
 - **What's stored is bounded.** A histogram holds at most `max_bins + max_strays` counts, or `2 * max_strays` if that's more, and `2 * (max_strays + 1)` of its lowest and highest values. With a step, each of those values is held twice: as it was given, and as its reading.
-- **Every call ends, and none panics.** That's for arguments that are in range (see the last section). The five `panic` calls in the code can't be reached.
+- **Every call ends, and none panics.** That's for arguments that are in range (see the last section). The package says `must not panic`, and the five `panic` calls in its code can't be reached.
 
 ### Where the proofs stop
 - They assume that memory doesn't run out. Under a huge budget, `bins` can use it all up, even with only two values.
@@ -125,11 +140,13 @@ These hold for any settings, with a step or without, after any sequence of adds,
 - The default arguments of `new`, `with_step` and `fullest_bins`.
 - What `readings_in` gives for a bin that isn't one of the present ones, such as one that was listed before the bins widened.
 - The failures' messages.
-- That the bytes held don't grow with the number of values. tests/memory.tests keeps a default histogram, with a step or without, under 8 KB through long streams and many merges, and one whose large budget is cut to the default.
+- That the bytes held don't grow with the number of values. tests/memory.tests keeps a default histogram, with a step or without, under 8 KB through long streams and many merges, and one whose large budget is cut to the default. It keeps one with room for 200 strays under 32 KB.
 - That the number of values limits what every call but `bins` allocates, however large the budgets are.
+- That a large side list is quick. test/timing.sh gives streams of a million values 10 s each, in several shapes and orders, and checks their counts and strays. slow/timing.sh tries more mixes of those.
+- That a program with `must not panic` or a filled constant releases, which slow/release.sh tries from a new project.
 - The demo.
 
-tests/model.tests also checks the results against a plain list of the values, using big integers, with budgets of up to 130 bins and 24 strays. tests/step_model.tests does so with a step, using decimals that it writes out and reads back. Both mix in changes of budget, and work out which should be refused. The times above were measured by hand, and nothing checks them.
+tests/model.tests also checks the results against a plain list of the values, using big integers, with budgets of up to 130 bins and 50 strays. tests/step_model.tests does so with a step, using decimals that it writes out and reads back. Both mix in changes of budget, and work out which should be refused. The exact times above were measured by hand.
 
 ## What's checked at run time
 Passing `new`, `with_step`, `set_max_bins` or `fullest_bins` an argument that's out of range panics before the call starts, so check one that comes from outside with `Width.of`, `Step.of`, `BinCount.of` or `Size.of`. Those allow budgets far larger than memory, so put a limit of your own on a budget that comes from outside.

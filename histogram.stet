@@ -70,7 +70,8 @@ const few_counts = 32
 type Stepped { scale: Scale, unrounded: Ends }
 
 // The tally counts every value, even the strays. Which values those are is only decided when the
-// histogram is read, so nothing has to move between the bins and the side list.
+// histogram is read, so nothing has to move between the bins and the side list. `level` is that of
+// the bins that are shown, and the tally's own may lag behind it.
 //
 // The tally and the ends are given each value's position on the grid. That's the value itself, or
 // with a step the number of its reading, so that a bin at level n covers 2^n readings.
