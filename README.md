@@ -101,7 +101,7 @@ The side list is used up before the bins widen, so a stray needn't be far off, a
 
 ## Time and memory
 Memory grows with the two budgets, and not with the number of values.
-- **`add`** took about 10 ns with the defaults for values in random order, and 35 ns for sorted ones. With a step it takes up to about three times as long. With room for 100,000 strays, a million values took about a second at most, in each order that was tried. The odd add takes longer, when the bins widen or the side list is tidied.
+- **`add`** took about 10 ns with the defaults for values in random order, and 30 ns for sorted ones. With a step it takes up to about three times as long. With room for 100,000 strays, a million values took about a second at most, in each order that was tried. The odd add takes longer, when the bins widen or the side list is tidied.
 - **`bins`, `strays`, `fullest_bins`, a merge and a change of budget** each go through the side list. With room for 100,000 strays, reading took about 10 ms. The other calls that read a histogram take no longer for its budgets.
 - **`fullest_bins`** also takes time for every bin that holds a value. With a million bins and 20,000 values, asking after each add took 14 s in all, so ask when you redraw.
 - **A merge** takes time for every such bin of the histogram that's taken in, so merge the smaller into the larger. With those 20,000 values, merging the total into each new one-value histogram took 6 s, and the other way round took 0.01 s. An add, a merge or a change of budget that widens the bins goes through the histogram's own too.

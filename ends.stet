@@ -100,7 +100,7 @@ pub fn Ends.new(budget: Budget) -> Ends {
 }
 
 // Returns whether either end changed. If not, the values fit wherever they did before.
-pub fn Ends.offer(edit self, value: Cell) -> Bool {
+pub inline fn Ends.offer(edit self, value: Cell) -> Bool {
   claim @values() == old @values() + [value] and @budget == old @budget
   claim result or every level: Level {
     fits(@values(), level, @budget) == fits(old @values(), level, @budget)

@@ -121,6 +121,9 @@ pub fn distance(from: Cell, to: Cell) -> Size? {
   proof far_apart(from, to)
   if from == to { return 0 }
 
+  // Most bins' numbers are small enough to be their own cells, and this is in the path of `add`.
+  if -(1 << 53) < from and to < 1 << 53 { return to - from }
+
   // A number that ends in this many zeros is further than any Size from its nearest neighbor.
   if max(zeros_of(from), zeros_of(to)) > 60 { return none }
   Size.of(unpack_small(to) - unpack_small(from))

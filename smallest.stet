@@ -99,8 +99,8 @@ pub fn Smallest.list(self) -> List<Cell> {
   cells
 }
 
-// Returns whether the cell was kept.
-pub fn Smallest.offer(edit self, cell: Cell) -> Bool {
+// Returns whether the cell was kept. Most aren't, and a call would cost more than finding that out.
+pub inline fn Smallest.offer(edit self, cell: Cell) -> Bool {
   claim @offered == old @offered + [cell] and @capacity == old @capacity
   claim result or @cells() == old @cells()
 
