@@ -1,21 +1,6 @@
+import ./tests/helpers { at_full_count, counts, holding, shown }
+
 const largest = F64.max_value()
-
-fn histogram_of(
-  values: [F64],
-  max_bins: BinCount,
-  max_strays: Size,
-  start_width: Width = 1.0,
-) -> Histogram {
-  var histogram = Histogram.new(max_bins, max_strays, start_width)
-  for value in values { histogram.add(value) }
-  histogram
-}
-
-fn Histogram.counts(self) -> List<Int> { @bins().map(bin => bin.count) }
-
-fn Histogram.shown(self) -> (Int, F64, List<Bin>, List<F64>) {
-  (@count, @width(), @bins(), @strays())
-}
 
 test "a new histogram shows nothing" {
   histogram = Histogram.new(start_width: 0.5)
@@ -46,7 +31,7 @@ test "by default the bins start at the narrowest width there is" {
 }
 
 test "a bin includes its low edge and not its high one" {
-  expect histogram_of([-1.0, -0.5, 1.0], 4, 0).bins() == [
+  expect holding([-1.0, -0.5, 1.0], Histogram.new(4, 0, 1.0)).bins() == [
     Bin { low: -1.0, high: 0.0, count: 2 },
     Bin { low: 0.0, high: 1.0, count: 0 },
     Bin { low: 1.0, high: 2.0, count: 1 },
@@ -54,46 +39,46 @@ test "a bin includes its low edge and not its high one" {
 }
 
 test "neighbors combine when the values outgrow the budget" {
-  var histogram = histogram_of([0.0, 1.0, 1.5, 3.9], 4, 0)
-  expect histogram.width() == 1.0 and histogram.counts() == [1, 2, 0, 1]
+  var histogram = holding([0.0, 1.0, 1.5, 3.9], Histogram.new(4, 0, 1.0))
+  expect histogram.width() == 1.0 and counts(histogram) == [1, 2, 0, 1]
   histogram.add(4.0)
-  expect histogram.width() == 2.0 and histogram.counts() == [3, 1, 1]
+  expect histogram.width() == 2.0 and counts(histogram) == [3, 1, 1]
 }
 
 test "a wild value is a stray whenever it arrives" {
   var values: List<F64> = [10.5, 11.0, 11.5, 13.5]
   wild = each(9000.0, -9000.0, largest, -largest)
   values.insert(each(0..=4), wild)
-  histogram = histogram_of(values, 4, 1, narrowest_width)
-  expect histogram.width() == 1.0 and histogram.counts() == [1, 2, 0, 1]
+  histogram = holding(values, Histogram.new(4, 1, narrowest_width))
+  expect histogram.width() == 1.0 and counts(histogram) == [1, 2, 0, 1]
   expect histogram.strays() == [wild]
 }
 
 test "the bins move, and don't widen, when the crowd turns out to be elsewhere" {
-  histogram = histogram_of([1.0, 2.0, 500.0, 501.0, 501.0], 4, 2)
-  expect histogram.width() == 1.0 and histogram.counts() == [1, 2]
+  histogram = holding([1.0, 2.0, 500.0, 501.0, 501.0], Histogram.new(4, 2, 1.0))
+  expect histogram.width() == 1.0 and counts(histogram) == [1, 2]
   expect histogram.strays() == [1.0, 2.0]
 }
 
 test "of two equal heaps, the bins go to the lower, however large the heaps are" {
   size = each(1..=12)
   (low, high) = (List.filled(size, 0.0), List.filled(size, 500.0))
-  expect histogram_of(each(low + high, high + low), 64, size).strays() == high
+  expect holding(each(low + high, high + low), Histogram.new(64, size, 1.0)).strays() == high
 }
 
 test "strays join the bins that widen to reach them" {
-  var histogram = histogram_of([0.0, 1.0, 2.0, 6.0, 900.0], 4, 2)
+  var histogram = holding([0.0, 1.0, 2.0, 6.0, 900.0], Histogram.new(4, 2, 1.0))
   expect histogram.width() == 1.0 and histogram.strays() == [6.0, 900.0]
   histogram.add(7.0)
-  expect histogram.width() == 2.0 and histogram.counts() == [2, 1, 0, 2]
+  expect histogram.width() == 2.0 and counts(histogram) == [2, 1, 0, 2]
   expect histogram.strays() == [900.0]
 }
 
 test "each repeat of a stray takes a place in the side list" {
-  var histogram = histogram_of([0.0, 0.0, 0.0, 9.0, 9.0], 2, 2)
+  var histogram = holding([0.0, 0.0, 0.0, 9.0, 9.0], Histogram.new(2, 2, 1.0))
   expect histogram.strays() == [9.0, 9.0]
   histogram.add(9.0)
-  expect histogram.width() == 8.0 and histogram.counts() == [3, 3]
+  expect histogram.width() == 8.0 and counts(histogram) == [3, 3]
 }
 
 test "a tally that lags behind the bins shows the same as one that doesn't" {
@@ -107,7 +92,7 @@ test "a tally that lags behind the bins shows the same as one that doesn't" {
     var merged = copy empty
     merged.merge(histogram)
     expect merged.tally.level == merged.level
-    expect histogram.shown() == merged.shown()
+    expect shown(histogram) == shown(merged)
     expect histogram.fullest_bins(4) == merged.fullest_bins(4)
   }
 
@@ -115,20 +100,20 @@ test "a tally that lags behind the bins shows the same as one that doesn't" {
 }
 
 test "the fullest bins come first, and ties go to the lower" {
-  histogram = histogram_of([5.0, 5.0, 3.0, 3.0, 3.0, 1.0, 1.0, 0.0], 8, 0)
+  histogram = holding([5.0, 5.0, 3.0, 3.0, 3.0, 1.0, 1.0, 0.0], Histogram.new(8, 0, 1.0))
   expect histogram.fullest_bins() == [Bin { low: 3.0, high: 4.0, count: 3 }]
   expect histogram.fullest_bins(3).map(bin => bin.low) == [3.0, 1.0, 5.0]
   expect histogram.fullest_bins(0).is_empty()
 }
 
 test "as many of the fullest bins are returned as were asked for" {
-  histogram = histogram_of(List.filled_by(150, at => F64(at % 100)), 100, 0)
+  histogram = holding(List.filled_by(150, at => F64(at % 100)), Histogram.new(100, 0, 1.0))
   limit = each(4, 64, 100, 101)
   expect histogram.fullest_bins(limit) == histogram.bins().first_items(limit)
 }
 
 test "neither an empty bin nor a heap of strays is among the fullest" {
-  histogram = histogram_of([0.0, 1.0, 3.0, 70.0, 70.0], 4, 2)
+  histogram = holding([0.0, 1.0, 3.0, 70.0, 70.0], Histogram.new(4, 2, 1.0))
   expect histogram.fullest_bins(9).map(bin => bin.low) == [0.0, 1.0, 3.0]
   expect Histogram.new().fullest_bins().is_empty()
 }
@@ -137,58 +122,53 @@ test "neither an empty bin nor a heap of strays is among the fullest" {
 // at once and be refused, and wouldn't slowly fill the machine.
 test "the fullest bins are found even if there are too many empty ones to list" {
   next = 1.0 + F64.epsilon()
-  histogram = histogram_of([next, 1.0, -1e300, next], 1 << 56, 1, narrowest_width)
+  histogram = holding([next, 1.0, -1e300, next], Histogram.new(1 << 56, 1, narrowest_width))
   expect histogram.width() == F64.epsilon().ldexp(-55)
   expect histogram.fullest_bins(9).map(bin => (bin.low, bin.count)) == [(next, 2), (1.0, 1)]
 }
 
 test "histograms of different widths merge, either way round" {
-  narrow = histogram_of([0.0, 1.0, 2.0, 3.0, -700.0], 4, 1)
-  wide = histogram_of([0.0, 5.0, 9.0, 14.0, 15.0], 4, 1)
+  narrow = holding([0.0, 1.0, 2.0, 3.0, -700.0], Histogram.new(4, 1, 1.0))
+  wide = holding([0.0, 5.0, 9.0, 14.0, 15.0], Histogram.new(4, 1, 1.0))
   expect narrow.width() == 1.0 and wide.width() == 4.0
   (first, second) = each((narrow, wide), (wide, narrow))
   var merged = copy first
   merged.merge(second)
-  expect merged.count == 10 and merged.width() == 4.0 and merged.counts() == [5, 1, 1, 2]
+  expect merged.count == 10 and merged.width() == 4.0 and counts(merged) == [5, 1, 1, 2]
   expect merged.strays() == [-700.0]
 }
 
 test "a merge widens past both histograms if their values need it" {
-  var merged = histogram_of([0.0, 1.0], 4, 1)
-  merged.merge(histogram_of([30.0, 31.0], 4, 1))
-  expect merged.width() == 8.0 and merged.counts() == [2, 0, 0, 2]
+  var merged = holding([0.0, 1.0], Histogram.new(4, 1, 1.0))
+  merged.merge(holding([30.0, 31.0], Histogram.new(4, 1, 1.0)))
+  expect merged.width() == 8.0 and counts(merged) == [2, 0, 0, 2]
 }
 
 test "a small histogram's binned values can become strays in a merge" {
-  var merged = histogram_of([500.0, 501.5], 4, 2)
-  merged.merge(histogram_of([1.0, 2.0, 2.0], 4, 2))
+  var merged = holding([500.0, 501.5], Histogram.new(4, 2, 1.0))
+  merged.merge(holding([1.0, 2.0, 2.0], Histogram.new(4, 2, 1.0)))
   expect merged.width() == 1.0 and merged.strays() == [500.0, 501.5]
 }
 
 test "a merge with different settings is refused, and changes nothing" {
-  var histogram = histogram_of([1.0], 4, 1)
-  before = histogram.shown()
-  other = each(histogram_of([2.0], 5, 1), histogram_of([2.0], 4, 2), histogram_of([2.0], 4, 1, 2.0))
-  expect histogram.merge(other) fails :different_settings
-  expect histogram.shown() == before
+  var histogram = holding([1.0], Histogram.new(4, 1, 1.0))
+  before = shown(histogram)
+  other = each(Histogram.new(5, 1, 1.0), Histogram.new(4, 2, 1.0), Histogram.new(4, 1, 2.0))
+  expect histogram.merge(holding([2.0], other)) fails :different_settings
+  expect shown(histogram) == before
 }
 
 test "a count that would overflow is refused, and changes nothing" {
-  var histogram = histogram_of([1.0], 4, 1)
-  for _ in 0..62 {
-    histogram.merge(histogram)
-    histogram.add(1.0)
-  }
-
-  expect histogram.counts() == [Int.max_value()]
-  before = histogram.shown()
+  var histogram = at_full_count(1.0, 1.0, Histogram.new(4, 1, 1.0))
+  expect counts(histogram) == [Int.max_value()]
+  before = shown(histogram)
   expect histogram.add(90.0) fails :too_many_values
-  expect histogram.merge(histogram_of([90.0], 4, 1)) fails :too_many_values
-  expect histogram.shown() == before
+  expect histogram.merge(holding([90.0], Histogram.new(4, 1, 1.0))) fails :too_many_values
+  expect shown(histogram) == before
 }
 
 test "two bins can hold the whole range of F64" {
-  histogram = histogram_of([largest, -largest], 2, 0)
+  histogram = holding([largest, -largest], Histogram.new(2, 0, 1.0))
   expect histogram.width() == F64.infinity()
   expect histogram.bins() == [
     Bin { low: -F64.infinity(), high: 0.0, count: 1 },
@@ -198,7 +178,7 @@ test "two bins can hold the whole range of F64" {
 
 test "a bin that no F64 can fall in is listed with equal edges" {
   start = F64(1 << 53)
-  expect histogram_of([start, start + 2.0], 4, 0).bins() == [
+  expect holding([start, start + 2.0], Histogram.new(4, 0, 1.0)).bins() == [
     Bin { low: start, high: start + 2.0, count: 1 },
     Bin { low: start + 2.0, high: start + 2.0, count: 0 },
     Bin { low: start + 2.0, high: start + 4.0, count: 1 },
@@ -206,14 +186,14 @@ test "a bin that no F64 can fall in is listed with equal edges" {
 }
 
 test "a value that isn't finite is refused, and changes nothing" {
-  var histogram = histogram_of([1.0, 50.0], 4, 1)
-  before = histogram.shown()
+  var histogram = holding([1.0, 50.0], Histogram.new(4, 1, 1.0))
+  before = shown(histogram)
   expect histogram.add(each(F64.nan(), F64.infinity(), -F64.infinity())) fails :not_finite
-  expect histogram.shown() == before
+  expect shown(histogram) == before
 }
 
 test "the largest budgets cost nothing until they're used" {
-  expect histogram_of([1.0, 3.0], 1 << 56, 1 << 56).counts() == [1, 0, 1]
+  expect counts(holding([1.0, 3.0], Histogram.new(1 << 56, 1 << 56, 1.0))) == [1, 0, 1]
 }
 
 expect Width.of(each(0.1, 3.0, 0.0, -2.0, F64.infinity(), F64.nan())) is none

@@ -1,23 +1,7 @@
 // Changing the bin budget, as a user sees it.
 
 import histogram { Bin, BinCount, Histogram, Problem, Readings }
-
-fn holding(values: [F64], take empty: Histogram) -> Histogram {
-  var histogram = empty
-  for value in values { histogram.add(value) }
-  histogram
-}
-
-fn counts(histogram: Histogram) -> List<Int> { histogram.bins().map(bin => bin.count) }
-
-fn edges(histogram: Histogram) -> List<F64> {
-  bins = histogram.bins()
-  bins.map(bin => bin.low) + bins.last_items(1).map(bin => bin.high)
-}
-
-fn shown(histogram: Histogram) -> (Int, Int, F64, List<Bin>, List<F64>) {
-  (histogram.max_bins(), histogram.count, histogram.width(), histogram.bins(), histogram.strays())
-}
+import ./helpers { at_full_count, counts, edges, holding, shown }
 
 test "64 bins of tenths can be cut down for a narrow panel" {
   var histogram = holding(List.filled_by(80, at => F64(180 + at) / 10.0), Histogram.with_step(0.1))
@@ -140,12 +124,7 @@ test "the largest budget can become the smallest, with values across the whole r
 }
 
 test "the budget can change when the count is full" {
-  var histogram = holding([0.0], Histogram.new(4, 0, 1.0))
-  for _ in 0..62 {
-    histogram.merge(histogram)
-    histogram.add(3.0)
-  }
-
+  var histogram = at_full_count(0.0, 3.0, Histogram.new(4, 0, 1.0))
   histogram.set_max_bins(2)
   expect histogram.count == Int.max_value() and counts(histogram) == [1 << 62, (1 << 62) - 1]
 }

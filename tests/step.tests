@@ -1,24 +1,7 @@
 // A histogram that has a reading step, as its user sees it.
 
-import histogram { Bin, BinCount, Histogram, Problem, Readings, Step }
-
-fn histogram_of(
-  values: [F64],
-  step: Step,
-  max_bins: BinCount = 64,
-  max_strays: Size = 8,
-) -> Histogram {
-  var histogram = Histogram.with_step(step, max_bins, max_strays)
-  for value in values { histogram.add(value) }
-  histogram
-}
-
-fn counts(histogram: Histogram) -> List<Int> { histogram.bins().map(bin => bin.count) }
-
-fn edges(histogram: Histogram) -> List<F64> {
-  bins = histogram.bins()
-  bins.map(bin => bin.low) + bins.last_items(1).map(bin => bin.high)
-}
+import histogram { Bin, Histogram, Problem, Readings, Step }
+import ./helpers { at_full_count, counts, edges, holding, shown }
 
 fn labels(histogram: Histogram) -> List<(F64, F64)> {
   histogram.bins().map(bin => {
@@ -27,13 +10,9 @@ fn labels(histogram: Histogram) -> List<(F64, F64)> {
   })
 }
 
-fn shown(histogram: Histogram) -> (Int, F64?, F64, List<Bin>, List<F64>) {
-  (histogram.count, histogram.step(), histogram.width(), histogram.bins(), histogram.strays())
-}
-
 test "evenly spread tenths show no false peaks, even if they were rounded to 32 bits" {
   tenths = List.filled_by(80, at => F64(180 + at) / 10.0)
-  histogram = histogram_of(each(tenths, tenths.map(value => F64(F32(value)))), 0.1)
+  histogram = holding(each(tenths, tenths.map(value => F64(F32(value)))), Histogram.with_step(0.1))
   bins = histogram.bins()
   expect histogram.width() == 0.2 and counts(histogram) == List.filled(40, 2)
   expect histogram.strays().is_empty()
@@ -47,9 +26,10 @@ test "evenly spread tenths show no false peaks, even if they were rounded to 32 
 
 test "readings that are half a step off show false peaks, unless the offset is taken off" {
   readings = List.filled_by(20, at => F64(F32(F64(2 * at + 1) / 20.0)))
-  expect counts(histogram_of(readings, 0.1, 64, 0)).starts_with([1, 1, 2, 1, 0, 2, 0])
+  expect counts(holding(readings, Histogram.with_step(0.1, 64, 0)))
+    .starts_with([1, 1, 2, 1, 0, 2, 0])
   centered = readings.map(reading => reading - 0.05)
-  expect counts(histogram_of(centered, 0.1, 64, 0)) == List.filled(20, 1)
+  expect counts(holding(centered, Histogram.with_step(0.1, 64, 0))) == List.filled(20, 1)
 }
 
 test "a fraction that can't be a step shows no false peaks once it's scaled to 1" {
@@ -57,18 +37,18 @@ test "a fraction that can't be a step shows no false peaks once it's scaled to 1
   expect Step.of(1.0 / parts) is none
   readings = List.filled_by(200, at => F64(F32(F64(at) / parts)))
   scaled = readings.map(reading => reading * parts)
-  expect counts(histogram_of(scaled, 1.0, 64, 0)) == List.filled(50, 4)
+  expect counts(holding(scaled, Histogram.with_step(1.0, 64, 0))) == List.filled(50, 4)
 }
 
 test "a value that's slightly off counts with its reading, and one on an edge with the next" {
-  histogram = histogram_of([0.7, 0.7999999999999999, 0.8, 0.84, 0.85], 0.1, 4, 0)
+  histogram = holding([0.7, 0.7999999999999999, 0.8, 0.84, 0.85], Histogram.with_step(0.1, 4, 0))
   expect histogram.width() == 0.1
   expect edges(histogram) == [0.65, 0.75, 0.85, 0.95] and counts(histogram) == [1, 3, 1]
   expect labels(histogram) == [(0.7, 0.7), (0.8, 0.8), (0.9, 0.9)]
 }
 
 test "bins start at multiples of the width below zero too, and a stray isn't rounded" {
-  histogram = histogram_of([-0.03, -0.01, 0.0, 0.01, 0.02, 99.999], 0.01, 4, 1)
+  histogram = holding([-0.03, -0.01, 0.0, 0.01, 0.02, 99.999], Histogram.with_step(0.01, 4, 1))
   expect histogram.width() == 0.02 and histogram.strays() == [99.999]
   expect edges(histogram) == [-0.045, -0.025, -0.005, 0.015, 0.035]
   expect counts(histogram) == [1, 1, 2, 1]
@@ -84,7 +64,7 @@ test "the width starts as the step, and repeats of one reading leave it so" {
 }
 
 test "a step can be a whole number" {
-  histogram = histogram_of([0.0, 15.0, 30.0, 45.0, 60.0], 15.0, 4, 0)
+  histogram = holding([0.0, 15.0, 30.0, 45.0, 60.0], Histogram.with_step(15.0, 4, 0))
   expect histogram.width() == 30.0 and histogram.step() == 15.0
   expect edges(histogram) == [-7.5, 22.5, 52.5, 82.5] and counts(histogram) == [2, 2, 1]
 }
@@ -98,13 +78,13 @@ test "with a step too, there are up to 64 bins and 8 strays by default" {
 }
 
 test "strays that count with one reading are each reported as they were given" {
-  histogram = histogram_of([9.04, 1.0, 8.96, 1.0, 1.0, 9.0, 1.0], 0.1, 4, 3)
+  histogram = holding([9.04, 1.0, 8.96, 1.0, 1.0, 9.0, 1.0], Histogram.with_step(0.1, 4, 3))
   expect histogram.strays() == [8.96, 9.0, 9.04]
 }
 
 test "histograms with one step merge, whatever widths they've reached" {
-  narrow = histogram_of([1.0, 1.1, 1.2, 2.04], 0.1, 4, 1)
-  wide = histogram_of([1.0, 1.5, 2.0, 2.3, 50.0], 0.1, 4, 1)
+  narrow = holding([1.0, 1.1, 1.2, 2.04], Histogram.with_step(0.1, 4, 1))
+  wide = holding([1.0, 1.5, 2.0, 2.3, 50.0], Histogram.with_step(0.1, 4, 1))
   expect narrow.width() == 0.1 and narrow.strays() == [2.04] and wide.width() == 0.4
   (first, second) = each((narrow, wide), (wide, narrow))
   var merged = copy first
@@ -115,10 +95,11 @@ test "histograms with one step merge, whatever widths they've reached" {
 }
 
 test "a merge with another step or budget, or with no step, is refused and changes nothing" {
+  tenths = holding([1.0], Histogram.with_step(0.1))
   (a, b) = each(
-    (histogram_of([1.0], 0.1), histogram_of([2.0], 0.2)),
-    (histogram_of([1.0], 0.1), histogram_of([2.0], 0.1, max_bins: 63)),
-    (histogram_of([1.0], 0.1), histogram_of([2.0], 0.1, max_strays: 7)),
+    (tenths, holding([2.0], Histogram.with_step(0.2))),
+    (tenths, holding([2.0], Histogram.with_step(0.1, max_bins: 63))),
+    (tenths, holding([2.0], Histogram.with_step(0.1, max_strays: 7))),
     (Histogram.with_step(1.0), Histogram.new(start_width: 1.0)),
     (Histogram.with_step(1.0), Histogram.new()),
   )
@@ -129,7 +110,7 @@ test "a merge with another step or budget, or with no step, is refused and chang
 }
 
 test "a value more than 10^15 steps from zero is refused, and changes nothing" {
-  var histogram = histogram_of([20.0, 20.0, 100_000_000_000_000.0], 0.1)
+  var histogram = holding([20.0, 20.0, 100_000_000_000_000.0], Histogram.with_step(0.1))
   expect histogram.add(each(100_000_000_000_001.0, -9.9e37)) fails :out_of_range
   expect histogram.add(each(F64.infinity(), F64.nan())) fails :not_finite
   expect histogram.count == 3 and histogram.strays() == [100_000_000_000_000.0]
@@ -139,35 +120,30 @@ test "a value more than 10^15 steps from zero is refused, and changes nothing" {
 // No F64 holds this reading, and typing it gives 999,999,999,999,000,051,712.
 test "the number that typing 10^15 steps gives is in range, and the next one isn't" {
   last: F64 = each(999_999.999999e15, -999_999.999999e15)
-  var histogram = histogram_of([last], 999_999.999999)
+  var histogram = holding([last], Histogram.with_step(999_999.999999))
   expect histogram.add(last.nextafter(2.0 * last)) fails :out_of_range
   expect histogram.count == 1
 }
 
 test "a full count is the last of the reasons to refuse a value" {
-  var histogram = histogram_of([1.0], 0.1)
-  for _ in 0..62 {
-    histogram.merge(histogram)
-    histogram.add(1.0)
-  }
-
+  var histogram = at_full_count(1.0, 1.0, Histogram.with_step(0.1))
   before = shown(histogram)
   expect histogram.add(F64.infinity()) fails :not_finite
   expect histogram.add(1e15) fails :out_of_range
   expect histogram.add(90.0) fails :too_many_values
-  expect histogram.merge(histogram_of([90.0], 0.1)) fails :too_many_values
+  expect histogram.merge(holding([90.0], Histogram.with_step(0.1))) fails :too_many_values
   expect shown(histogram) == before
 }
 
 test "two bins can hold the whole range of the largest step" {
-  histogram = histogram_of([1e21, -1e21], 1_000_000.0, 2, 0)
+  histogram = holding([1e21, -1e21], Histogram.with_step(1_000_000.0, 2, 0))
   expect histogram.width() == 1_125_899_906_842_624e6
   expect edges(histogram) == [-1_125_899_906_842_624.5e6, -500_000.0, 1_125_899_906_842_623.5e6]
   expect labels(histogram) == [(-1_125_899_906_842_624e6, -1e6), (0.0, 1_125_899_906_842_623e6)]
 }
 
 test "a bin that was listed earlier keeps its label after the bins widen" {
-  var histogram = histogram_of([1.0, 1.1], 0.1, 2, 0)
+  var histogram = holding([1.0, 1.1], Histogram.with_step(0.1, 2, 0))
   bin = histogram.bins()[1]
   histogram.add(7.0)
   expect histogram.readings_in(bin) == Readings { lowest: 1.1, highest: 1.1 }
