@@ -1,4 +1,4 @@
-import ./tests/helpers { at_full_count, counts, holding, shown }
+import ./tests/helpers { at_full_count, counts, edges, holding, shown }
 
 const largest = F64.max_value()
 
@@ -81,6 +81,25 @@ test "each repeat of a stray takes a place in the side list" {
   expect histogram.width() == 8.0 and counts(histogram) == [3, 3]
 }
 
+test "a stray that was given as -0.0 is reported as 0.0" {
+  empty = each(Histogram.new(2, 1, 1.0), Histogram.with_step(1.0, 2, 1))
+  histogram = holding([100.0, 100.0, 101.0, -0.0], empty)
+  expect counts(histogram) == [2, 1]
+  expect histogram.strays().map(stray => stray.bits()) == [0]
+}
+
+test "a short stream uses up the side list before the bins widen at all" {
+  var histogram = holding(List.filled_by(9, at => F64(1 + at)), Histogram.new())
+  expect histogram.width() == 5e-324
+  expect histogram.bins().map(bin => (bin.low, bin.count)) == [(1.0, 1)]
+  expect histogram.strays() == [2.0, 3.0, 4.0, 5.0, 6.0, 7.0, 8.0, 9.0]
+
+  histogram.add(10.0)
+  expect histogram.width() == 0.03125 and counts(histogram) == [1] + List.filled(31, 0) + [1]
+  expect edges(histogram).first() == 1.0 and edges(histogram).last() == 2.03125
+  expect histogram.strays() == [3.0, 4.0, 5.0, 6.0, 7.0, 8.0, 9.0, 10.0]
+}
+
 test "a tally that lags behind the bins shows the same as one that doesn't" {
   empty = each(Histogram.new(4, 40, 1.0), Histogram.with_step(1.0, 4, 40))
   var histogram = copy empty, times_behind = 0
@@ -148,6 +167,23 @@ test "a small histogram's binned values can become strays in a merge" {
   var merged = holding([500.0, 501.5], Histogram.new(4, 2, 1.0))
   merged.merge(holding([1.0, 2.0, 2.0], Histogram.new(4, 2, 1.0)))
   expect merged.width() == 1.0 and merged.strays() == [500.0, 501.5]
+}
+
+test "a merge with an empty histogram changes nothing, either way round" {
+  empty = Histogram.new(4, 1, 1.0)
+  histogram = holding([0.0, 1.0, 2.0, 100.0], empty)
+  expect counts(histogram) == [1, 1, 1] and histogram.strays() == [100.0]
+  (first, second) = each((histogram, empty), (empty, histogram))
+  var merged = copy first
+  merged.merge(second)
+  expect shown(merged) == shown(histogram)
+}
+
+test "a merge with itself repeats each stray, which can widen the bins" {
+  var histogram = holding([0.0, 1.0, 2.0, 100.0], Histogram.new(4, 1, 1.0))
+  histogram.merge(histogram)
+  expect histogram.count == 8 and histogram.width() == 32.0
+  expect counts(histogram) == [6, 0, 0, 2] and histogram.strays().is_empty()
 }
 
 test "a merge with different settings is refused, and changes nothing" {

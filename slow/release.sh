@@ -119,3 +119,20 @@ const stepped_bins = filled(Histogram.with_step(0.1)).bins()
 
 fn main() { Console.print("{plain.bins().first()?.count else 0} {stepped_bins.size}") }
 END
+
+# A constant that has a step can't go with `must not panic`, and README.md advises this instead.
+releases '1' <<'END'
+must only panic explicitly
+
+import local/histogram { Histogram }
+
+fn base() -> Histogram {
+  var h = Histogram.with_step(0.1)
+  h.add(18.0) catch _ {}
+  h
+}
+
+const baked = base()
+
+fn main() { Console.print("{baked.count}") }
+END

@@ -87,6 +87,23 @@ test "a value that a smaller budget makes a stray is reported as it was given" {
   expect histogram.width() == 0.1 and histogram.strays() == [1.73]
 }
 
+test "a long list of strays joins the bins and leaves again, as the budget changes" {
+  values = List.filled_by(100, at => F64(at) + 0.125)
+  var histogram = holding(values, Histogram.with_step(0.5, 4, 40))
+  expect histogram.width() == 16.0 and counts(histogram) == [16, 16, 16, 16]
+  expect edges(histogram) == [-0.25, 15.75, 31.75, 47.75, 63.75]
+  expect histogram.strays() == values[64..]
+
+  histogram.set_max_bins(7)
+  expect histogram.width() == 16.0 and counts(histogram) == [16, 16, 16, 16, 16, 16, 4]
+  expect histogram.strays().is_empty()
+  expect histogram.set_max_bins(8) fails :already_widened
+
+  histogram.set_max_bins(2)
+  expect histogram.width() == 32.0 and counts(histogram) == [32, 32]
+  expect histogram.strays() == values[64..]
+}
+
 test "a budget that would have kept the bins narrower is refused, and changes nothing" {
   var histogram =
     holding([0.0, 7.0], each(Histogram.with_step(1.0, 4, 0), Histogram.new(4, 0, 1.0)))

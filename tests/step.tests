@@ -82,6 +82,21 @@ test "strays that count with one reading are each reported as they were given" {
   expect histogram.strays() == [8.96, 9.0, 9.04]
 }
 
+test "an error code widens the bins once its repeats overflow the side list" {
+  tenths = List.filled_by(80, at => F64(180 + at) / 10.0)
+  error_codes = List.filled(8, -9999.0)
+  var histogram = holding(tenths + error_codes, Histogram.with_step(0.1))
+  expect counts(histogram) == List.filled(40, 2) and histogram.strays() == error_codes
+
+  histogram.add(-9999.0)
+  expect histogram.width() == 204.8 and histogram.bins().size == 50
+  expect histogram.strays().is_empty()
+  expect histogram.fullest_bins(2) == [
+    Bin { low: -0.05, high: 204.75, count: 80 },
+    Bin { low: -10035.25, high: -9830.45, count: 9 },
+  ]
+}
+
 test "histograms with one step merge, whatever widths they've reached" {
   narrow = holding([1.0, 1.1, 1.2, 2.04], Histogram.with_step(0.1, 4, 1))
   wide = holding([1.0, 1.5, 2.0, 2.3, 50.0], Histogram.with_step(0.1, 4, 1))
