@@ -3,6 +3,8 @@
 import big { Integer }
 import histogram { Bin, BinCount, Histogram }
 import random
+import ./helpers { holding }
+import ./mixing { Model, expect_change, expect_merges, expect_merges_and_changes }
 
 type FewBins = Int where 2 <= it <= 9
 type FewStrays = Int where 0 <= it <= 4
@@ -17,8 +19,21 @@ fn SmallBudget.starting_at(self, start_exponent: Exponent) -> Settings {
   Settings { max_bins: @max_bins, max_strays: @max_strays, start_exponent }
 }
 
-fn empty_histogram(settings: Settings) -> Histogram {
-  Histogram.new(settings.max_bins, settings.max_strays, F64(1).ldexp(settings.start_exponent))
+Settings is Model {
+  fn empty(self) -> Histogram {
+    Histogram.new(@max_bins, @max_strays, F64(1).ldexp(@start_exponent))
+  }
+
+  fn bin_budget(self) -> BinCount { @max_bins }
+
+  fn with_bin_budget(self, max_bins: BinCount) -> Settings { Settings { ..self, max_bins } }
+
+  fn would_be_narrower(self, shown: Histogram, values: [F64], max_bins: BinCount) -> Bool {
+    narrower = exponent_of(shown) - 1
+    narrower >= @start_exponent and fewest_left_out(values, narrower, max_bins) <= @max_strays
+  }
+
+  fn expect_right(self, shown: Histogram, values: [F64]) { expect_to_show(shown, values, self) }
 }
 
 // floor(value / 2^exponent), without any rounding.
@@ -107,7 +122,7 @@ fn every_edge_is_shared(shown: Histogram) -> Bool {
 }
 
 fn expect_each_step(values: [F64], settings: Settings) {
-  var shown = empty_histogram(settings)
+  var shown = settings.empty()
   for at, value in values {
     shown.add(value)
     expect_to_show(shown, values[..at + 1], settings)
@@ -177,23 +192,6 @@ test "it's right for every short stream of a few values" {
   }
 }
 
-// Deals the values out to three histograms, and now and then merges one into another.
-fn expect_merges(values: [F64], settings: Settings, edit rng: random.Rng) {
-  var shown = List.filled(3, empty_histogram(settings)), held = List.filled(3, List<F64>())
-  for value in values {
-    to = rng.below(3)
-    shown[to].add(value)
-    held[to].push(value)
-    from = rng.below(3)
-    if rng.chance(0.3) and held[to].size + held[from].size <= 40 {
-      shown[to].merge(copy shown[from])
-      held[to] = held[to] + held[from]
-    }
-
-    expect_to_show(shown[to], held[to], settings)
-  }
-}
-
 test "it's right after any mix of adds and merges" (
   seed: Int,
   quarters: Few<i8>,
@@ -204,25 +202,6 @@ test "it's right after any mix of adds and merges" (
   expect_merges(values, budget.starting_at(each(-1074, 0)), edit rng)
 }
 
-// A budget is refused exactly when the values would fit narrower bins under it.
-fn expect_change(
-  edit shown: Histogram,
-  values: [F64],
-  edit settings: Settings,
-  max_bins: BinCount,
-) {
-  narrower = exponent_of(shown) - 1
-  if narrower >= settings.start_exponent
-      and fewest_left_out(values, narrower, max_bins) <= settings.max_strays {
-    expect shown.set_max_bins(max_bins) fails :already_widened
-  } else {
-    shown.set_max_bins(max_bins)
-    settings.max_bins = max_bins
-  }
-
-  expect_to_show(shown, values, settings)
-}
-
 test "it's right after any mix of adds, merges and changes of budget" (
   seed: Int,
   quarters: Few<i8>,
@@ -230,24 +209,7 @@ test "it's right after any mix of adds, merges and changes of budget" (
 ) {
   var rng = random.new(seed)
   values = each(crowded_values(edit rng), quarters.map(count => F64(count) / 4.0))
-  start = budget.starting_at(each(-1074, 0))
-  var shown = List.filled(2, empty_histogram(start)), held = List.filled(2, List<F64>())
-  var settings = List.filled(2, start)
-  for value in values {
-    (to, from) = (rng.below(2), rng.below(2))
-    max_bins = if rng.chance(0.3) { settings[from].max_bins } else { rng.between(2, 12) }
-    expect_change(edit shown[to], held[to], edit settings[to], max_bins)
-    shown[to].add(value)
-    held[to].push(value)
-    if settings[to] != settings[from] {
-      expect shown[to].merge(copy shown[from]) fails :different_settings
-    } else if rng.chance(0.5) and held[to].size + held[from].size <= 30 {
-      shown[to].merge(copy shown[from])
-      held[to] = held[to] + held[from]
-    }
-
-    expect_to_show(shown[to], held[to], settings[to])
-  }
+  expect_merges_and_changes(values, budget.starting_at(each(-1074, 0)), edit rng)
 }
 
 test "every change between small budgets is right, for every short stream of a few values" {
@@ -256,8 +218,7 @@ test "every change between small budgets is right, for every short stream of a f
   for stream in 0..choices.size.pow(3) {
     values = List.filled_by(3, at => choices[stream / choices.size.pow(at) % choices.size])
     var settings = Settings { max_bins: from, max_strays, start_exponent: 0 }
-    var shown = empty_histogram(settings)
-    for value in values { shown.add(value) }
+    var shown = holding(values, settings.empty())
     expect_change(edit shown, values, edit settings, to)
   }
 }
@@ -270,8 +231,8 @@ test "neither order nor merging changes what's shown" (
   settings = budget.starting_at(start)
   var rng = random.new(seed)
   var values = crowded_values(edit rng)
-  var whole = empty_histogram(settings), halves = List.filled(2, empty_histogram(settings))
-  for value in values { whole.add(value) }
+  whole = holding(values, settings.empty())
+  var halves = List.filled(2, settings.empty())
   rng.shuffle(edit values)
   for value in values { halves[rng.below(2)].add(value) }
   var merged = copy halves[0]
@@ -304,12 +265,9 @@ test "it's right with the default budgets and larger ones, whole or merged" (see
   (max_bins, max_strays) = each((64, 8), (rng.between(2, 130), rng.between(5, 24)))
   settings = Settings { max_bins, max_strays, start_exponent: 0 }
   values = heaped_values(settings, edit rng)
-  var whole = empty_histogram(settings), halves = List.filled(2, empty_histogram(settings))
-  for value in values {
-    whole.add(value)
-    halves[rng.below(2)].add(value)
-  }
-
+  whole = holding(values, settings.empty())
+  var halves = List.filled(2, settings.empty())
+  for value in values { halves[rng.below(2)].add(value) }
   var merged = copy halves[0]
   merged.merge(halves[1])
   expect_to_show(whole, values, settings)
@@ -329,14 +287,12 @@ test "it's right with a long side list, whole, merged or resized" (seed: Int) {
   scales = rng.between(1, 40)
   var values = List.filled_by(rng.between(60, 110), _ => rng.normal().ldexp(rng.below(scales)))
   if rng.chance(0.5) { values.sort_by(value => value.abs()) }
-  var first = empty_histogram(settings), second = empty_histogram(settings)
   split = rng.below(values.size + 1)
-  for value in values[..split] { first.add(value) }
-  for value in values[split..] { second.add(value) }
+  var first = holding(values[..split], settings.empty())
   expect_to_show(first, values[..split], settings)
 
   if rng.chance(0.5) {
-    first.merge(second)
+    first.merge(holding(values[split..], settings.empty()))
   } else {
     for value in values[split..] { first.add(value) }
   }

@@ -1,8 +1,10 @@
-// Checks a histogram that has a step against the ticket's words. The model keeps a plain list of
-// the values, and gets each number that's shown by writing out its decimal and reading that.
+// Checks a histogram that has a step against the rules in README.md. The model keeps a plain list
+// of the values, and gets each number that's shown by writing out its decimal and reading that.
 
 import histogram { Bin, BinCount, Histogram, Readings }
 import random
+import ./helpers { counts, holding }
+import ./mixing { Model, expect_merges, expect_merges_and_changes }
 
 const most_steps = 1_000_000_000_000_000
 
@@ -28,8 +30,6 @@ fn Settings.steps_to(self, value: F64) -> Int {
   steps
 }
 
-fn Settings.empty(self) -> Histogram { Histogram.with_step(@reading(1), @max_bins, @max_strays) }
-
 // The numbers of the bins that hold each value that isn't a stray, if a bin covers `size` readings.
 fn Settings.best_run(self, steps: [Int], size: Int) -> List<Int> {
   numbers = steps.map(count => count.floor_div(size)).sorted()
@@ -47,6 +47,21 @@ fn Settings.size_needed(self, steps: [Int]) -> Int {
   var size = 1
   while steps.size - @best_run(steps, size).size > @max_strays { size *= 2 }
   size
+}
+
+Settings is Model {
+  fn empty(self) -> Histogram { Histogram.with_step(@reading(1), @max_bins, @max_strays) }
+
+  fn bin_budget(self) -> BinCount { @max_bins }
+
+  fn with_bin_budget(self, max_bins: BinCount) -> Settings { Settings { ..self, max_bins } }
+
+  fn would_be_narrower(self, _shown: Histogram, values: [F64], max_bins: BinCount) -> Bool {
+    steps = values.map(value => @steps_to(value))
+    @with_bin_budget(max_bins).size_needed(steps) < @size_needed(steps)
+  }
+
+  fn expect_right(self, shown: Histogram, values: [F64]) { expect_to_show(shown, values, self) }
 }
 
 fn expect_to_show(shown: Histogram, values: [F64], settings: Settings) {
@@ -109,37 +124,7 @@ test "it's right after any mix of adds and merges" (
 ) {
   settings = Settings { millionths: each(drawn, 1, 100_000, 999_999_999_999), max_bins, max_strays }
   var rng = random.new(seed)
-  var shown = List.filled(3, settings.empty()), held = List.filled(3, List<F64>())
-  for value in drawn_values(settings, 20, edit rng) {
-    (to, from) = (rng.below(3), rng.below(3))
-    shown[to].add(value)
-    held[to].push(value)
-    if rng.chance(0.3) and held[to].size + held[from].size <= 30 {
-      shown[to].merge(copy shown[from])
-      held[to] = held[to] + held[from]
-    }
-
-    expect_to_show(shown[to], held[to], settings)
-  }
-}
-
-// A budget is refused exactly when the values would need narrower bins under it.
-fn expect_change(
-  edit shown: Histogram,
-  values: [F64],
-  edit settings: Settings,
-  max_bins: BinCount,
-) {
-  steps = values.map(value => settings.steps_to(value))
-  wanted = Settings { ..settings, max_bins }
-  if wanted.size_needed(steps) < settings.size_needed(steps) {
-    expect shown.set_max_bins(max_bins) fails :already_widened
-  } else {
-    shown.set_max_bins(max_bins)
-    settings = wanted
-  }
-
-  expect_to_show(shown, values, settings)
+  expect_merges(drawn_values(settings, 20, edit rng), settings, edit rng)
 }
 
 test "it's right after any mix of adds, merges and changes of budget" (
@@ -149,31 +134,15 @@ test "it's right after any mix of adds, merges and changes of budget" (
   max_strays: FewStrays,
 ) {
   start = Settings { millionths, max_bins: first_max_bins, max_strays }
-  var rng = random.new(seed), settings = List.filled(2, start)
-  var shown = List.filled(2, start.empty()), held = List.filled(2, List<F64>())
-  for value in drawn_values(start, 20, edit rng) {
-    (to, from) = (rng.below(2), rng.below(2))
-    max_bins = if rng.chance(0.3) { settings[from].max_bins } else { rng.between(2, 12) }
-    expect_change(edit shown[to], held[to], edit settings[to], max_bins)
-    shown[to].add(value)
-    held[to].push(value)
-    if settings[to] != settings[from] {
-      expect shown[to].merge(copy shown[from]) fails :different_settings
-    } else if rng.chance(0.5) and held[to].size + held[from].size <= 30 {
-      shown[to].merge(copy shown[from])
-      held[to] = held[to] + held[from]
-    }
-
-    expect_to_show(shown[to], held[to], settings[to])
-  }
+  var rng = random.new(seed)
+  expect_merges_and_changes(drawn_values(start, 20, edit rng), start, edit rng)
 }
 
 test "it's right with the default budgets" (seed: Int, millionths: Millionths) {
   settings = Settings { millionths, max_bins: 64, max_strays: 8 }
-  var rng = random.new(seed), shown = settings.empty()
+  var rng = random.new(seed)
   values = drawn_values(settings, 80, edit rng)
-  for value in values { shown.add(value) }
-  expect_to_show(shown, values, settings)
+  expect_to_show(holding(values, settings.empty()), values, settings)
 }
 
 test "the range ends at the number that typing 10^15 steps gives" (millionths: Millionths) {
@@ -195,9 +164,9 @@ test "consecutive readings fill the bins evenly" (
   var rng = random.new(seed), shown = settings.empty()
   first = rng.between(-most_steps, most_steps - 200) >> rng.below(50)
   for steps in first..=first + rng.below(200) { shown.add(settings.reading(steps)) }
-  counts = shown.bins().map(bin => bin.count)
+  filled = counts(shown)
   size = Int((shown.width() / settings.reading(1)).round())
-  for at, count in counts {
-    expect if 0 < at < counts.size - 1 { count == size } else { 0 < count <= size }
+  for at, count in filled {
+    expect if 0 < at < filled.size - 1 { count == size } else { 0 < count <= size }
   }
 }
