@@ -1,29 +1,11 @@
 import random
 
-type Capacity = Int where 1 <= it <= 5
+type ShortCapacity = Int where 1 <= it <= 5
 
-test "it keeps the start of the sorted list" (capacity: Capacity, cells: List<Cell>) {
+fn smallest_of(cells: [Cell], capacity: Int) -> Smallest {
   var smallest = Smallest.new(capacity)
-  for at, cell in cells {
-    before = smallest.list()
-    was_kept = smallest.offer(cell)
-    expect smallest.list() == cells[..at + 1].sorted().first_items(capacity)
-    expect was_kept == (smallest.list() != before)
-  }
-}
-
-test "a merge keeps the smallest of both" (capacity: Capacity, a: List<Cell>, b: List<Cell>) {
-  var first = Smallest.new(capacity), second = Smallest.new(capacity)
-  for cell in a { _ = first.offer(cell) }
-  for cell in b { _ = second.offer(cell) }
-  first.merge(second)
-  expect first.list() == (a + b).sorted().first_items(capacity)
-}
-
-test "a repeated cell takes up a place each time" {
-  var smallest = Smallest.new(3)
-  for cell in [7, 2, 2, 9, 2, 2] { _ = smallest.offer(cell) }
-  expect smallest.list() == [2, 2, 2]
+  for cell in cells { _ = smallest.offer(cell) }
+  smallest
 }
 
 fn expect_start_of(smallest: Smallest, cells: [Cell]) {
@@ -32,16 +14,20 @@ fn expect_start_of(smallest: Smallest, cells: [Cell]) {
   expect List.filled_by(smallest.kept(), rank => smallest.at(rank)) == wanted
 }
 
-// Long enough to use both lists. The cells may repeat, and may drift up or down.
+// Generated inputs have odd cells, but are too small to use both lists. So the tests also try a
+// long capacity, with cells that may repeat, and may drift up or down.
+fn long_capacity(edit rng: random.Rng) -> Int { rng.between(short, 4 * short) }
+
 fn drifting_cells(edit rng: random.Rng) -> List<Cell> {
   (spread, drift) = (1 << rng.below(10), rng.between(-2, 1))
   List.filled_by(rng.below(200), at => at * drift + rng.below(spread))
 }
 
-test "a long list keeps the start of the sorted list too" (seed: Int) {
+test "it keeps the start of the sorted list" (few: ShortCapacity, drawn: List<Cell>, seed: Int) {
   var rng = random.new(seed)
-  var smallest = Smallest.new(rng.between(short, 4 * short))
-  cells = drifting_cells(edit rng)
+  (capacity, cells) =
+    each<(Int, List<Cell>)>((few, drawn), (long_capacity(edit rng), drifting_cells(edit rng)))
+  var smallest = Smallest.new(capacity)
   for at, cell in cells {
     before = smallest.list()
     was_kept = smallest.offer(cell)
@@ -50,12 +36,22 @@ test "a long list keeps the start of the sorted list too" (seed: Int) {
   }
 }
 
-test "a merge of long lists keeps the smallest of both" (seed: Int) {
+test "a merge keeps the smallest of both" (
+  few: ShortCapacity,
+  drawn_a: List<Cell>,
+  drawn_b: List<Cell>,
+  seed: Int,
+) {
   var rng = random.new(seed)
-  var first = Smallest.new(rng.between(short, 4 * short)), second = Smallest.new(first.capacity)
-  (a, b) = (drifting_cells(edit rng), drifting_cells(edit rng))
-  for cell in a { _ = first.offer(cell) }
-  for cell in b { _ = second.offer(cell) }
-  first.merge(second)
-  expect_start_of(first, a + b)
+  (capacity, a, b) = each<(Int, List<Cell>, List<Cell>)>(
+    (few, drawn_a, drawn_b),
+    (long_capacity(edit rng), drifting_cells(edit rng), drifting_cells(edit rng)),
+  )
+  var merged = smallest_of(a, capacity)
+  merged.merge(smallest_of(b, capacity))
+  expect_start_of(merged, a + b)
+}
+
+test "a repeated cell takes up a place each time" {
+  expect smallest_of([7, 2, 2, 9, 2, 2], 3).list() == [2, 2, 2]
 }
