@@ -46,8 +46,8 @@ pub fn last_amount_up_to(cell: Near) -> i128 {
   // Shifting any further would leave the same 0 or -1.
   last = (halfway - (cell & 1)) >> min(1095 - zeros, 100)
   proof shift_rounds_down(halfway - (cell & 1), 1095 - zeros)
-  proof without_zeros(last, cell, sum, zeros)
-  proof without_zeros(last + 1, cell, sum, zeros)
+  proof comparison_is_scaled(last, cell, sum, zeros)
+  proof comparison_is_scaled(last + 1, cell, sum, zeros)
   last
 }
 

@@ -37,13 +37,13 @@ pub spec fn Ends.values(self) -> [Cell] { @lowest.offered }
 pub spec fn Ends.stored(self) -> Int { @lowest.kept() + @highest.kept() }
 
 // Any bin number, even one that no Int can hold.
-pub spec data Position { bin: Int }
+pub spec data BinNumber { bin: Int }
 
 // Whether some run of `max_bins` bins leaves out no more values than the side list can hold.
 pub spec fn fits(values: [Cell], level: Int, budget: Budget) -> Bool {
   opaque
 
-  any start: Position {
+  any start: BinNumber {
     left_out(values, level, start.bin, start.bin + budget.max_bins) <= budget.max_strays
   }
 }
@@ -73,10 +73,10 @@ pub spec fn Window.is_best(self, values: [Cell], level: Int, budget: Budget) -> 
   strays = left_out(values, level, number(@first), number(@last) + 1)
   count_in(values, level, number(@first)) > 0
     and count_in(values, level, number(@last)) > 0
-    and every start: Position {
+    and every start: BinNumber {
       left_out(values, level, start.bin, start.bin + budget.max_bins) >= strays
     }
-    and every start: Position {
+    and every start: BinNumber {
       if start.bin < number(@first) and count_in(values, level, start.bin) > 0 {
         left_out(values, level, start.bin, start.bin + budget.max_bins) > strays
       }
@@ -248,8 +248,8 @@ internal fn Ends.outside(self, window: Window, level: Level) -> List<Cell> {
   claim result.size == left_out(@values(), level, number(window.first), number(window.last) + 1)
   claim grid.ascends(result)
 
-  below = @lowest.list().filter(value => grid.widen(value, level) < window.first)
-  highest: List<Cell> = @highest.list().reversed().map(negated => -negated)
+  below = @lowest.list_cells().filter(value => grid.widen(value, level) < window.first)
+  highest: List<Cell> = @highest.list_cells().reversed().map(negated => -negated)
   above = highest.filter(value => grid.widen(value, level) > window.last)
   proof strays_are_kept(self, window, level, below, highest, above)
   prove grid.ascends(below)

@@ -420,8 +420,8 @@ pub fn Histogram.bins(self) -> List<Bin> {
     prove @shows(bin, number(cell)) and identical(bin, @true_bin(cell))
 
     // Where bins are narrower than the gaps between F64s, most can't hold one, and have no cell.
-    position = grid.distance(window.first, cell) else panic("a window is within the bin budget")
-    bins.grow_to(position, Bin { low: bin.low, high: bin.low, count: 0 })
+    index = grid.distance(window.first, cell) else panic("a window is within the bin budget")
+    bins.grow_to(index, Bin { low: bin.low, high: bin.low, count: 0 })
     bins.push(bin)
   }
 
@@ -439,8 +439,8 @@ fn Histogram.bin_of(self, cell: Cell, count: Int) -> Bin {
   proof grid.small_number(cell)
   if @stepped is some(stepped) {
     return Bin {
-      low: value_of(stepped.scale.start_of(cell, @level)),
-      high: value_of(stepped.scale.start_of(cell + 1, @level)),
+      low: value_of(stepped.scale.edge_below(cell, @level)),
+      high: value_of(stepped.scale.edge_below(cell + 1, @level)),
       count,
     }
   }
@@ -488,8 +488,8 @@ pub fn Histogram.strays(self) -> List<F64> {
   proof window_can_show(self, window)
   cells = if @stepped is some(stepped) {
     between_edges = Window {
-      first: stepped.scale.start_of(window.first, @level),
-      last: stepped.scale.start_of(window.last + 1, @level) - 1,
+      first: stepped.scale.edge_below(window.first, @level),
+      last: stepped.scale.edge_below(window.last + 1, @level) - 1,
     }
 
     proof edges_leave_out_the_same(self, window, between_edges)

@@ -15,15 +15,16 @@ pub const most_steps = 1_000_000_000_000_000
 pub type Reading = Int where -most_steps <= it <= most_steps
 
 // Two bins of 2^50 readings hold all of those, so no bin goes any further.
-pub const last_level = 50
+pub const last_step_level = 50
 
-pub type Steps = Int where -(1 << last_level) <= it <= 1 << last_level
+pub type Steps = Int where -(1 << last_step_level) <= it <= 1 << last_step_level
 
 pub type Millionths = Int where 1 <= it <= 1_000_000_000_000
 
 // Whether the bin of 2^level readings that has this number is within those two.
 pub spec fn has_bin(bin: Int, level: Int) -> Bool {
-  0 <= level <= last_level and -(1 << (last_level - level)) <= bin < 1 << (last_level - level)
+  0 <= level <= last_step_level
+    and -(1 << (last_step_level - level)) <= bin < 1 << (last_step_level - level)
 }
 
 // Whether `shown` is the number that typing this many half-millionths gives, and isn't -0.0.
@@ -89,7 +90,7 @@ pub fn Scale.multiple(self, steps: Steps) -> F64 {
 }
 
 // The low edge of a bin of 2^level readings, which is half a step below the lowest of them.
-internal fn Scale.start_of(self, bin: Int, level: Level) -> Near {
+internal fn Scale.edge_below(self, bin: Int, level: Level) -> Near {
   proved require has_bin(bin, level) or has_bin(bin - 1, level)
   claim rounds_to((2 * bin * (1 << level) - 1) * @millionths, result)
 

@@ -48,12 +48,12 @@ test "a reading and its low edge count with it, and the F64 below that edge does
   drawn: Reading,
 ) {
   scale = Scale.new(millionths)
-  for shift in 0..=last_level {
+  for shift in 0..=last_step_level {
     reading = drawn >> shift
     expect reading_at(millionths, scale.multiple(reading)) == reading
     if reading > -most_steps {
-      expect scale.reading_of(scale.start_of(reading, 0)) == reading
-      expect scale.reading_of(scale.start_of(reading, 0) - 1) == reading - 1
+      expect scale.reading_of(scale.edge_below(reading, 0)) == reading
+      expect scale.reading_of(scale.edge_below(reading, 0) - 1) == reading - 1
     }
   }
 }

@@ -30,7 +30,7 @@ pub type Smallest {
 
 pub spec fn up_to(cells: [Cell], limit: Int) -> Int { cells.count(cell => cell <= limit) }
 
-// The cells that it keeps, in ascending order.
+// The cells that it keeps, in ascending order. Code that runs gets them from `list_cells`.
 pub spec fn Smallest.cells(self) -> [Cell] {
   claim result.size == @kept() and ascends(result)
   claim every limit: Int {
@@ -91,7 +91,7 @@ pub fn Smallest.at(self, rank: Int) -> Cell {
   cell
 }
 
-pub fn Smallest.list(self) -> List<Cell> {
+pub fn Smallest.list_cells(self) -> List<Cell> {
   claim result == @cells()
 
   var cells = @settled + @recent

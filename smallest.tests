@@ -10,7 +10,7 @@ fn smallest_of(cells: [Cell], capacity: Int) -> Smallest {
 
 fn expect_start_of(smallest: Smallest, cells: [Cell]) {
   wanted = cells.sorted().first_items(smallest.capacity)
-  expect smallest.list() == wanted
+  expect smallest.list_cells() == wanted
   expect List.filled_by(smallest.kept(), rank => smallest.at(rank)) == wanted
 }
 
@@ -29,10 +29,10 @@ test "it keeps the start of the sorted list" (few: ShortCapacity, drawn: List<Ce
     each<(Int, List<Cell>)>((few, drawn), (long_capacity(edit rng), drifting_cells(edit rng)))
   var smallest = Smallest.new(capacity)
   for at, cell in cells {
-    before = smallest.list()
+    before = smallest.list_cells()
     was_kept = smallest.offer(cell)
     expect_start_of(smallest, cells[..at + 1])
-    expect was_kept == (smallest.list() != before)
+    expect was_kept == (smallest.list_cells() != before)
   }
 }
 
@@ -53,5 +53,5 @@ test "a merge keeps the smallest of both" (
 }
 
 test "a repeated cell takes up a place each time" {
-  expect smallest_of([7, 2, 2, 9, 2, 2], 3).list() == [2, 2, 2]
+  expect smallest_of([7, 2, 2, 9, 2, 2], 3).list_cells() == [2, 2, 2]
 }

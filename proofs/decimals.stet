@@ -6,7 +6,7 @@ proof fn scaling_keeps_order(a: Int, b: Int, factor: Int) {
 }
 
 // Dividing both sides by 2^zeros gives a comparison that an i128 can make.
-proof fn without_zeros(amount: Int, cell: Int, sum: Int, zeros: Int) {
+proof fn comparison_is_scaled(amount: Int, cell: Int, sum: Int, zeros: Int) {
   spec exact = amount * (1 << (1095 - zeros))
   spec halfway = sum * (per_one << 20)
 

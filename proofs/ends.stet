@@ -191,13 +191,13 @@ proof fn cheapest_is_best(ends: Ends, below: Int, above: Int, level: Int, window
     count_in_between(values, level, last)
   }
 
-  prove every start: Position {
+  prove every start: BinNumber {
     left_out(values, level, start.bin, start.bin + ends.budget.max_bins) >= below + above
   } by {
     run_was_tried(ends, start.bin, level)
   }
 
-  prove every start: Position {
+  prove every start: BinNumber {
     if start.bin < first and count_in(values, level, start.bin) > 0 {
       left_out(values, level, start.bin, start.bin + ends.budget.max_bins) > below + above
     }
@@ -207,7 +207,7 @@ proof fn cheapest_is_best(ends: Ends, below: Int, above: Int, level: Int, window
   }
 }
 
-proof fn fits_from(values: [Cell], level: Int, budget: Budget, start: Position) {
+proof fn fits_from(values: [Cell], level: Int, budget: Budget, start: BinNumber) {
   require left_out(values, level, start.bin, start.bin + budget.max_bins) <= budget.max_strays
   claim fits(values, level, budget)
 }
@@ -253,7 +253,7 @@ proof fn ends_decide(ends: Ends, level: Int) {
     span_fits(ends, below, level)
   }
 
-  prove every start: Position {
+  prove every start: BinNumber {
     if left_out(ends.values(), level, start.bin, start.bin + ends.budget.max_bins)
         <= ends.budget.max_strays {
       ends.some_share_spans(level)
@@ -288,7 +288,7 @@ pub proof fn two_bins_fit(values: [Cell], level: Int, budget: Budget) {
   require every value in values { -1 <= bin_number(value, level) <= 0 }
   claim fits(values, level, budget)
 
-  fits_from(values, level, budget, Position { bin: -1 })
+  fits_from(values, level, budget, BinNumber { bin: -1 })
 }
 
 // Every value up to a low stray is a stray too, so there are too few of them for any to be dropped.
@@ -379,7 +379,7 @@ pub proof fn wider_bins_fit(values: [Cell], narrow: Int, wide: Int, budget: Budg
   require 0 <= narrow <= wide
   claim if fits(values, narrow, budget) { fits(values, wide, budget) }
 
-  prove every start: Position {
+  prove every start: BinNumber {
     if left_out(values, narrow, start.bin, start.bin + budget.max_bins) <= budget.max_strays {
       fits(values, wide, budget)
     }
@@ -396,7 +396,7 @@ pub proof fn wider_bins_fit(values: [Cell], narrow: Int, wide: Int, budget: Budg
 
     prove left_out(values, wide, first, first + budget.max_bins)
       <= left_out(values, narrow, start.bin, start.bin + budget.max_bins)
-    fits_from(values, wide, budget, Position { bin: first })
+    fits_from(values, wide, budget, BinNumber { bin: first })
   }
 }
 
@@ -417,7 +417,7 @@ pub proof fn reordered_fit(a: [Cell], b: [Cell], level: Int, budget: Budget) {
 }
 
 // What `is_best` says about the run of bins that has this start.
-proof fn best_beats(values: [Cell], level: Int, budget: Budget, best: Window, start: Position) {
+proof fn best_beats(values: [Cell], level: Int, budget: Budget, best: Window, start: BinNumber) {
   spec strays = left_out(values, level, number(best.first), number(best.last) + 1)
   spec others = left_out(values, level, start.bin, start.bin + budget.max_bins)
 
@@ -459,8 +459,8 @@ proof fn best_is_no_later(
   (their_first, their_last) = (number(theirs.first), number(theirs.last))
   grid.same_order(ours.first, ours.last)
   grid.same_order(theirs.first, theirs.last)
-  best_beats(a, level, budget, ours, Position { bin: their_first })
-  best_beats(b, level, budget, theirs, Position { bin: our_first })
+  best_beats(a, level, budget, ours, BinNumber { bin: their_first })
+  best_beats(b, level, budget, theirs, BinNumber { bin: our_first })
   reordered_left_out(a, b, level, our_first, our_first + budget.max_bins)
   reordered_left_out(a, b, level, their_first, their_last + 1)
   longer_run(a, level, our_first, our_last + 1, our_last, our_first + budget.max_bins)

@@ -20,17 +20,17 @@ proof fn values_are_counted(shown: Histogram, bin_at: Int) {
 
 // With a step, the bins stop widening once two of them hold the whole range.
 proof fn level_is_in_range(shown: Histogram) {
-  claim shown.scale() is none or shown.level <= readings.last_level
+  claim shown.scale() is none or shown.level <= readings.last_step_level
 
-  if shown.scale() is not none and shown.level > readings.last_level {
+  if shown.scale() is not none and shown.level > readings.last_step_level {
     prove every position in shown.positions() {
-      -1 <= bin_number(position, readings.last_level) <= 0
+      -1 <= bin_number(position, readings.last_step_level) <= 0
     } by {
-      readings.reading_has_bin(position, readings.last_level)
+      readings.reading_has_bin(position, readings.last_step_level)
     }
 
-    ends.two_bins_fit(shown.positions(), readings.last_level, shown.ends.budget)
-    no_narrower_width_fits(shown, readings.last_level)
+    ends.two_bins_fit(shown.positions(), readings.last_step_level, shown.ends.budget)
+    no_narrower_width_fits(shown, readings.last_step_level)
   }
 }
 
@@ -179,8 +179,8 @@ proof fn shown_bin_covers(shown: Histogram, bin: Bin, bin_at: Int) {
 
 // No value is in a bin whose number is between those of two consecutive cells.
 proof fn empty_between(shown: Histogram, cell: Cell) {
-  claim every position: ends.Position {
-    if number(cell - 1) < position.bin < number(cell) { shown.true_count(position.bin) == 0 }
+  claim every between: ends.BinNumber {
+    if number(cell - 1) < between.bin < number(cell) { shown.true_count(between.bin) == 0 }
   }
 
   prove every value in shown.positions() {

@@ -92,12 +92,13 @@ pub proof fn step_decides(a: Scale, b: Scale) {
 }
 
 pub proof fn bin_starts_near(bin: Int, level: Level) {
-  require level <= last_level, -(1 << (last_level - level)) <= bin <= 1 << (last_level - level)
-  claim -(1 << last_level) <= bin * (1 << level) <= 1 << last_level
+  require level <= last_step_level,
+    -(1 << (last_step_level - level)) <= bin <= 1 << (last_step_level - level)
+  claim -(1 << last_step_level) <= bin * (1 << level) <= 1 << last_step_level
 }
 
 pub proof fn reading_has_bin(reading: Reading, level: Level) {
-  require level <= last_level
+  require level <= last_step_level
   claim has_bin(grid.bin_number(reading, level), level)
 }
 

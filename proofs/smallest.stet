@@ -1,6 +1,6 @@
 part of smallest
 
-// The kept cell at each position is the one that would be there if all the cells were sorted.
+// The kept cell at each index is the one that would be there if all the cells were sorted.
 pub proof fn has_rank(smallest: Smallest, rank: Int) {
   require 0 <= rank < smallest.kept()
   claim up_to(smallest.offered, smallest.cells()[rank] - 1) <= rank
@@ -23,21 +23,21 @@ pub proof fn repeats_between(cells: [Cell], cell: Cell) {
   claim cells.count_of(cell) == up_to(cells, cell) - up_to(cells, cell - 1)
 }
 
-// Counts the cells up to a limit that falls at this position of a sorted list.
+// Counts the cells up to a limit that falls at this index of a sorted list.
 proof fn counted_around(cells: [Cell], at: Int, limit: Int) {
   require ascends(cells), 0 <= at <= cells.size
   claim if at > 0 and cells[at - 1] <= limit { up_to(cells, limit) >= at }
   claim if at < cells.size and cells[at] > limit { up_to(cells, limit) <= at }
 }
 
-// Whether a cell could be inserted at this position of a sorted list.
+// Whether a cell could be inserted at this index of a sorted list.
 spec fn belongs_at(cells: [Cell], at: Int, cell: Cell) -> Bool {
   0 <= at <= cells.size
     and (at == 0 or cells[at - 1] <= cell)
     and (at == cells.size or cell <= cells[at])
 }
 
-// A kept cell's rank is the sum of its positions in the two lists.
+// A kept cell's rank is the sum of its indexes in the two lists.
 proof fn split_has_rank(smallest: Smallest, in_settled: Int, in_recent: Int, cell: Cell) {
   require belongs_at(smallest.settled, in_settled, cell),
     belongs_at(smallest.recent, in_recent, cell)
