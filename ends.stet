@@ -3,6 +3,10 @@
 // The bins are one unbroken run, so with a side list of n, a stray is always among the n lowest
 // values or the n highest. Keeping those exactly lets a value that was counted in a bin become a
 // stray later, as a wild first value has to. One more at each end marks where the bins then stop.
+//
+// A place for the bins is given by two numbers. `below` is how many of the lowest values they leave
+// out, and `above` is how many of the highest. A split is such a pair that uses up the side list,
+// so its `below` is enough to name it. It works if the bins reach all of the values in between.
 
 import ./grid { Cell, Level, bin_number, number }
 import ./smallest { Smallest, up_to }
@@ -21,8 +25,8 @@ pub type Ends {
   pub readonly budget: Budget,
   lowest: Smallest,
   highest: Smallest,
-  // Where `level_needed` starts to look. It only saves time, so any number gives the same answers.
-  last_share: Size,
+  // The split that `refit` tries first. It only saves time, so any number gives the same answers.
+  last_below: Size,
 }
   claim @lowest.capacity == @budget.max_strays + 1 and @highest.capacity == @lowest.capacity
   claim @highest.offered.size == @lowest.offered.size
@@ -96,31 +100,22 @@ pub fn Ends.new(budget: Budget) -> Ends {
   claim result.budget == budget and result.values().size == 0
 
   capacity = budget.max_strays + 1
-  Ends { budget, lowest: Smallest.new(capacity), highest: Smallest.new(capacity), last_share: 0 }
+  Ends { budget, lowest: Smallest.new(capacity), highest: Smallest.new(capacity), last_below: 0 }
 }
 
 // Returns whether either end changed. If not, the values fit wherever they did before.
 pub inline fn Ends.offer(edit self, value: Cell) -> Bool {
   claim @values() == old @values() + [value] and @budget == old @budget
-  claim result or every level: Level {
-    fits(@values(), level, @budget) == fits(old @values(), level, @budget)
-  }
-
-  spec before = self
-  is_low = @lowest.offer(value)
-  is_high = @highest.offer(-value)
-  prove if not is_low and not is_high {
-    every level: Level {
-      fits(@values(), level, @budget) == fits(before.values(), level, @budget)
+  claim every level: Level {
+    if not result {
+      fits(@values(), level, @budget) == fits(old @values(), level, @budget)
     }
   } by {
-    prove every level: Level {
-      fits(@values(), level, @budget) == fits(before.values(), level, @budget)
-    } by {
-      same_ends_fit_alike(before, self, level)
-    }
+    same_ends_fit_alike(old self, self, level)
   }
 
+  is_low = @lowest.offer(value)
+  is_high = @highest.offer(-value)
   is_low or is_high
 }
 
@@ -140,34 +135,39 @@ pub fn Ends.set_max_bins(edit self, max_bins: BinCount) {
   @budget.max_bins = max_bins
 }
 
-// The first level, from `start` on, at which the values fit the budget.
-pub fn Ends.level_needed(edit self, start: Level) -> Level {
-  claim identical(self, Ends { ..old self, last_share: @last_share })
+// Returns the first level, from `start` on, at which the values fit the budget, and remembers where
+// to carry on from next time.
+pub fn Ends.refit(edit self, start: Level) -> Level {
+  claim identical(self, Ends { ..old self, last_below: @last_below })
   claim result >= start and fits(@values(), result, @budget)
   claim result == start or not fits(@values(), result - 1, @budget)
 
-  // More values never make a share work that didn't, so until the bins widen, each is tried once.
-  if @working_share(@last_share, start) is some(share) {
-    @last_share = share
+  // More values never make a split work that didn't, so until the bins widen, each is tried once.
+  if @fewest_below(@last_below, start) is some(below) {
+    @last_below = below
     return start
   }
 
-  @last_share = 0
+  @last_below = 0
   proof all_fit_at_last(@values(), @budget)
 
   // Whatever fits at one level fits at the next, and everything fits at the last.
-  start + (grid.last_level - start).partition_point(step => not @fit_at(start + step))
+  start + (grid.last_level - start).partition_point(more => not @fit_at(start + more))
 }
 
 fn Ends.fit_at(self, level: Level) -> Bool {
   claim result == fits(@values(), level, @budget)
 
-  @working_share(0, level) is not none
+  @fewest_below(0, level) is not none
 }
 
-// A share is how much of the side list the low end gets, and the high end has the rest. Returns the
-// first, from `from` on, with which the bins reach all of the other values.
-fn Ends.working_share(self, from: Size, level: Level) -> Size? {
+// The least `below`, from `from` on, whose split works.
+//
+// A long side list has too many splits to try one by one at each level, so after a split fails, one
+// more comparison tries to rule out the next `skip` as well. Splits that miss by far come in long
+// runs, and doubling `skip` crosses one in a few leaps. Near a split that works, only short leaps
+// succeed, so it's halved again. Any `skip` gives the same answer.
+fn Ends.fewest_below(self, from: Size, level: Level) -> Size? {
   claim if result is not none { fits(@values(), level, @budget) }
   claim if result is none and from == 0 { not fits(@values(), level, @budget) }
 
@@ -175,21 +175,23 @@ fn Ends.working_share(self, from: Size, level: Level) -> Size? {
   kept = @lowest.kept()
   if kept == 0 { return 0 }
 
-  var share: Int = from, skip = 1
-  while share < kept {
-    invariant every tried in from..min(share, kept) { not @spans(tried, kept - 1 - tried, level) }
-    decreases kept - share
+  var below: Int = from, skip = 1
+  while below < kept {
+    invariant every tried in from..min(below, kept) { not @spans(tried, kept - 1 - tried, level) }
+    decreases kept - below
 
-    last = @high_bin(kept - 1 - share, level)
-    if @reaches(@low_bin(share, level), last) { return share }
+    above = kept - 1 - below
+    last = @high_bin(above, level)
+    if @reaches(@low_bin(below, level), last) { return below }
 
-    // A larger share has to reach at least as far. If one falls short of that, so do those between.
-    if skip < kept - share and not @reaches(@low_bin(share + skip, level), last) {
-      proof skipped_shares_fail(self, share, share + skip, level)
-      share += skip + 1
+    // Every later split has to reach `last` too. If the bins fall short of it even when they start
+    // `skip` values higher, they do from each start in between.
+    if skip <= above and not @reaches(@low_bin(below + skip, level), last) {
+      proof skipped_splits_fail(self, below, below + skip, level)
+      below += skip + 1
       skip *= 2
     } else {
-      share += 1
+      below += 1
       skip -= skip / 2
     }
   }
@@ -229,11 +231,16 @@ internal fn Ends.window_at(self, level: Level) -> Window? {
     }
   }
 
-  proof some_share_is_cheap(self, level)
+  proof some_split_is_cheap(self, level)
 
-  // Some way of sharing the side list works, and the best is no worse than that one.
+  // Some split works, and the best is no worse than that one.
   prove best_below + best_above < @lowest.kept()
-  proof high_rank(self, best_above, level, @low_number(best_below, level) + @budget.max_bins - 1)
+  proof counted_above(
+    self,
+    best_above,
+    level,
+    @low_number(best_below, level) + @budget.max_bins - 1,
+  )
   proof trimming(self, best_below, best_above, level)
   proof grid.same_order(@low_bin(best_below, level), @high_bin(best_above, level))
   window = Window { first: @low_bin(best_below, level), last: @high_bin(best_above, level) }
@@ -279,11 +286,11 @@ fn Ends.count_beyond(self, first: Cell, level: Level, most: Int) -> Int {
     // It never counts down past the true number.
     invariant beyond == most or count_above(@values(), level, last) <= beyond
 
-    proof high_rank(self, beyond - 1, level, last)
+    proof counted_above(self, beyond - 1, level, last)
     beyond -= 1
   }
 
-  proof if beyond > 0 { high_rank(self, beyond - 1, level, last) }
+  proof if beyond > 0 { counted_above(self, beyond - 1, level, last) }
   beyond
 }
 
@@ -295,16 +302,16 @@ fn Ends.reaches(self, first: Cell, bin: Cell) -> Bool {
   bin <= first or grid.distance(first, bin) is some(distance) and distance < @budget.max_bins
 }
 
-// The bin of the lowest value once `rank` values have been left out.
-fn Ends.low_bin(self, rank: Int, level: Level) -> Cell {
-  require 0 <= rank < @lowest.kept()
+// The bin of the lowest value, once `below` values have been left out.
+fn Ends.low_bin(self, below: Int, level: Level) -> Cell {
+  require 0 <= below < @lowest.kept()
 
-  grid.widen(@lowest.at(rank), level)
+  grid.widen(@lowest.at(below), level)
 }
 
-// The bin of the highest value once `rank` values have been left out.
-fn Ends.high_bin(self, rank: Int, level: Level) -> Cell {
-  require 0 <= rank < @highest.kept()
+// The bin of the highest value, once `above` values have been left out.
+fn Ends.high_bin(self, above: Int, level: Level) -> Cell {
+  require 0 <= above < @highest.kept()
 
-  grid.widen(-@highest.at(rank), level)
+  grid.widen(-@highest.at(above), level)
 }

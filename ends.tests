@@ -9,7 +9,7 @@ fn ends_of(values: [Cell], max_bins: BinCount, max_strays: Size) -> Ends {
 
 fn level_for(values: [Cell], max_bins: BinCount, max_strays: Size) -> Level {
   var ends = ends_of(values, max_bins, max_strays)
-  ends.level_needed(0)
+  ends.refit(0)
 }
 
 test level_for {
@@ -33,16 +33,16 @@ fn plainly_fits(values: [Cell], level: Level, budget: Budget) -> Bool {
   })
 }
 
-test "the level is the first that fits, whichever share was last found" (seed: Int) {
+test "the level is the first that fits, whichever split was last found" (seed: Int) {
   var rng = random.new(seed)
   spread = 1 << rng.between(2, 12)
   values: List<Cell> = List.filled_by(rng.below(100), _ => rng.below(spread))
   var ends = ends_of(values, rng.between(2, 20), rng.below(60))
-  ends.last_share = rng.below(70)
-  level = ends.level_needed(0)
+  ends.last_below = rng.below(70)
+  level = ends.refit(0)
   expect plainly_fits(values, level, ends.budget)
   expect level == 0 or not plainly_fits(values, level - 1, ends.budget)
-  expect ends.level_needed(level) == level
+  expect ends.refit(level) == level
 }
 
 test "the window leaves out as few values as it can" {

@@ -258,7 +258,7 @@ pub fn Histogram.set_max_bins(edit self, max_bins: BinCount) fails Problem {
 
   var resized = copy @ends
   resized.set_max_bins(max_bins)
-  level = resized.level_needed(@start_level)
+  level = resized.refit(@start_level)
   proof levels_compare(self, budget, level)
   if level < @level { fail :already_widened }
 
@@ -298,7 +298,7 @@ pub fn Histogram.add(edit self, value: F64) fails Problem {
   @count = @count.checked_add(1) else fail :too_many_values
   if edit @stepped is some(stepped) { _ = stepped.unrounded.offer(cell) }
   proof ends.parts_fit(@ends.values(), [position], @level - 1, @ends.budget)
-  if @ends.offer(position) { @level = @ends.level_needed(@level) }
+  if @ends.offer(position) { @level = @ends.refit(@level) }
   @tally.add(position)
   if @tally.level < @level and not may_lag(@tally, @ends.budget) { @tally.widen_to(@level) }
 }
@@ -336,7 +336,7 @@ pub fn Histogram.merge(edit self, other: Histogram) fails Problem {
     @ends.budget,
   )
   @ends.merge(other.ends)
-  @level = @ends.level_needed(max(@level, other.level))
+  @level = @ends.refit(max(@level, other.level))
   @tally.widen_to(@level)
   @tally.absorb(other.tally)
 }

@@ -1,11 +1,11 @@
 part of ends
 
-spec fn Ends.low_number(self, rank: Int, level: Int) -> Int {
-  bin_number(@lowest.cells().get(rank) else 0, level)
+spec fn Ends.low_number(self, below: Int, level: Int) -> Int {
+  bin_number(@lowest.cells().get(below) else 0, level)
 }
 
-spec fn Ends.high_number(self, rank: Int, level: Int) -> Int {
-  bin_number(-(@highest.cells().get(rank) else 0), level)
+spec fn Ends.high_number(self, above: Int, level: Int) -> Int {
+  bin_number(-(@highest.cells().get(above) else 0), level)
 }
 
 // Whether the bin budget covers what's left once this many values are left out at each end.
@@ -13,7 +13,7 @@ spec fn Ends.spans(self, below: Int, above: Int, level: Int) -> Bool {
   @high_number(above, level) - @low_number(below, level) < @budget.max_bins
 }
 
-spec fn Ends.some_share_spans(self, level: Int) -> Bool {
+spec fn Ends.some_split_spans(self, level: Int) -> Bool {
   kept = @lowest.kept()
   kept == 0 or any below in 0..kept { @spans(below, kept - 1 - below, level) }
 }
@@ -37,14 +37,14 @@ proof fn left_out_at_each_end(values: [Cell], level: Int, from: Int, to: Int) {
     or count_below(values, level, from) + count_above(values, level, to - 1) <= values.size
 }
 
-// At most `rank` values are below a bin exactly when the kept value of that rank isn't.
-proof fn low_rank(ends: Ends, rank: Int, level: Int, bin: Int) {
-  require 0 <= rank < ends.lowest.kept()
-  claim (count_below(ends.values(), level, bin) <= rank) == (ends.low_number(rank, level) >= bin)
+// At most `below` values are under a bin exactly when the next kept value isn't.
+proof fn counted_below(ends: Ends, below: Int, level: Int, bin: Int) {
+  require 0 <= below < ends.lowest.kept()
+  claim (count_below(ends.values(), level, bin) <= below) == (ends.low_number(below, level) >= bin)
 
-  kept = ends.lowest.cells()[rank]
-  smallest.has_rank(ends.lowest, rank)
-  if ends.low_number(rank, level) >= bin {
+  kept = ends.lowest.cells()[below]
+  smallest.has_rank(ends.lowest, below)
+  if ends.low_number(below, level) >= bin {
     prove every value in ends.values() { bin_number(value, level) >= bin or value <= kept - 1 } by {
       grid.bins_keep_order(kept, value, level)
     }
@@ -56,13 +56,13 @@ proof fn low_rank(ends: Ends, rank: Int, level: Int, bin: Int) {
 }
 
 // The same, from the top.
-proof fn high_rank(ends: Ends, rank: Int, level: Int, bin: Int) {
-  require 0 <= rank < ends.highest.kept()
-  claim (count_above(ends.values(), level, bin) <= rank) == (ends.high_number(rank, level) <= bin)
+proof fn counted_above(ends: Ends, above: Int, level: Int, bin: Int) {
+  require 0 <= above < ends.highest.kept()
+  claim (count_above(ends.values(), level, bin) <= above) == (ends.high_number(above, level) <= bin)
 
-  kept = ends.highest.cells()[rank]
-  smallest.has_rank(ends.highest, rank)
-  if ends.high_number(rank, level) <= bin {
+  kept = ends.highest.cells()[above]
+  smallest.has_rank(ends.highest, above)
+  if ends.high_number(above, level) <= bin {
     prove every value in ends.values() {
       bin_number(value, level) <= bin or -value <= kept - 1
     } by {
@@ -77,25 +77,25 @@ proof fn high_rank(ends: Ends, rank: Int, level: Int, bin: Int) {
     }
 
     // These are the values that the highest end has counted.
-    prove rank
+    prove above
       < ends.values().count(value => -value <= kept)
       <= count_above(ends.values(), level, bin)
   }
 }
 
-// If the bins can't reach from the low value of one share to the high value of a smaller share, no
-// share between the two works.
-proof fn skipped_shares_fail(ends: Ends, from: Int, to: Int, level: Int) {
+// If the bins can't reach from the low value of one split to the high value of an earlier one, no
+// split between the two works.
+proof fn skipped_splits_fail(ends: Ends, from: Int, to: Int, level: Int) {
   spec kept = ends.lowest.kept()
 
   require 0 <= from <= to < kept, not ends.spans(to, kept - 1 - from, level)
 
-  claim every share in from..to + 1 { not ends.spans(share, kept - 1 - share, level) }
+  claim every below in from..to + 1 { not ends.spans(below, kept - 1 - below, level) }
 
   (lowest, highest) = (ends.lowest.cells(), ends.highest.cells())
-  prove every share in from..to + 1 { not ends.spans(share, kept - 1 - share, level) } by {
-    grid.bins_keep_order(lowest[share], lowest[to], level)
-    grid.bins_keep_order(-highest[kept - 1 - from], -highest[kept - 1 - share], level)
+  prove every below in from..to + 1 { not ends.spans(below, kept - 1 - below, level) } by {
+    grid.bins_keep_order(lowest[below], lowest[to], level)
+    grid.bins_keep_order(-highest[kept - 1 - from], -highest[kept - 1 - below], level)
   }
 }
 
@@ -111,41 +111,42 @@ proof fn trimming(ends: Ends, below: Int, above: Int, level: Int) {
   ) <= below + above
 
   (first, last) = (ends.low_number(below, level), ends.high_number(above, level))
-  low_rank(ends, below, level, first)
-  high_rank(ends, above, level, last)
+  counted_below(ends, below, level, first)
+  counted_above(ends, above, level, last)
   left_out_at_each_end(ends.values(), level, first, last + 1)
 }
 
-// How many values `window_at` reckons to leave out if the bins start at the value of this rank.
-spec fn Ends.cost(self, rank: Int, level: Int) -> Int {
-  last = @low_number(rank, level) + @budget.max_bins - 1
-  rank + min(count_above(@values(), level, last), @highest.kept())
+// How many values `window_at` reckons to leave out in all, if the bins start past the lowest
+// `below`.
+spec fn Ends.cost(self, below: Int, level: Int) -> Int {
+  last = @low_number(below, level) + @budget.max_bins - 1
+  below + min(count_above(@values(), level, last), @highest.kept())
 }
 
 // Moving the bins up to the next low value leaves no more values beyond them.
-proof fn fewer_beyond(ends: Ends, rank: Int, level: Int) {
-  require 1 <= rank < ends.lowest.kept()
-  claim ends.cost(rank, level) <= ends.cost(rank - 1, level) + 1
+proof fn fewer_beyond(ends: Ends, below: Int, level: Int) {
+  require 1 <= below < ends.lowest.kept()
+  claim ends.cost(below, level) <= ends.cost(below - 1, level) + 1
 
-  grid.bins_keep_order(ends.lowest.cells()[rank - 1], ends.lowest.cells()[rank], level)
+  grid.bins_keep_order(ends.lowest.cells()[below - 1], ends.lowest.cells()[below], level)
 }
 
-proof fn some_share_is_cheap(ends: Ends, level: Int) {
+proof fn some_split_is_cheap(ends: Ends, level: Int) {
   spec kept = ends.lowest.kept()
 
   require kept > 0, fits(ends.values(), level, ends.budget)
 
-  claim any share in 0..kept { ends.cost(share, level) < kept }
+  claim any below in 0..kept { ends.cost(below, level) < kept }
 
   ends_decide(ends, level)
-  prove every share in 0..kept {
-    if ends.spans(share, kept - 1 - share, level) { ends.cost(share, level) < kept }
+  prove every below in 0..kept {
+    if ends.spans(below, kept - 1 - below, level) { ends.cost(below, level) < kept }
   } by {
-    high_rank(
+    counted_above(
       ends,
-      kept - 1 - share,
+      kept - 1 - below,
       level,
-      ends.low_number(share, level) + ends.budget.max_bins - 1,
+      ends.low_number(below, level) + ends.budget.max_bins - 1,
     )
   }
 }
@@ -165,29 +166,29 @@ proof fn run_was_tried(ends: Ends, start: Int, level: Int) {
   claim 0 <= below <= strays
   claim if below < ends.lowest.kept() { ends.cost(below, level) <= strays }
 
-  if below < ends.lowest.kept() { low_rank(ends, below, level, start) }
+  if below < ends.lowest.kept() { counted_below(ends, below, level, start) }
 }
 
-// The first of the cheapest ranks is where the best window starts.
+// The least of the cheapest `below`s is where the best window starts.
 proof fn cheapest_is_best(ends: Ends, below: Int, above: Int, level: Int, window: Window) {
   require below >= 0, above >= 0, below + above < ends.lowest.kept()
   require number(window.first) == ends.low_number(below, level)
   require number(window.last) == ends.high_number(above, level)
-  require every rank in 0..ends.lowest.kept() { ends.cost(rank, level) >= below + above }
-  require every rank in 0..below { ends.cost(rank, level) > below + above }
+  require every tried in 0..ends.lowest.kept() { ends.cost(tried, level) >= below + above }
+  require every tried in 0..below { ends.cost(tried, level) > below + above }
   claim window.is_best(ends.values(), level, ends.budget)
 
   (values, first, last) = (ends.values(), number(window.first), number(window.last))
   trimming(ends, below, above, level)
-  low_rank(ends, below, level, first)
+  counted_below(ends, below, level, first)
   prove count_in(values, level, first) > 0 by {
-    low_rank(ends, below, level, first + 1)
+    counted_below(ends, below, level, first + 1)
     count_in_between(values, level, first)
   }
 
   prove count_in(values, level, last) > 0 by {
-    high_rank(ends, above, level, last)
-    high_rank(ends, above, level, last - 1)
+    counted_above(ends, above, level, last)
+    counted_above(ends, above, level, last - 1)
     count_in_between(values, level, last)
   }
 
@@ -225,25 +226,25 @@ proof fn span_fits(ends: Ends, below: Int, level: Int) {
 proof fn fit_spans(ends: Ends, first: Int, level: Int) {
   require left_out(ends.values(), level, first, first + ends.budget.max_bins)
     <= ends.budget.max_strays
-  claim ends.some_share_spans(level)
+  claim ends.some_split_spans(level)
 
   kept = ends.lowest.kept()
   if kept == ends.values().size and kept > 0 {
     // With so few values, all but the lowest can be strays.
     lowest = ends.low_number(0, level)
-    low_rank(ends, 0, level, lowest + 1)
-    high_rank(ends, kept - 1, level, lowest)
+    counted_below(ends, 0, level, lowest + 1)
+    counted_above(ends, kept - 1, level, lowest)
   } else if kept > 0 {
     below = count_below(ends.values(), level, first)
     left_out_at_each_end(ends.values(), level, first, first + ends.budget.max_bins)
-    low_rank(ends, below, level, first)
-    high_rank(ends, kept - 1 - below, level, first + ends.budget.max_bins - 1)
+    counted_below(ends, below, level, first)
+    counted_above(ends, kept - 1 - below, level, first + ends.budget.max_bins - 1)
   }
 }
 
 // The two ends are enough to tell whether all of the values fit.
 proof fn ends_decide(ends: Ends, level: Int) {
-  claim fits(ends.values(), level, ends.budget) == ends.some_share_spans(level)
+  claim fits(ends.values(), level, ends.budget) == ends.some_split_spans(level)
 
   kept = ends.lowest.kept()
 
@@ -256,7 +257,7 @@ proof fn ends_decide(ends: Ends, level: Int) {
   prove every start: BinNumber {
     if left_out(ends.values(), level, start.bin, start.bin + ends.budget.max_bins)
         <= ends.budget.max_strays {
-      ends.some_share_spans(level)
+      ends.some_split_spans(level)
     }
   } by {
     fit_spans(ends, start.bin, level)
