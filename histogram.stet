@@ -16,8 +16,8 @@ must not panic
 
 import ./ends { Budget, Ends, Window, fits }
 import ./grid { Cell, Level, bin_number, is_edge, number, units, value_of }
+import ./lagging { LaggingTally }
 import ./readings { Scale, is_typed }
-import ./tally { Tally }
 
 part laws, proofs/histogram
 
@@ -63,15 +63,11 @@ Problem is Shown {
   }
 }
 
-// A tally of no more counts than this is quick to widen.
-const few_counts = 32
-
 // Strays aren't rounded, so a histogram with a step also keeps its ends as they were given.
 type Stepped { scale: Scale, unrounded: Ends }
 
 // The tally counts every value, even the strays. Which values those are is only decided when the
-// histogram is read, so nothing has to move between the bins and the side list. `level` is that of
-// the bins that are shown, and the tally's own may lag behind it.
+// histogram is read, so nothing has to move between the bins and the side list.
 //
 // The tally and the ends are given each value's position on the grid. That's the value itself, or
 // with a step the number of its reading, so that a bin at level n covers 2^n readings.
@@ -79,13 +75,12 @@ pub type Histogram {
   // How many values have been accepted.
   pub readonly count: Int,
   start_level: Level,
-  level: Level,
-  tally: Tally,
+  tally: LaggingTally,
   ends: Ends,
   stepped: Stepped?,
 }
-  claim @count == @ends.values().size and @tally.values == @ends.values()
-  claim @tally.level == @level or (@tally.level < @level and may_lag(@tally, @ends.budget))
+  claim @count == @ends.values().size and @tally.values() == @ends.values()
+  claim @tally.max_strays == @ends.budget.max_strays
   claim if @stepped is some(stepped) {
     @start_level == 0
       and stepped.unrounded.budget == @ends.budget
@@ -95,8 +90,11 @@ pub type Histogram {
   }
 
   // The bins are wide enough, and they've only widened as far as they had to.
-  claim @level >= @start_level and fits(@ends.values(), @level, @ends.budget)
-  claim @level == @start_level or not fits(@ends.values(), @level - 1, @ends.budget)
+  claim @tally.level >= @start_level and fits(@ends.values(), @tally.level, @ends.budget)
+  claim @tally.level == @start_level or not fits(@ends.values(), @tally.level - 1, @ends.budget)
+
+// The level of the grid that the bins have widened to.
+fn Histogram.level(self) -> Level { @tally.level }
 
 // Every value that has been accepted, which only proofs can see.
 spec fn Histogram.values(self) -> [Cell] {
@@ -122,7 +120,7 @@ spec fn is_accepted(scale: Scale?, value: F64) -> Bool {
 }
 
 // How many values are in the bin that has this number.
-spec fn Histogram.true_count(self, bin: Int) -> Int { ends.count_in(@positions(), @level, bin) }
+spec fn Histogram.true_count(self, bin: Int) -> Int { ends.count_in(@positions(), @level(), bin) }
 
 // Whether `bin` has the count and the edges of the grid's bin that has this number.
 spec fn Histogram.shows(self, bin: Bin, bin_at: Int) -> Bool {
@@ -134,7 +132,7 @@ spec fn Histogram.shows(self, bin: Bin, bin_at: Int) -> Bool {
 // Whether `edge` is the low edge of the bin that has this number. With a step, that's half a step
 // below the bin's lowest reading.
 spec fn Histogram.starts_at(self, bin_at: Int, edge: F64) -> Bool {
-  start = bin_at * (1 << @level)
+  start = bin_at * (1 << @level())
   if @scale() is some(scale) {
     is_typed(edge, (2 * start - 1) * scale.millionths)
   } else {
@@ -144,7 +142,7 @@ spec fn Histogram.starts_at(self, bin_at: Int, edge: F64) -> Bool {
 
 // Whether a bin has edges to show. With a step, one that's far out of range doesn't.
 spec fn Histogram.can_show(self, bin_at: Int) -> Bool {
-  @scale() is none or readings.has_bin(bin_at, @level)
+  @scale() is none or readings.has_bin(bin_at, @level())
 }
 
 // The bins of the cells `from..to` that hold a value, found by looking at every one of them.
@@ -166,7 +164,7 @@ spec fn Histogram.true_bin(self, cell: Cell) -> Bin {
 
 // The histogram's bins, without the empty ones.
 spec fn Histogram.occupied(self) -> [Bin] {
-  window = @ends.window_at(@level) else return []
+  window = @ends.window_at(@level()) else return []
   @occupied_between(window.first, window.last + 1)
 }
 
@@ -187,8 +185,7 @@ pub fn Histogram.new(
   Histogram {
     count: 0,
     start_level,
-    level: start_level,
-    tally: Tally.new(start_level),
+    tally: LaggingTally.new(start_level, max_strays),
     ends: Ends.new(Budget { max_bins, max_strays }),
     stepped: none,
   }
@@ -209,8 +206,7 @@ pub fn Histogram.with_step(step: Step, max_bins: BinCount = 64, max_strays: Size
   Histogram {
     count: 0,
     start_level: 0,
-    level: 0,
-    tally: Tally.new(0),
+    tally: LaggingTally.new(0, max_strays),
     ends: Ends.new(budget),
     stepped: Stepped { scale, unrounded: Ends.new(budget) },
   }
@@ -245,13 +241,13 @@ pub fn Histogram.set_max_bins(edit self, max_bins: BinCount) fails Problem {
 
   claim never panics
   claim terminates
-  claim fails == (old @level > @start_level and fits(@positions(), old @level - 1, budget))
+  claim fails == (old @level() > @start_level and fits(@positions(), old @level() - 1, budget))
   claim if fails { (fails :already_widened) and identical(self, old self) }
   claim if succeeds { @max_bins() == max_bins and @ends.budget == budget }
   claim @count == old @count and @values() == old @values()
   claim @start_level == old @start_level and @scale() == old @scale()
-  claim if max_bins <= old @max_bins() { succeeds and @level >= old @level }
-  claim if max_bins >= old @max_bins() { @level == old @level }
+  claim if max_bins <= old @max_bins() { succeeds and @level() >= old @level() }
+  claim if max_bins >= old @max_bins() { @level() == old @level() }
   claim if max_bins == old @max_bins() { identical(self, old self) }
 
   if max_bins == @max_bins() { return }
@@ -260,12 +256,11 @@ pub fn Histogram.set_max_bins(edit self, max_bins: BinCount) fails Problem {
   resized.set_max_bins(max_bins)
   level = resized.refit(@start_level)
   proof levels_compare(self, budget, level)
-  if level < @level { fail :already_widened }
+  if level < @level() { fail :already_widened }
 
   @ends = resized
   if edit @stepped is some(stepped) { stepped.unrounded.set_max_bins(max_bins) }
-  @level = level
-  @tally.widen_to(level)
+  @tally.widen_now(level)
 }
 
 // Accepts any finite value, or with a step any that's within 10^15 steps of zero. A call that fails
@@ -297,17 +292,9 @@ pub fn Histogram.add(edit self, value: F64) fails Problem {
 
   @count = @count.checked_add(1) else fail :too_many_values
   if edit @stepped is some(stepped) { _ = stepped.unrounded.offer(cell) }
-  proof ends.parts_fit(@ends.values(), [position], @level - 1, @ends.budget)
-  if @ends.offer(position) { @level = @ends.refit(@level) }
+  proof ends.parts_fit(@ends.values(), [position], @tally.level - 1, @ends.budget)
+  if @ends.offer(position) { @tally.widen_soon(@ends.refit(@tally.level)) }
   @tally.add(position)
-  if @tally.level < @level and not may_lag(@tally, @ends.budget) { @tally.widen_to(@level) }
-}
-
-// Whether a tally may keep narrower bins than are shown. Far-off strays each have a count that
-// widening doesn't combine, and the bins can widen two thousand times, so going through all of them
-// each time would be slow. Waiting until there are twice as many spreads that over as many adds.
-fn may_lag(tally: Tally, budget: Budget) -> Bool {
-  few_counts < tally.stored() <= 2 * budget.max_strays
 }
 
 // Takes in another histogram's values, with the same result as adding them one at a time. The two
@@ -329,16 +316,10 @@ pub fn Histogram.merge(edit self, other: Histogram) fails Problem {
     ours.unrounded.merge(theirs.unrounded)
   }
 
-  proof ends.parts_fit(
-    @ends.values(),
-    other.positions(),
-    max(@level, other.level) - 1,
-    @ends.budget,
-  )
+  wider = max(@tally.level, other.tally.level)
+  proof ends.parts_fit(@ends.values(), other.positions(), wider - 1, @ends.budget)
   @ends.merge(other.ends)
-  @level = @ends.refit(max(@level, other.level))
-  @tally.widen_to(@level)
-  @tally.absorb(other.tally)
+  @tally.merge(other.tally, @ends.refit(wider))
 }
 
 fn Histogram.has_settings_of(self, other: Histogram) -> Bool {
@@ -364,14 +345,14 @@ pub fn Histogram.width(self) -> F64 {
   claim terminates
   claim result > 0.0
   claim if @scale() is some(scale) {
-    is_typed(result, 2 * (1 << @level) * scale.millionths)
+    is_typed(result, 2 * (1 << @level()) * scale.millionths)
   } else {
-    units(result) == 1 << @level
+    units(result) == 1 << @level()
   }
 
   proof level_is_in_range(self)
-  if @stepped is some(stepped) { return stepped.scale.multiple(1 << @level) }
-  grid.width_at(@level)
+  if @stepped is some(stepped) { return stepped.scale.multiple(1 << @level()) }
+  grid.width_at(@level())
 }
 
 // The bins in ascending order, from the first that holds a value to the last, including the empty
@@ -381,10 +362,10 @@ pub fn Histogram.bins(self) -> List<Bin> {
   claim terminates
   claim result.size <= @ends.budget.max_bins and bins_ascend(result)
   claim result.sum(bin => bin.count) + @strays().size == @count
-  claim if @ends.window_at(@level) is some(shown) {
+  claim if @ends.window_at(@level()) is some(shown) {
     result.size == number(shown.last) - number(shown.first) + 1
       and every at, bin in result { @shows(bin, number(shown.first) + at) }
-      and shown.is_best(@positions(), @level, @ends.budget)
+      and shown.is_best(@positions(), @level(), @ends.budget)
   } else {
     result.size == 0 and @count == 0
   }
@@ -400,10 +381,27 @@ pub fn Histogram.bins(self) -> List<Bin> {
     every stray in @strays() { stray < bin.low or stray >= bin.high }
   }
 
-  window = @ends.window_at(@level) else return []
+  window = @ends.window_at(@level()) else return []
+  bins = @bins_in(window)
+  proof counts_add_up(self, bins, number(window.first))
+  proof edges_hold_the_counts(self, bins, number(window.first))
+  proof edges_leave_out_strays(self, bins, window)
+  proof edges_ascend(self, bins, number(window.first))
+  bins
+}
+
+// Every bin of the window, even the empty ones.
+fn Histogram.bins_in(self, window: Window) -> List<Bin> {
+  proved require @ends.window_at(@level()) == window
+  claim result.size == number(window.last) - number(window.first) + 1
+  claim every at, bin in result { @shows(bin, number(window.first) + at) }
+  claim identical(
+    result.filter(bin => bin.count > 0),
+    @occupied_between(window.first, window.last + 1),
+  )
+
   proof window_can_show(self, window)
-  tally = if @tally.level < @level { @tally.widened_to(@level) } else { @tally }
-  prove tally.level == @level and tally.values == @positions()
+  tally = @tally.caught_up().tally()
   var bins = List<Bin>()
   for cell in window.first..window.last + 1 {
     invariant bins.size
@@ -425,10 +423,6 @@ pub fn Histogram.bins(self) -> List<Bin> {
     bins.push(bin)
   }
 
-  proof counts_add_up(self, bins, number(window.first))
-  proof edges_hold_the_counts(self, bins, number(window.first))
-  proof edges_leave_out_strays(self, bins, window)
-  proof edges_ascend(self, bins, number(window.first))
   bins
 }
 
@@ -439,14 +433,14 @@ fn Histogram.bin_of(self, cell: Cell, count: Int) -> Bin {
   proof grid.small_number(cell)
   if @stepped is some(stepped) {
     return Bin {
-      low: value_of(stepped.scale.edge_below(cell, @level)),
-      high: value_of(stepped.scale.edge_below(cell + 1, @level)),
+      low: value_of(stepped.scale.edge_below(cell, @level())),
+      high: value_of(stepped.scale.edge_below(cell + 1, @level())),
       count,
     }
   }
 
   proof grid.same_order(cell - 1, cell)
-  Bin { low: grid.lower_edge(cell, @level), high: grid.upper_edge(cell, @level), count }
+  Bin { low: grid.lower_edge(cell, @level()), high: grid.upper_edge(cell, @level()), count }
 }
 
 // The readings that a bin from `bins` or `fullest_bins` covers, to label an axis. It's none if
@@ -467,14 +461,17 @@ pub fn Histogram.strays(self) -> List<F64> {
   claim never panics
   claim terminates
   claim result.size <= @ends.budget.max_strays
-  claim if @ends.window_at(@level) is some(shown) {
-    result.size == ends.left_out(@positions(), @level, number(shown.first), number(shown.last) + 1)
+  claim if @ends.window_at(@level()) is some(shown) {
+    result.size
+      == ends.left_out(@positions(), @level(), number(shown.first), number(shown.last) + 1)
   }
 
-  claim if @ends.window_at(@level) is some(shown) {
+  claim if @ends.window_at(@level()) is some(shown) {
     is_permutation(
       result,
-      @values().filter(value => not shown.has(position_on(@scale(), value), @level)).map(value_of),
+      @values()
+        .filter(value => not shown.has(position_on(@scale(), value), @level()))
+        .map(value_of),
     )
   } else {
     result.size == 0
@@ -484,21 +481,21 @@ pub fn Histogram.strays(self) -> List<F64> {
     every i in 0..j { result[i] < result[j] or identical(result[i], result[j]) }
   }
 
-  window = @ends.window_at(@level) else return []
+  window = @ends.window_at(@level()) else return []
   proof window_can_show(self, window)
   cells = if @stepped is some(stepped) {
     between_edges = Window {
-      first: stepped.scale.edge_below(window.first, @level),
-      last: stepped.scale.edge_below(window.last + 1, @level) - 1,
+      first: stepped.scale.edge_below(window.first, @level()),
+      last: stepped.scale.edge_below(window.last + 1, @level()) - 1,
     }
 
     proof edges_leave_out_the_same(self, window, between_edges)
     stepped.unrounded.outside(between_edges, 0)
   } else {
-    @ends.outside(window, @level)
+    @ends.outside(window, @level())
   }
 
-  spec left_out = @values().filter(value => not window.has(position_on(@scale(), value), @level))
+  spec left_out = @values().filter(value => not window.has(position_on(@scale(), value), @level()))
   prove is_permutation(cells, left_out)
 
   // The cells ascend, so their values do.
@@ -525,9 +522,8 @@ fn Histogram.occupied_bins(self) -> List<Bin> {
   claim identical(result, @occupied())
   claim bins_ascend(result) and every bin in result { bin.count > 0 }
 
-  window = @ends.window_at(@level) else return []
-  tally = if @tally.level < @level { @tally.widened_to(@level) } else { @tally }
-  prove tally.level == @level and tally.values == @positions()
+  window = @ends.window_at(@level()) else return []
+  tally = @tally.caught_up().tally()
   cells = tally.occupied().filter(cell => window.first <= cell <= window.last)
   proof window_can_show(self, window)
   proof occupied_are_listed(self, cells, window.first, window.last + 1)

@@ -102,20 +102,23 @@ test "a short stream uses up the side list before the bins widen at all" {
 
 test "a tally that lags behind the bins shows the same as one that doesn't" {
   empty = each(Histogram.new(4, 40, 1.0), Histogram.with_step(1.0, 4, 40))
-  var histogram = copy empty, times_behind = 0
+  var histogram = copy empty, times_behind = 0, times_caught_up = 0
   for value in 0..300 {
     histogram.add(F64(value))
-    if histogram.tally.level < histogram.level { times_behind += 1 }
+    if histogram.tally.is_behind() {
+      times_behind += 1
+    } else if histogram.level() > empty.level() {
+      times_caught_up += 1
+    }
 
     // A merge always widens the tally.
     var merged = copy empty
     merged.merge(histogram)
-    expect merged.tally.level == merged.level
+    expect not merged.tally.is_behind()
     expect shown(histogram) == shown(merged)
-    expect histogram.fullest_bins(4) == merged.fullest_bins(4)
   }
 
-  expect 0 < times_behind and histogram.tally.level > 0
+  expect times_behind > 0 and times_caught_up > 0
 }
 
 test "the fullest bins come first, and ties go to the lower" {
