@@ -19,7 +19,7 @@ import ./grid { Cell, Level, bin_number, is_edge, number, units, value_of }
 import ./lagging { LaggingTally }
 import ./readings { Scale, is_typed }
 
-part laws, proofs/histogram
+part laws, listing, ranking, terms, proofs/histogram
 
 // At least two bins are needed, since no bin holds both negative and positive values.
 pub type BinCount = ends.BinCount
@@ -48,20 +48,6 @@ pub type Problem =
   | different_settings
   | out_of_range
   | already_widened
-
-Problem is Shown {
-  fn text(self) -> Text {
-    match self {
-      :not_finite => "a histogram can't hold a NaN or an infinity"
-      :too_many_values => "a histogram can't count more than 2^63 - 1 values"
-      :different_settings =>
-        "histograms must have the same max_bins, max_strays and start_width or step to merge"
-      :out_of_range => "a histogram can't hold a value that's more than 10^15 steps from zero"
-      :already_widened =>
-        "a histogram can't raise max_bins so far that its bins would have to split"
-    }
-  }
-}
 
 // Strays aren't rounded, so a histogram with a step also keeps its ends as they were given.
 type Stepped { scale: Scale, unrounded: Ends }
@@ -92,81 +78,6 @@ pub type Histogram {
   // The bins are wide enough, and they've only widened as far as they had to.
   claim @tally.level >= @start_level and fits(@ends.values(), @tally.level, @ends.budget)
   claim @tally.level == @start_level or not fits(@ends.values(), @tally.level - 1, @ends.budget)
-
-// The level of the grid that the bins have widened to.
-fn Histogram.level(self) -> Level { @tally.level }
-
-// Every value that has been accepted, which only proofs can see.
-spec fn Histogram.values(self) -> [Cell] {
-  if @stepped is some(stepped) { stepped.unrounded.values() } else { @ends.values() }
-}
-
-// Where each of those values is on the grid.
-spec fn Histogram.positions(self) -> [Cell] { @ends.values() }
-
-spec fn Histogram.scale(self) -> Scale? { @stepped?.scale }
-
-spec fn position_on(scale: Scale?, value: Cell) -> Cell {
-  if scale is some(known) { known.reading_of(value) else 0 } else { value }
-}
-
-// Whether there's a step, and this finite value is beyond the number that typing 10^15 steps gives.
-spec fn is_out_of_range(scale: Scale?, value: F64) -> Bool {
-  scale is some(known) and grid.cell_of(value) is some(cell) and not known.has_in_range(cell)
-}
-
-spec fn is_accepted(scale: Scale?, value: F64) -> Bool {
-  value.is_finite() and not is_out_of_range(scale, value)
-}
-
-// How many values are in the bin that has this number.
-spec fn Histogram.true_count(self, bin: Int) -> Int { ends.count_in(@positions(), @level(), bin) }
-
-// Whether `bin` has the count and the edges of the grid's bin that has this number.
-spec fn Histogram.shows(self, bin: Bin, bin_at: Int) -> Bool {
-  bin.count == @true_count(bin_at)
-    and @starts_at(bin_at, bin.low)
-    and @starts_at(bin_at + 1, bin.high)
-}
-
-// Whether `edge` is the low edge of the bin that has this number. With a step, that's half a step
-// below the bin's lowest reading.
-spec fn Histogram.starts_at(self, bin_at: Int, edge: F64) -> Bool {
-  start = bin_at * (1 << @level())
-  if @scale() is some(scale) {
-    is_typed(edge, (2 * start - 1) * scale.millionths)
-  } else {
-    is_edge(edge, start)
-  }
-}
-
-// Whether a bin has edges to show. With a step, one that's far out of range doesn't.
-spec fn Histogram.can_show(self, bin_at: Int) -> Bool {
-  @scale() is none or readings.has_bin(bin_at, @level())
-}
-
-// The bins of the cells `from..to` that hold a value, found by looking at every one of them.
-spec fn Histogram.occupied_between(self, from: Int, to: Int) -> [Bin] {
-  decreases to - from
-
-  if to <= from { return [] }
-  cell = Cell.of(to - 1) else return []
-  proof occupied_can_show(self, cell)
-  @occupied_between(from, to - 1)
-    + if @true_count(number(cell)) > 0 { [@true_bin(cell)] } else { [] }
-}
-
-spec fn Histogram.true_bin(self, cell: Cell) -> Bin {
-  require @can_show(cell)
-
-  @bin_of(cell, @true_count(number(cell)))
-}
-
-// The histogram's bins, without the empty ones.
-spec fn Histogram.occupied(self) -> [Bin] {
-  window = @ends.window_at(@level()) else return []
-  @occupied_between(window.first, window.last + 1)
-}
 
 // For whole numbers, pass a `start_width` of 1.0, or there may be empty bins between them.
 pub fn Histogram.new(
@@ -322,23 +233,6 @@ pub fn Histogram.merge(edit self, other: Histogram) fails Problem {
   @tally.merge(other.tally, @ends.refit(wider))
 }
 
-fn Histogram.has_settings_of(self, other: Histogram) -> Bool {
-  // The claims about merging rely on this function, so each setting is spelled out here.
-  claim result
-    == (@ends.budget.max_bins == other.ends.budget.max_bins
-      and @ends.budget.max_strays == other.ends.budget.max_strays
-      and grid.width_at(@start_level) == grid.width_at(other.start_level)
-      and @step() == other.step())
-
-  proof if @scale() is some(ours) and other.scale() is some(theirs) {
-    readings.step_decides(ours, theirs)
-  }
-
-  @ends.budget == other.ends.budget
-    and @start_level == other.start_level
-    and @stepped?.scale == other.stepped?.scale
-}
-
 // How wide each bin is now.
 pub fn Histogram.width(self) -> F64 {
   claim never panics
@@ -388,59 +282,6 @@ pub fn Histogram.bins(self) -> List<Bin> {
   proof edges_leave_out_strays(self, bins, window)
   proof edges_ascend(self, bins, number(window.first))
   bins
-}
-
-// Every bin of the window, even the empty ones.
-fn Histogram.bins_in(self, window: Window) -> List<Bin> {
-  proved require @ends.window_at(@level()) == window
-  claim result.size == number(window.last) - number(window.first) + 1
-  claim every at, bin in result { @shows(bin, number(window.first) + at) }
-  claim identical(
-    result.filter(bin => bin.count > 0),
-    @occupied_between(window.first, window.last + 1),
-  )
-
-  proof window_can_show(self, window)
-  tally = @tally.caught_up().tally()
-  var bins = List<Bin>()
-  for cell in window.first..window.last + 1 {
-    invariant bins.size
-      == if cell == window.first { 0 } else { number(cell - 1) + 1 - number(window.first) }
-    invariant every at, bin in bins { @shows(bin, number(window.first) + at) }
-    invariant identical(bins.filter(bin => bin.count > 0), @occupied_between(window.first, cell))
-
-    proof empty_between(self, cell)
-    proof grid.same_order(cell - 1, cell)
-    proof grid.same_order(window.last, cell)
-    count = tally.count_in(cell)
-    prove count == @true_count(number(cell))
-    bin = @bin_of(cell, count)
-    prove @shows(bin, number(cell)) and identical(bin, @true_bin(cell))
-
-    // Where bins are narrower than the gaps between F64s, most can't hold one, and have no cell.
-    index = grid.distance(window.first, cell) else panic("a window is within the bin budget")
-    bins.grow_to(index, Bin { low: bin.low, high: bin.low, count: 0 })
-    bins.push(bin)
-  }
-
-  bins
-}
-
-fn Histogram.bin_of(self, cell: Cell, count: Int) -> Bin {
-  proved require @can_show(cell)
-  claim if count == @true_count(number(cell)) { @shows(result, number(cell)) }
-
-  proof grid.small_number(cell)
-  if @stepped is some(stepped) {
-    return Bin {
-      low: value_of(stepped.scale.edge_below(cell, @level())),
-      high: value_of(stepped.scale.edge_below(cell + 1, @level())),
-      count,
-    }
-  }
-
-  proof grid.same_order(cell - 1, cell)
-  Bin { low: grid.lower_edge(cell, @level()), high: grid.upper_edge(cell, @level()), count }
 }
 
 // The readings that a bin from `bins` or `fullest_bins` covers, to label an axis. It's none if
@@ -516,53 +357,36 @@ pub fn Histogram.fullest_bins(self, limit: Size = 1) -> List<Bin> {
   fullest(@occupied_bins(), limit)
 }
 
-// The bins that hold a value, in ascending order. It doesn't filter `bins()`, since a large budget
-// allows more empty bins than memory can hold.
-fn Histogram.occupied_bins(self) -> List<Bin> {
-  claim identical(result, @occupied())
-  claim bins_ascend(result) and every bin in result { bin.count > 0 }
+// The level of the grid that the bins have widened to.
+fn Histogram.level(self) -> Level { @tally.level }
 
-  window = @ends.window_at(@level()) else return []
-  tally = @tally.caught_up().tally()
-  cells = tally.occupied().filter(cell => window.first <= cell <= window.last)
-  proof window_can_show(self, window)
-  proof occupied_are_listed(self, cells, window.first, window.last + 1)
-  proof occupied_ascend(self, cells)
-  cells.map(cell => @bin_of(cell, tally.count_in(cell)))
-}
+fn Histogram.has_settings_of(self, other: Histogram) -> Bool {
+  // The claims about merging rely on this function, so each setting is spelled out here.
+  claim result
+    == (@ends.budget.max_bins == other.ends.budget.max_bins
+      and @ends.budget.max_strays == other.ends.budget.max_strays
+      and grid.width_at(@start_level) == grid.width_at(other.start_level)
+      and @step() == other.step())
 
-// Whether `chosen` is the first `limit` of the bins that hold a value, once those are ranked.
-spec fn are_fullest(chosen: [Bin], all: [Bin], limit: Int) -> Bool {
-  chosen.size == min(limit, all.count(bin => bin.count > 0))
-    and every bin in chosen { bin.count > 0 and is_among(bin, all) }
-    and every j in 0..chosen.size {
-      every i in 0..j { outranks(chosen[i], chosen[j]) }
-    }
-    and every bin in all {
-      is_among(bin, chosen) or every kept in chosen { outranks(kept, bin) }
-    }
-}
-
-spec fn is_among(bin: Bin, bins: [Bin]) -> Bool {
-  any other in bins { identical(other, bin) }
-}
-
-spec fn outranks(a: Bin, b: Bin) -> Bool {
-  a.count > b.count or (a.count == b.count and a.low < b.low)
-}
-
-// Whether each bin that holds a value starts below all of the later bins.
-spec fn bins_ascend(bins: [Bin]) -> Bool {
-  every j in 0..bins.size {
-    every i in 0..j { bins[i].count <= 0 or bins[i].low < bins[j].low }
+  proof if @scale() is some(ours) and other.scale() is some(theirs) {
+    readings.step_decides(ours, theirs)
   }
+
+  @ends.budget == other.ends.budget
+    and @start_level == other.start_level
+    and @stepped?.scale == other.stepped?.scale
 }
 
-fn fullest(bins: [Bin], limit: Size) -> List<Bin> {
-  proved require bins_ascend(bins) and every bin in bins { bin.count > 0 }
-  claim are_fullest(result, bins, limit)
-
-  var ranked = bins.sorted_by(bin => -bin.count)
-  ranked.truncate(limit)
-  ranked
+Problem is Shown {
+  fn text(self) -> Text {
+    match self {
+      :not_finite => "a histogram can't hold a NaN or an infinity"
+      :too_many_values => "a histogram can't count more than 2^63 - 1 values"
+      :different_settings =>
+        "histograms must have the same max_bins, max_strays and start_width or step to merge"
+      :out_of_range => "a histogram can't hold a value that's more than 10^15 steps from zero"
+      :already_widened =>
+        "a histogram can't raise max_bins so far that its bins would have to split"
+    }
+  }
 }
