@@ -53,7 +53,8 @@ pub type Problem =
 type Stepped { scale: Scale, unrounded: Ends }
 
 // The tally counts every value, even the strays. Which values those are is only decided when the
-// histogram is read, so nothing has to move between the bins and the side list.
+// histogram is read, so nothing has to move between the bins and the side list. Its level is that
+// of the bins that are shown.
 //
 // The tally and the ends are given each value's position on the grid. That's the value itself, or
 // with a step the number of its reading, so that a bin at level n covers 2^n readings.
@@ -152,13 +153,14 @@ pub fn Histogram.set_max_bins(edit self, max_bins: BinCount) fails Problem {
 
   claim never panics
   claim terminates
-  claim fails == (old @level() > @start_level and fits(@positions(), old @level() - 1, budget))
+  claim fails
+    == (old @tally.level > @start_level and fits(@positions(), old @tally.level - 1, budget))
   claim if fails { (fails :already_widened) and identical(self, old self) }
   claim if succeeds { @max_bins() == max_bins and @ends.budget == budget }
   claim @count == old @count and @values() == old @values()
   claim @start_level == old @start_level and @scale() == old @scale()
-  claim if max_bins <= old @max_bins() { succeeds and @level() >= old @level() }
-  claim if max_bins >= old @max_bins() { @level() == old @level() }
+  claim if max_bins <= old @max_bins() { succeeds and @tally.level >= old @tally.level }
+  claim if max_bins >= old @max_bins() { @tally.level == old @tally.level }
   claim if max_bins == old @max_bins() { identical(self, old self) }
 
   if max_bins == @max_bins() { return }
@@ -167,7 +169,7 @@ pub fn Histogram.set_max_bins(edit self, max_bins: BinCount) fails Problem {
   resized.set_max_bins(max_bins)
   level = resized.refit(@start_level)
   proof levels_compare(self, budget, level)
-  if level < @level() { fail :already_widened }
+  if level < @tally.level { fail :already_widened }
 
   @ends = resized
   if edit @stepped is some(stepped) { stepped.unrounded.set_max_bins(max_bins) }
@@ -239,14 +241,14 @@ pub fn Histogram.width(self) -> F64 {
   claim terminates
   claim result > 0.0
   claim if @scale() is some(scale) {
-    is_typed(result, 2 * (1 << @level()) * scale.millionths)
+    is_typed(result, 2 * (1 << @tally.level) * scale.millionths)
   } else {
-    units(result) == 1 << @level()
+    units(result) == 1 << @tally.level
   }
 
   proof level_is_in_range(self)
-  if @stepped is some(stepped) { return stepped.scale.multiple(1 << @level()) }
-  grid.width_at(@level())
+  if @stepped is some(stepped) { return stepped.scale.multiple(1 << @tally.level) }
+  grid.width_at(@tally.level)
 }
 
 // The bins in ascending order, from the first that holds a value to the last, including the empty
@@ -256,10 +258,10 @@ pub fn Histogram.bins(self) -> List<Bin> {
   claim terminates
   claim result.size <= @ends.budget.max_bins and bins_ascend(result)
   claim result.sum(bin => bin.count) + @strays().size == @count
-  claim if @ends.window_at(@level()) is some(shown) {
+  claim if @ends.window_at(@tally.level) is some(shown) {
     result.size == number(shown.last) - number(shown.first) + 1
       and every at, bin in result { @shows(bin, number(shown.first) + at) }
-      and shown.is_best(@positions(), @level(), @ends.budget)
+      and shown.is_best(@positions(), @tally.level, @ends.budget)
   } else {
     result.size == 0 and @count == 0
   }
@@ -275,7 +277,7 @@ pub fn Histogram.bins(self) -> List<Bin> {
     every stray in @strays() { stray < bin.low or stray >= bin.high }
   }
 
-  window = @ends.window_at(@level()) else return []
+  window = @ends.window_at(@tally.level) else return []
   bins = @bins_in(window)
   proof counts_add_up(self, bins, number(window.first))
   proof edges_hold_the_counts(self, bins, number(window.first))
@@ -302,16 +304,16 @@ pub fn Histogram.strays(self) -> List<F64> {
   claim never panics
   claim terminates
   claim result.size <= @ends.budget.max_strays
-  claim if @ends.window_at(@level()) is some(shown) {
+  claim if @ends.window_at(@tally.level) is some(shown) {
     result.size
-      == ends.left_out(@positions(), @level(), number(shown.first), number(shown.last) + 1)
+      == ends.left_out(@positions(), @tally.level, number(shown.first), number(shown.last) + 1)
   }
 
-  claim if @ends.window_at(@level()) is some(shown) {
+  claim if @ends.window_at(@tally.level) is some(shown) {
     is_permutation(
       result,
       @values()
-        .filter(value => not shown.has(position_on(@scale(), value), @level()))
+        .filter(value => not shown.has(position_on(@scale(), value), @tally.level))
         .map(value_of),
     )
   } else {
@@ -322,21 +324,22 @@ pub fn Histogram.strays(self) -> List<F64> {
     every i in 0..j { result[i] < result[j] or identical(result[i], result[j]) }
   }
 
-  window = @ends.window_at(@level()) else return []
+  window = @ends.window_at(@tally.level) else return []
   proof window_can_show(self, window)
   cells = if @stepped is some(stepped) {
     between_edges = Window {
-      first: stepped.scale.edge_below(window.first, @level()),
-      last: stepped.scale.edge_below(window.last + 1, @level()) - 1,
+      first: stepped.scale.edge_below(window.first, @tally.level),
+      last: stepped.scale.edge_below(window.last + 1, @tally.level) - 1,
     }
 
     proof edges_leave_out_the_same(self, window, between_edges)
     stepped.unrounded.outside(between_edges, 0)
   } else {
-    @ends.outside(window, @level())
+    @ends.outside(window, @tally.level)
   }
 
-  spec left_out = @values().filter(value => not window.has(position_on(@scale(), value), @level()))
+  spec left_out =
+    @values().filter(value => not window.has(position_on(@scale(), value), @tally.level))
   prove is_permutation(cells, left_out)
 
   // The cells ascend, so their values do.
@@ -356,9 +359,6 @@ pub fn Histogram.fullest_bins(self, limit: Size = 1) -> List<Bin> {
 
   fullest(@occupied_bins(), limit)
 }
-
-// The level of the grid that the bins have widened to.
-fn Histogram.level(self) -> Level { @tally.level }
 
 fn Histogram.has_settings_of(self, other: Histogram) -> Bool {
   // The claims about merging rely on this function, so each setting is spelled out here.

@@ -107,7 +107,7 @@ test "a tally that lags behind the bins shows the same as one that doesn't" {
     histogram.add(F64(value))
     if histogram.tally.is_behind() {
       times_behind += 1
-    } else if histogram.level() > empty.level() {
+    } else if histogram.tally.level > empty.tally.level {
       times_caught_up += 1
     }
 

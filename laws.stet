@@ -4,10 +4,10 @@ part of histogram
 
 // A histogram's values fit at no narrower width that it could have had.
 internal proof fn no_narrower_width_fits(shown: Histogram, level: Level) {
-  require shown.start_level <= level < shown.level()
+  require shown.start_level <= level < shown.tally.level
   claim not fits(shown.positions(), level, shown.ends.budget)
 
-  ends.wider_bins_fit(shown.positions(), level, shown.level() - 1, shown.ends.budget)
+  ends.wider_bins_fit(shown.positions(), level, shown.tally.level - 1, shown.ends.budget)
 }
 
 // The budgets limit what a histogram stores, however many values it has accepted.
@@ -20,7 +20,7 @@ internal proof fn storage_is_bounded(shown: Histogram) {
     stepped.unrounded.stored() <= 2 * (budget.max_strays + 1)
   }
 
-  if shown.ends.window_at(shown.level()) is some(window) {
+  if shown.ends.window_at(shown.tally.level) is some(window) {
     grid.same_order(window.first, window.last)
     lagging.counts_are_few(shown.tally, number(window.first), number(window.last) + 1)
   } else {
@@ -43,15 +43,15 @@ spec fn Histogram.covers(self, bin: Bin, lowest: Int, size: Int) -> Bool {
 // With a step there are no false peaks. Every bin covers as many readings as the width has steps,
 // starting from a multiple of that number.
 internal proof fn bins_cover_equally_many(shown: Histogram) {
-  spec size = 1 << shown.level()
+  spec size = 1 << shown.tally.level
 
   require shown.step() is not none
 
-  claim if shown.ends.window_at(shown.level()) is some(window) and shown.bins() returns bins {
+  claim if shown.ends.window_at(shown.tally.level) is some(window) and shown.bins() returns bins {
     every at, bin in bins { shown.covers(bin, (number(window.first) + at) * size, size) }
   }
 
-  if shown.ends.window_at(shown.level()) is some(window) and shown.bins() returns bins {
+  if shown.ends.window_at(shown.tally.level) is some(window) and shown.bins() returns bins {
     window_can_show(shown, window)
     grid.small_number(window.first)
     prove every at, bin in bins { shown.covers(bin, (number(window.first) + at) * size, size) } by {
@@ -116,18 +116,23 @@ internal fn changing_is_starting_over(shown: Histogram, other: Histogram) -> His
   proved require is_permutation(shown.values(), other.values())
   proved require shown.ends.budget.max_strays == other.ends.budget.max_strays
   proved require shown.start_level == other.start_level and shown.scale() == other.scale()
-  claim fails == (other.level() < shown.level())
+  claim fails == (other.tally.level < shown.tally.level)
   claim if succeeds { result.has_settings_of(other) and show_alike(result, other) }
 
   proof values_are_placed(other)
-  proof ends.reordered_fit(other.positions(), shown.positions(), other.level(), other.ends.budget)
+  proof ends.reordered_fit(
+    other.positions(),
+    shown.positions(),
+    other.tally.level,
+    other.ends.budget,
+  )
   proof ends.reordered_fit(
     shown.positions(),
     other.positions(),
-    other.level() - 1,
+    other.tally.level - 1,
     other.ends.budget,
   )
-  proof levels_compare(shown, other.ends.budget, other.level())
+  proof levels_compare(shown, other.ends.budget, other.tally.level)
   var changed = copy shown
   changed.set_max_bins(other.max_bins())
   proof same_values_show_alike(changed, other)

@@ -4,7 +4,8 @@ part of histogram
 
 // Every bin of the window, even the empty ones.
 fn Histogram.bins_in(self, window: Window) -> List<Bin> {
-  proved require @ends.window_at(@level()) == window
+  proved require window.suits(@positions(), @tally.level, @ends.budget)
+  proved require window.is_best(@positions(), @tally.level, @ends.budget)
   claim result.size == number(window.last) - number(window.first) + 1
   claim every at, bin in result { @shows(bin, number(window.first) + at) }
   claim identical(
@@ -45,14 +46,14 @@ fn Histogram.bin_of(self, cell: Cell, count: Int) -> Bin {
   proof grid.small_number(cell)
   if @stepped is some(stepped) {
     return Bin {
-      low: value_of(stepped.scale.edge_below(cell, @level())),
-      high: value_of(stepped.scale.edge_below(cell + 1, @level())),
+      low: value_of(stepped.scale.edge_below(cell, @tally.level)),
+      high: value_of(stepped.scale.edge_below(cell + 1, @tally.level)),
       count,
     }
   }
 
   proof grid.same_order(cell - 1, cell)
-  Bin { low: grid.lower_edge(cell, @level()), high: grid.upper_edge(cell, @level()), count }
+  Bin { low: grid.lower_edge(cell, @tally.level), high: grid.upper_edge(cell, @tally.level), count }
 }
 
 // The bins that hold a value, in ascending order. It doesn't filter `bins()`, since a large budget
@@ -61,7 +62,7 @@ fn Histogram.occupied_bins(self) -> List<Bin> {
   claim identical(result, @occupied())
   claim bins_ascend(result) and every bin in result { bin.count > 0 }
 
-  window = @ends.window_at(@level()) else return []
+  window = @ends.window_at(@tally.level) else return []
   tally = @tally.caught_up().tally()
   cells = tally.occupied().filter(cell => window.first <= cell <= window.last)
   proof window_can_show(self, window)

@@ -26,7 +26,9 @@ spec fn is_accepted(scale: Scale?, value: F64) -> Bool {
 }
 
 // How many values are in the bin that has this number.
-spec fn Histogram.true_count(self, bin: Int) -> Int { ends.count_in(@positions(), @level(), bin) }
+spec fn Histogram.true_count(self, bin: Int) -> Int {
+  ends.count_in(@positions(), @tally.level, bin)
+}
 
 // Whether `bin` has the count and the edges of the grid's bin that has this number.
 spec fn Histogram.shows(self, bin: Bin, bin_at: Int) -> Bool {
@@ -38,7 +40,7 @@ spec fn Histogram.shows(self, bin: Bin, bin_at: Int) -> Bool {
 // Whether `edge` is the low edge of the bin that has this number. With a step, that's half a step
 // below the bin's lowest reading.
 spec fn Histogram.starts_at(self, bin_at: Int, edge: F64) -> Bool {
-  start = bin_at * (1 << @level())
+  start = bin_at * (1 << @tally.level)
   if @scale() is some(scale) {
     is_typed(edge, (2 * start - 1) * scale.millionths)
   } else {
@@ -48,7 +50,7 @@ spec fn Histogram.starts_at(self, bin_at: Int, edge: F64) -> Bool {
 
 // Whether a bin has edges to show. With a step, one that's far out of range doesn't.
 spec fn Histogram.can_show(self, bin_at: Int) -> Bool {
-  @scale() is none or readings.has_bin(bin_at, @level())
+  @scale() is none or readings.has_bin(bin_at, @tally.level)
 }
 
 // The bins of the cells `from..to` that hold a value, found by looking at every one of them.
@@ -70,7 +72,7 @@ spec fn Histogram.true_bin(self, cell: Cell) -> Bin {
 
 // The histogram's bins, without the empty ones.
 spec fn Histogram.occupied(self) -> [Bin] {
-  window = @ends.window_at(@level()) else return []
+  window = @ends.window_at(@tally.level) else return []
   @occupied_between(window.first, window.last + 1)
 }
 

@@ -2,7 +2,7 @@ part of histogram
 
 // The bin of the grid that a value falls in.
 spec fn Histogram.bin_for(self, value: Cell) -> Int {
-  bin_number(position_on(@scale(), value), @level())
+  bin_number(position_on(@scale(), value), @tally.level)
 }
 
 spec fn Histogram.has_in_range(self, value: Cell) -> Bool {
@@ -20,9 +20,9 @@ proof fn values_are_counted(shown: Histogram, bin_at: Int) {
 
 // With a step, the bins stop widening once two of them hold the whole range.
 proof fn level_is_in_range(shown: Histogram) {
-  claim shown.scale() is none or shown.level() <= readings.last_step_level
+  claim shown.scale() is none or shown.tally.level <= readings.last_step_level
 
-  if shown.scale() is not none and shown.level() > readings.last_step_level {
+  if shown.scale() is not none and shown.tally.level > readings.last_step_level {
     prove every position in shown.positions() {
       -1 <= bin_number(position, readings.last_step_level) <= 0
     } by {
@@ -37,7 +37,7 @@ proof fn level_is_in_range(shown: Histogram) {
 // How the level that the values need under another bin budget compares with the present one.
 proof fn levels_compare(shown: Histogram, budget: Budget, level: Level) {
   spec values = shown.positions()
-  spec present = shown.level()
+  spec present = shown.tally.level
 
   require budget.max_strays == shown.ends.budget.max_strays
   require level >= shown.start_level, fits(values, level, budget)
@@ -66,7 +66,7 @@ proof fn occupied_can_show(shown: Histogram, cell: Cell) {
   claim if shown.true_count(number(cell)) > 0 { shown.can_show(cell) }
 
   level_is_in_range(shown)
-  level = shown.level()
+  level = shown.tally.level
   if shown.scale() is not none
       and shown.positions().first_where(position => bin_number(position, level) == number(cell))
         is some(position) {
@@ -77,7 +77,7 @@ proof fn occupied_can_show(shown: Histogram, cell: Cell) {
 }
 
 proof fn window_can_show(shown: Histogram, window: Window) {
-  require window.is_best(shown.positions(), shown.level(), shown.ends.budget)
+  require window.is_best(shown.positions(), shown.tally.level, shown.ends.budget)
   claim shown.can_show(window.first) and shown.can_show(window.last)
 
   occupied_can_show(shown, window.first)
@@ -86,7 +86,7 @@ proof fn window_can_show(shown: Histogram, window: Window) {
 
 // With a step, the F64s between the window's outer edges are those whose readings are in it.
 proof fn edges_leave_out_the_same(shown: Histogram, window: Window, between_edges: Window) {
-  spec level = shown.level()
+  spec level = shown.tally.level
 
   require window.suits(shown.positions(), level, shown.ends.budget)
   require window.is_best(shown.positions(), level, shown.ends.budget)
@@ -139,7 +139,7 @@ proof fn edge_divides(shown: Histogram, edge: F64, bin_at: Int, value: Cell) {
   claim (value_of(value) < edge) == (shown.bin_for(value) < bin_at)
   claim (edge <= value_of(value)) == (shown.bin_for(value) >= bin_at)
 
-  level = shown.level()
+  level = shown.tally.level
   if shown.scale() is some(scale) {
     if grid.cell_of(edge) is some(cell) {
       readings.edge_divides(scale, cell, bin_at * (1 << level), value)
@@ -155,7 +155,7 @@ proof fn edge_is_unique(shown: Histogram, a: F64, b: F64, bin_at: Int) {
   require shown.starts_at(bin_at, a), shown.starts_at(bin_at, b)
   claim identical(a, b)
 
-  start = bin_at * (1 << shown.level())
+  start = bin_at * (1 << shown.tally.level)
   if shown.scale() is some(scale) {
     readings.typed_is_unique(a, b, (2 * start - 1) * scale.millionths)
   } else {
@@ -164,15 +164,15 @@ proof fn edge_is_unique(shown: Histogram, a: F64, b: F64, bin_at: Int) {
 }
 
 proof fn shown_bin_covers(shown: Histogram, bin: Bin, bin_at: Int) {
-  spec size = 1 << shown.level()
+  spec size = 1 << shown.tally.level
 
   require shown.scale() is not none, shown.can_show(bin_at), shown.shows(bin, bin_at)
 
   claim shown.covers(bin, bin_at * size, size)
 
   if shown.scale() is some(scale) {
-    readings.bin_starts_near(bin_at, shown.level())
-    readings.bin_starts_near(bin_at + 1, shown.level())
+    readings.bin_starts_near(bin_at, shown.tally.level)
+    readings.bin_starts_near(bin_at + 1, shown.tally.level)
     readings.edges_enclose(scale, bin.low, bin.high, bin_at * size, (bin_at + 1) * size)
   }
 }
@@ -184,17 +184,17 @@ proof fn empty_between(shown: Histogram, cell: Cell) {
   }
 
   prove every value in shown.positions() {
-    not number(cell - 1) < bin_number(value, shown.level()) < number(cell)
+    not number(cell - 1) < bin_number(value, shown.tally.level) < number(cell)
   } by {
-    grid.same_order(cell - 1, grid.widen(value, shown.level()))
-    grid.same_order(grid.widen(value, shown.level()), cell)
+    grid.same_order(cell - 1, grid.widen(value, shown.tally.level))
+    grid.same_order(grid.widen(value, shown.tally.level), cell)
   }
 }
 
 proof fn counts_add_up(shown: Histogram, bins: [Bin], first: Int) {
   require every at, bin in bins { bin.count == shown.true_count(first + at) }
   claim bins.sum(bin => bin.count)
-      + ends.left_out(shown.positions(), shown.level(), first, first + bins.size)
+      + ends.left_out(shown.positions(), shown.tally.level, first, first + bins.size)
     == shown.count
 
   if bins.size > 0 { counts_add_up(shown, bins[..bins.size - 1], first) }
@@ -234,7 +234,7 @@ proof fn edges_leave_out_strays(shown: Histogram, bins: [Bin], window: Window) {
   require every at, bin in bins { shown.shows(bin, number(window.first) + at) }
   claim every bin in bins {
     every value in shown.values() {
-      window.has(position_on(shown.scale(), value), shown.level())
+      window.has(position_on(shown.scale(), value), shown.tally.level)
         or value_of(value) < bin.low
         or value_of(value) >= bin.high
     }
@@ -242,7 +242,7 @@ proof fn edges_leave_out_strays(shown: Histogram, bins: [Bin], window: Window) {
 
   prove every at, bin in bins {
     every value in shown.values() {
-      window.has(position_on(shown.scale(), value), shown.level())
+      window.has(position_on(shown.scale(), value), shown.tally.level)
         or value_of(value) < bin.low
         or value_of(value) >= bin.high
     }
@@ -325,23 +325,23 @@ proof fn same_positions(a: Histogram, b: Histogram) {
 
 proof fn same_level(a: Histogram, b: Histogram) {
   require a.has_settings_of(b), is_permutation(a.values(), b.values())
-  claim a.level() == b.level()
+  claim a.tally.level == b.tally.level
 
   same_positions(a, b)
-  ends.reordered_fit(a.positions(), b.positions(), a.level(), a.ends.budget)
-  ends.reordered_fit(b.positions(), a.positions(), b.level(), a.ends.budget)
-  if a.level() < b.level() { no_narrower_width_fits(b, a.level()) }
-  if b.level() < a.level() { no_narrower_width_fits(a, b.level()) }
+  ends.reordered_fit(a.positions(), b.positions(), a.tally.level, a.ends.budget)
+  ends.reordered_fit(b.positions(), a.positions(), b.tally.level, a.ends.budget)
+  if a.tally.level < b.tally.level { no_narrower_width_fits(b, a.tally.level) }
+  if b.tally.level < a.tally.level { no_narrower_width_fits(a, b.tally.level) }
 }
 
 proof fn same_window(a: Histogram, b: Histogram) {
   require a.has_settings_of(b), is_permutation(a.values(), b.values())
-  claim a.level() == b.level() and a.count == b.count
-  claim a.ends.window_at(a.level()) == b.ends.window_at(b.level())
+  claim a.tally.level == b.tally.level and a.count == b.count
+  claim a.ends.window_at(a.tally.level) == b.ends.window_at(b.tally.level)
 
   same_positions(a, b)
   same_level(a, b)
-  level = a.level()
+  level = a.tally.level
   if a.ends.window_at(level) is some(ours) and b.ends.window_at(level) is some(theirs) {
     ends.best_is_unique(a.positions(), b.positions(), level, a.ends.budget, ours, theirs)
   }
@@ -351,14 +351,14 @@ proof fn same_window(a: Histogram, b: Histogram) {
 proof fn strays_are_outside(shown: Histogram, scale: Scale?, window: Window, level: Level) {
   spec outside = shown.values().filter(value => not window.has(position_on(scale, value), level))
 
-  require shown.scale() == scale, shown.level() == level
+  require shown.scale() == scale, shown.tally.level == level
   require shown.ends.window_at(level) == window
 
   claim is_permutation(shown.strays(), outside.map(value_of))
 
   // It's the very list that `strays` names in its claim.
   prove outside == shown.values()
-    .filter(value => not window.has(position_on(shown.scale(), value), shown.level()))
+    .filter(value => not window.has(position_on(shown.scale(), value), shown.tally.level))
 }
 
 proof fn same_strays(a: Histogram, b: Histogram) {
@@ -366,7 +366,7 @@ proof fn same_strays(a: Histogram, b: Histogram) {
   claim identical(a.strays(), b.strays())
 
   same_window(a, b)
-  level = a.level()
+  level = a.tally.level
   if a.ends.window_at(level) is some(window) {
     same_positions(a, b)
     ours = a.values().filter(value => not window.has(position_on(a.scale(), value), level))
@@ -384,7 +384,7 @@ proof fn same_bins(a: Histogram, b: Histogram) {
 
   same_positions(a, b)
   same_window(a, b)
-  level = a.level()
+  level = a.tally.level
   if a.bins() returns ours and b.bins() returns theirs and a.ends.window_at(level) is some(window) {
     prove every at in 0..ours.size { identical(ours[at], theirs[at]) } by {
       bin_at = number(window.first) + at
@@ -395,7 +395,7 @@ proof fn same_bins(a: Histogram, b: Histogram) {
 }
 
 proof fn same_occupied_between(a: Histogram, b: Histogram, from: Int, to: Int) {
-  require a.scale() == b.scale(), a.level() == b.level()
+  require a.scale() == b.scale(), a.tally.level == b.tally.level
   require is_permutation(a.positions(), b.positions())
   decreases to - from
   claim identical(a.occupied_between(from, to), b.occupied_between(from, to))
@@ -420,7 +420,7 @@ proof fn same_occupied(a: Histogram, b: Histogram) {
 
   same_positions(a, b)
   same_window(a, b)
-  if a.ends.window_at(a.level()) is some(window) {
+  if a.ends.window_at(a.tally.level) is some(window) {
     same_occupied_between(a, b, window.first, window.last + 1)
   }
 }
