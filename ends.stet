@@ -1,15 +1,12 @@
-// Keeps the lowest and highest values, and decides from them where the bins can go.
-//
-// The bins are one unbroken run, so with a side list of n, a stray is always among the n lowest
-// values or the n highest. Keeping those exactly lets a value that was counted in a bin become a
-// stray later, as a wild first value has to. One more at each end marks where the bins then stop.
+// Decides where the bins can go, from the lowest and highest values alone.
 //
 // A place for the bins is given by two numbers. `below` is how many of the lowest values they leave
 // out, and `above` is how many of the highest. A split is such a pair that uses up the side list,
 // so its `below` is enough to name it. It works if the bins reach all of the values in between.
 
+import ./extremes { Extremes }
 import ./grid { Cell, Level, bin_number, number }
-import ./smallest { Smallest, up_to }
+import ./smallest
 
 part proofs/ends
 
@@ -20,25 +17,16 @@ pub data Budget { max_bins: BinCount, max_strays: Size }
 // A run of bins, from the first to the last that holds a value.
 pub data Window { first: Cell, last: Cell }
 
-// The highest values are kept negated. While there are few values, some are in both lists.
 pub type Ends {
   pub readonly budget: Budget,
-  lowest: Smallest,
-  highest: Smallest,
+  pub readonly extremes: Extremes,
   // The split that `refit` tries first. It only saves time, so any number gives the same answers.
   last_below: Size,
 }
-  claim @lowest.capacity == @budget.max_strays + 1 and @highest.capacity == @lowest.capacity
-  claim @highest.offered.size == @lowest.offered.size
-  claim every limit: Int {
-    up_to(@highest.offered, limit) == @lowest.offered.count(value => -value <= limit)
-  }
+  claim @extremes.max_strays() == @budget.max_strays
 
 // Every value that has been offered.
-pub spec fn Ends.values(self) -> [Cell] { @lowest.offered }
-
-// How many of them it holds in memory.
-pub spec fn Ends.stored(self) -> Int { @lowest.kept() + @highest.kept() }
+pub spec fn Ends.values(self) -> [Cell] { @extremes.values() }
 
 // Any bin number, even one that no Int can hold.
 pub spec data BinNumber { bin: Int }
@@ -59,12 +47,8 @@ pub spec fn left_out(values: [Cell], level: Int, from: Int, to: Int) -> Int {
 
 // Whether a window's bins, and the values that it leaves out, are both within the budget.
 pub spec fn Window.suits(self, values: [Cell], level: Int, budget: Budget) -> Bool {
-  number(@last) - number(@first) < budget.max_bins and @leaves_out_few(values, level, budget)
-}
-
-// Whether the side list has room for the values that a window leaves out.
-pub spec fn Window.leaves_out_few(self, values: [Cell], level: Int, budget: Budget) -> Bool {
   @first <= @last
+    and number(@last) - number(@first) < budget.max_bins
     and left_out(values, level, number(@first), number(@last) + 1) <= budget.max_strays
 }
 
@@ -99,8 +83,7 @@ pub spec fn Window.has(self, value: Cell, level: Int) -> Bool {
 pub fn Ends.new(budget: Budget) -> Ends {
   claim result.budget == budget and result.values().size == 0
 
-  capacity = budget.max_strays + 1
-  Ends { budget, lowest: Smallest.new(capacity), highest: Smallest.new(capacity), last_below: 0 }
+  Ends { budget, extremes: Extremes.new(budget.max_strays), last_below: 0 }
 }
 
 // Returns whether either end changed. If not, the values fit wherever they did before.
@@ -114,9 +97,7 @@ pub inline fn Ends.offer(edit self, value: Cell) -> Bool {
     same_ends_fit_alike(old self, self, level)
   }
 
-  is_low = @lowest.offer(value)
-  is_high = @highest.offer(-value)
-  is_low or is_high
+  @extremes.offer(value)
 }
 
 pub fn Ends.merge(edit self, other: Ends) {
@@ -124,8 +105,7 @@ pub fn Ends.merge(edit self, other: Ends) {
 
   claim @values() == old @values() + other.values() and @budget == old @budget
 
-  @lowest.merge(other.lowest)
-  @highest.merge(other.highest)
+  @extremes.merge(other.extremes)
 }
 
 // Which values are kept doesn't depend on the bin budget, so the same ones serve for any other.
@@ -172,7 +152,7 @@ fn Ends.fewest_below(self, from: Size, level: Level) -> Size? {
   claim if result is none and from == 0 { not fits(@values(), level, @budget) }
 
   proof ends_decide(self, level)
-  kept = @lowest.kept()
+  kept = @extremes.lowest.kept()
   if kept == 0 { return 0 }
 
   var below: Int = from, skip = 1
@@ -209,12 +189,13 @@ internal fn Ends.window_at(self, level: Level) -> Window? {
     @values().size == 0
   }
 
-  if @lowest.kept() == 0 { return none }
+  if @extremes.lowest.kept() == 0 { return none }
 
-  var above = @count_beyond(@low_bin(0, level), level, @highest.kept())
+  var above = @count_beyond(@low_bin(0, level), level, @extremes.highest.kept())
   var best_below = 0, best_above = above
-  for below in 1..@lowest.kept() {
-    invariant 0 <= above <= @highest.kept() and below - 1 + above == @cost(below - 1, level)
+  for below in 1..@extremes.lowest.kept() {
+    invariant 0 <= above <= @extremes.highest.kept()
+      and below - 1 + above == @cost(below - 1, level)
 
     // The best so far is the first of the cheapest.
     invariant 0 <= best_below < below and best_below + best_above == @cost(best_below, level)
@@ -234,7 +215,7 @@ internal fn Ends.window_at(self, level: Level) -> Window? {
   proof some_split_is_cheap(self, level)
 
   // Some split works, and the best is no worse than that one.
-  prove best_below + best_above < @lowest.kept()
+  prove best_below + best_above < @extremes.lowest.kept()
   proof counted_above(
     self,
     best_above,
@@ -248,34 +229,10 @@ internal fn Ends.window_at(self, level: Level) -> Window? {
   window
 }
 
-// The values that the window leaves out, in ascending order.
-internal fn Ends.outside(self, window: Window, level: Level) -> List<Cell> {
-  proved require window.leaves_out_few(@values(), level, @budget)
-  claim is_permutation(result, @values().filter(value => not window.has(value, level)))
-  claim result.size == left_out(@values(), level, number(window.first), number(window.last) + 1)
-  claim grid.ascends(result)
-
-  below = @lowest.list_cells().filter(value => grid.widen(value, level) < window.first)
-  highest: List<Cell> = @highest.list_cells().reversed().map(negated => -negated)
-  above = highest.filter(value => grid.widen(value, level) > window.last)
-  proof strays_are_kept(self, window, level, below, highest, above)
-  prove grid.ascends(below)
-  prove grid.ascends(highest)
-  prove grid.ascends(above)
-  prove every low in below {
-    every high in above { low <= high }
-  } by {
-    grid.bins_keep_order(high, low, level)
-    grid.same_order(grid.widen(low, level), grid.widen(high, level))
-  }
-
-  below + above
-}
-
 // How many of the highest values are past the end of a full run of bins that starts at `first`.
 // It counts down from `most`, so moving the run up one value at a time goes through them only once.
 fn Ends.count_beyond(self, first: Cell, level: Level, most: Int) -> Int {
-  require 0 <= most <= @highest.kept()
+  require 0 <= most <= @extremes.highest.kept()
 
   claim 0 <= result <= most
   claim result == min(count_above(@values(), level, number(first) + @budget.max_bins - 1), most)
@@ -304,14 +261,14 @@ fn Ends.reaches(self, first: Cell, bin: Cell) -> Bool {
 
 // The bin of the lowest value, once `below` values have been left out.
 fn Ends.low_bin(self, below: Int, level: Level) -> Cell {
-  require 0 <= below < @lowest.kept()
+  require 0 <= below < @extremes.lowest.kept()
 
-  grid.widen(@lowest.at(below), level)
+  grid.widen(@extremes.lowest.at(below), level)
 }
 
 // The bin of the highest value, once `above` values have been left out.
 fn Ends.high_bin(self, above: Int, level: Level) -> Cell {
-  require 0 <= above < @highest.kept()
+  require 0 <= above < @extremes.highest.kept()
 
-  grid.widen(-@highest.at(above), level)
+  grid.widen(-@extremes.highest.at(above), level)
 }

@@ -46,10 +46,7 @@ test "the level is the first that fits, whichever split was last found" (seed: I
 }
 
 test "the window leaves out as few values as it can" {
-  ends = ends_of([90, 0, 11, 12, 13, 12], 4, 3)
-  window = Window { first: 11, last: 13 }
-  expect ends.window_at(0) == window
-  expect ends.outside(window, 0) == [0, 90]
+  expect ends_of([90, 0, 11, 12, 13, 12], 4, 3).window_at(0) == Window { first: 11, last: 13 }
 }
 
 test "of windows that leave out equally many, the lowest is chosen" {

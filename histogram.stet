@@ -15,6 +15,7 @@ pub module
 must not panic
 
 import ./ends { Budget, Ends, Window, fits }
+import ./extremes { Extremes, is_outside }
 import ./grid { Cell, Level, bin_number, is_edge, number, units, value_of }
 import ./lagging { LaggingTally }
 import ./readings { Scale, is_typed }
@@ -49,8 +50,8 @@ pub type Problem =
   | out_of_range
   | already_widened
 
-// Strays aren't rounded, so a histogram with a step also keeps its ends as they were given.
-type Stepped { scale: Scale, unrounded: Ends }
+// Strays aren't rounded, so a histogram with a step also keeps its extremes as they were given.
+type Stepped { scale: Scale, unrounded: Extremes }
 
 // The tally counts every value, even the strays. Which values those are is only decided when the
 // histogram is read, so nothing has to move between the bins and the side list. Its level is that
@@ -70,7 +71,7 @@ pub type Histogram {
   claim @tally.max_strays == @ends.budget.max_strays
   claim if @stepped is some(stepped) {
     @start_level == 0
-      and stepped.unrounded.budget == @ends.budget
+      and stepped.unrounded.max_strays() == @ends.budget.max_strays
       and every value in stepped.unrounded.values() { stepped.scale.reading_of(value) is not none }
       and @ends.values()
         == stepped.unrounded.values().map(value => position_on(stepped.scale, value))
@@ -120,7 +121,7 @@ pub fn Histogram.with_step(step: Step, max_bins: BinCount = 64, max_strays: Size
     start_level: 0,
     tally: LaggingTally.new(0, max_strays),
     ends: Ends.new(budget),
-    stepped: Stepped { scale, unrounded: Ends.new(budget) },
+    stepped: Stepped { scale, unrounded: Extremes.new(max_strays) },
   }
 }
 
@@ -172,7 +173,6 @@ pub fn Histogram.set_max_bins(edit self, max_bins: BinCount) fails Problem {
   if level < @tally.level { fail :already_widened }
 
   @ends = resized
-  if edit @stepped is some(stepped) { stepped.unrounded.set_max_bins(max_bins) }
   @tally.widen_now(level)
 }
 
@@ -326,21 +326,10 @@ pub fn Histogram.strays(self) -> List<F64> {
 
   window = @ends.window_at(@tally.level) else return []
   proof window_can_show(self, window)
-  cells = if @stepped is some(stepped) {
-    between_edges = Window {
-      first: stepped.scale.edge_below(window.first, @tally.level),
-      last: stepped.scale.edge_below(window.last + 1, @tally.level) - 1,
-    }
-
-    proof edges_leave_out_the_same(self, window, between_edges)
-    stepped.unrounded.outside(between_edges, 0)
-  } else {
-    @ends.outside(window, @tally.level)
-  }
-
-  spec left_out =
-    @values().filter(value => not window.has(position_on(@scale(), value), @tally.level))
-  prove is_permutation(cells, left_out)
+  (low, high) = (@bin_of(window.first, 0).low, @bin_of(window.last, 0).high)
+  proof edges_leave_out_the_same(self, window, low, high)
+  extremes = if @stepped is some(stepped) { stepped.unrounded } else { @ends.extremes }
+  cells = extremes.outside(low, high)
 
   // The cells ascend, so their values do.
   proof grid.values_keep_order(cells)

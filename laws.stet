@@ -15,7 +15,7 @@ internal proof fn storage_is_bounded(shown: Histogram) {
   spec budget = shown.ends.budget
 
   claim shown.tally.stored() <= max(budget.max_bins, budget.max_strays) + budget.max_strays
-  claim shown.ends.stored() <= 2 * (budget.max_strays + 1)
+  claim shown.ends.extremes.stored() <= 2 * (budget.max_strays + 1)
   claim if shown.stepped is some(stepped) {
     stepped.unrounded.stored() <= 2 * (budget.max_strays + 1)
   }

@@ -41,7 +41,8 @@ fn Histogram.bins_in(self, window: Window) -> List<Bin> {
 
 fn Histogram.bin_of(self, cell: Cell, count: Int) -> Bin {
   proved require @can_show(cell)
-  claim if count == @true_count(number(cell)) { @shows(result, number(cell)) }
+  claim result.count == count
+  claim @starts_at(number(cell), result.low) and @starts_at(number(cell) + 1, result.high)
 
   proof grid.small_number(cell)
   if @stepped is some(stepped) {

@@ -1,11 +1,11 @@
 part of ends
 
 spec fn Ends.low_number(self, below: Int, level: Int) -> Int {
-  bin_number(@lowest.cells().get(below) else 0, level)
+  bin_number(@extremes.lowest.cells().get(below) else 0, level)
 }
 
 spec fn Ends.high_number(self, above: Int, level: Int) -> Int {
-  bin_number(-(@highest.cells().get(above) else 0), level)
+  bin_number(-(@extremes.highest.cells().get(above) else 0), level)
 }
 
 // Whether the bin budget covers what's left once this many values are left out at each end.
@@ -14,7 +14,7 @@ spec fn Ends.spans(self, below: Int, above: Int, level: Int) -> Bool {
 }
 
 spec fn Ends.some_split_spans(self, level: Int) -> Bool {
-  kept = @lowest.kept()
+  kept = @extremes.lowest.kept()
   kept == 0 or any below in 0..kept { @spans(below, kept - 1 - below, level) }
 }
 
@@ -39,11 +39,11 @@ proof fn left_out_at_each_end(values: [Cell], level: Int, from: Int, to: Int) {
 
 // At most `below` values are under a bin exactly when the next kept value isn't.
 proof fn counted_below(ends: Ends, below: Int, level: Int, bin: Int) {
-  require 0 <= below < ends.lowest.kept()
+  require 0 <= below < ends.extremes.lowest.kept()
   claim (count_below(ends.values(), level, bin) <= below) == (ends.low_number(below, level) >= bin)
 
-  kept = ends.lowest.cells()[below]
-  smallest.has_rank(ends.lowest, below)
+  kept = ends.extremes.lowest.cells()[below]
+  smallest.has_rank(ends.extremes.lowest, below)
   if ends.low_number(below, level) >= bin {
     prove every value in ends.values() { bin_number(value, level) >= bin or value <= kept - 1 } by {
       grid.bins_keep_order(kept, value, level)
@@ -57,11 +57,11 @@ proof fn counted_below(ends: Ends, below: Int, level: Int, bin: Int) {
 
 // The same, from the top.
 proof fn counted_above(ends: Ends, above: Int, level: Int, bin: Int) {
-  require 0 <= above < ends.highest.kept()
+  require 0 <= above < ends.extremes.highest.kept()
   claim (count_above(ends.values(), level, bin) <= above) == (ends.high_number(above, level) <= bin)
 
-  kept = ends.highest.cells()[above]
-  smallest.has_rank(ends.highest, above)
+  kept = ends.extremes.highest.cells()[above]
+  smallest.has_rank(ends.extremes.highest, above)
   if ends.high_number(above, level) <= bin {
     prove every value in ends.values() {
       bin_number(value, level) <= bin or -value <= kept - 1
@@ -86,13 +86,13 @@ proof fn counted_above(ends: Ends, above: Int, level: Int, bin: Int) {
 // If the bins can't reach from the low value of one split to the high value of an earlier one, no
 // split between the two works.
 proof fn skipped_splits_fail(ends: Ends, from: Int, to: Int, level: Int) {
-  spec kept = ends.lowest.kept()
+  spec kept = ends.extremes.lowest.kept()
 
   require 0 <= from <= to < kept, not ends.spans(to, kept - 1 - from, level)
 
   claim every below in from..to + 1 { not ends.spans(below, kept - 1 - below, level) }
 
-  (lowest, highest) = (ends.lowest.cells(), ends.highest.cells())
+  (lowest, highest) = (ends.extremes.lowest.cells(), ends.extremes.highest.cells())
   prove every below in from..to + 1 { not ends.spans(below, kept - 1 - below, level) } by {
     grid.bins_keep_order(lowest[below], lowest[to], level)
     grid.bins_keep_order(-highest[kept - 1 - from], -highest[kept - 1 - below], level)
@@ -101,7 +101,7 @@ proof fn skipped_splits_fail(ends: Ends, from: Int, to: Int, level: Int) {
 
 // The bins from one kept value to another leave out only the values that rank outside those two.
 proof fn trimming(ends: Ends, below: Int, above: Int, level: Int) {
-  require below >= 0, above >= 0, below + above < ends.lowest.kept()
+  require below >= 0, above >= 0, below + above < ends.extremes.lowest.kept()
   claim ends.low_number(below, level) <= ends.high_number(above, level)
   claim left_out(
     ends.values(),
@@ -120,19 +120,23 @@ proof fn trimming(ends: Ends, below: Int, above: Int, level: Int) {
 // `below`.
 spec fn Ends.cost(self, below: Int, level: Int) -> Int {
   last = @low_number(below, level) + @budget.max_bins - 1
-  below + min(count_above(@values(), level, last), @highest.kept())
+  below + min(count_above(@values(), level, last), @extremes.highest.kept())
 }
 
 // Moving the bins up to the next low value leaves no more values beyond them.
 proof fn fewer_beyond(ends: Ends, below: Int, level: Int) {
-  require 1 <= below < ends.lowest.kept()
+  require 1 <= below < ends.extremes.lowest.kept()
   claim ends.cost(below, level) <= ends.cost(below - 1, level) + 1
 
-  grid.bins_keep_order(ends.lowest.cells()[below - 1], ends.lowest.cells()[below], level)
+  grid.bins_keep_order(
+    ends.extremes.lowest.cells()[below - 1],
+    ends.extremes.lowest.cells()[below],
+    level,
+  )
 }
 
 proof fn some_split_is_cheap(ends: Ends, level: Int) {
-  spec kept = ends.lowest.kept()
+  spec kept = ends.extremes.lowest.kept()
 
   require kept > 0, fits(ends.values(), level, ends.budget)
 
@@ -164,17 +168,17 @@ proof fn run_was_tried(ends: Ends, start: Int, level: Int) {
   spec strays = left_out(ends.values(), level, start, start + ends.budget.max_bins)
 
   claim 0 <= below <= strays
-  claim if below < ends.lowest.kept() { ends.cost(below, level) <= strays }
+  claim if below < ends.extremes.lowest.kept() { ends.cost(below, level) <= strays }
 
-  if below < ends.lowest.kept() { counted_below(ends, below, level, start) }
+  if below < ends.extremes.lowest.kept() { counted_below(ends, below, level, start) }
 }
 
 // The least of the cheapest `below`s is where the best window starts.
 proof fn cheapest_is_best(ends: Ends, below: Int, above: Int, level: Int, window: Window) {
-  require below >= 0, above >= 0, below + above < ends.lowest.kept()
+  require below >= 0, above >= 0, below + above < ends.extremes.lowest.kept()
   require number(window.first) == ends.low_number(below, level)
   require number(window.last) == ends.high_number(above, level)
-  require every tried in 0..ends.lowest.kept() { ends.cost(tried, level) >= below + above }
+  require every tried in 0..ends.extremes.lowest.kept() { ends.cost(tried, level) >= below + above }
   require every tried in 0..below { ends.cost(tried, level) > below + above }
   claim window.is_best(ends.values(), level, ends.budget)
 
@@ -215,10 +219,11 @@ proof fn fits_from(values: [Cell], level: Int, budget: Budget, start: BinNumber)
 
 // If the ends say that the values fit, they do.
 proof fn span_fits(ends: Ends, below: Int, level: Int) {
-  require 0 <= below < ends.lowest.kept(), ends.spans(below, ends.lowest.kept() - 1 - below, level)
+  require 0 <= below < ends.extremes.lowest.kept(),
+    ends.spans(below, ends.extremes.lowest.kept() - 1 - below, level)
   claim fits(ends.values(), level, ends.budget)
 
-  above = ends.lowest.kept() - 1 - below
+  above = ends.extremes.lowest.kept() - 1 - below
   trimming(ends, below, above, level)
 }
 
@@ -228,7 +233,7 @@ proof fn fit_spans(ends: Ends, first: Int, level: Int) {
     <= ends.budget.max_strays
   claim ends.some_split_spans(level)
 
-  kept = ends.lowest.kept()
+  kept = ends.extremes.lowest.kept()
   if kept == ends.values().size and kept > 0 {
     // With so few values, all but the lowest can be strays.
     lowest = ends.low_number(0, level)
@@ -246,7 +251,7 @@ proof fn fit_spans(ends: Ends, first: Int, level: Int) {
 proof fn ends_decide(ends: Ends, level: Int) {
   claim fits(ends.values(), level, ends.budget) == ends.some_split_spans(level)
 
-  kept = ends.lowest.kept()
+  kept = ends.extremes.lowest.kept()
 
   prove every below in 0..kept {
     if ends.spans(below, kept - 1 - below, level) { fits(ends.values(), level, ends.budget) }
@@ -266,8 +271,8 @@ proof fn ends_decide(ends: Ends, level: Int) {
 
 proof fn same_ends_fit_alike(a: Ends, b: Ends, level: Int) {
   require a.budget == b.budget,
-    a.lowest.cells() == b.lowest.cells(),
-    a.highest.cells() == b.highest.cells()
+    a.extremes.lowest.cells() == b.extremes.lowest.cells(),
+    a.extremes.highest.cells() == b.extremes.highest.cells()
   claim fits(a.values(), level, a.budget) == fits(b.values(), level, b.budget)
 
   // Both answers come from the ends alone.
@@ -290,82 +295,6 @@ pub proof fn two_bins_fit(values: [Cell], level: Int, budget: Budget) {
   claim fits(values, level, budget)
 
   fits_from(values, level, budget, BinNumber { bin: -1 })
-}
-
-// Every value up to a low stray is a stray too, so there are too few of them for any to be dropped.
-proof fn low_stray_is_kept(ends: Ends, window: Window, level: Int, cell: Cell) {
-  require window.leaves_out_few(ends.values(), level, ends.budget),
-    bin_number(cell, level) < number(window.first)
-  claim ends.lowest.cells().count_of(cell) == ends.values().count_of(cell)
-
-  prove every value in ends.values() { value > cell or not window.has(value, level) } by {
-    grid.bins_keep_order(value, cell, level)
-  }
-
-  smallest.keeps_repeats(ends.lowest, cell)
-}
-
-proof fn high_stray_is_kept(ends: Ends, window: Window, level: Int, cell: Cell) {
-  require window.leaves_out_few(ends.values(), level, ends.budget),
-    bin_number(cell, level) > number(window.last)
-  claim ends.highest.cells().count_of(-cell) == ends.values().count_of(cell)
-
-  prove every value in ends.values() { value < cell or not window.has(value, level) } by {
-    grid.bins_keep_order(cell, value, level)
-  }
-
-  prove ends.values().count(value => -value <= -cell)
-    <= left_out(ends.values(), level, number(window.first), number(window.last) + 1)
-
-  smallest.repeats_between(ends.highest.offered, -cell)
-  negated_repeats(ends.values(), cell)
-}
-
-proof fn negated_repeats(values: [Cell], cell: Cell) {
-  claim values.count_of(cell)
-    == values.count(value => -value <= -cell) - values.count(value => -value <= -cell - 1)
-}
-
-proof fn mirrored_repeats(cells: [Cell], cell: Cell) {
-  claim cells.map(negated => -negated).count_of(cell) == cells.count_of(-cell)
-}
-
-// The lists that `Ends.outside` builds have each stray as often as it was offered.
-proof fn strays_are_kept(
-  ends: Ends,
-  window: Window,
-  level: Level,
-  below: [Cell],
-  highest: [Cell],
-  above: [Cell],
-) {
-  require window.leaves_out_few(ends.values(), level, ends.budget)
-  require below == ends.lowest.cells().filter(value => grid.widen(value, level) < window.first)
-  require highest == ends.highest.cells().reversed().map(negated => -negated)
-  require above == highest.filter(value => grid.widen(value, level) > window.last)
-  claim is_permutation(below + above, ends.values().filter(value => not window.has(value, level)))
-  claim below.size + above.size
-    == left_out(ends.values(), level, number(window.first), number(window.last) + 1)
-
-  prove every cell: Cell {
-    (below + above).count_of(cell)
-      == ends.values().filter(value => not window.has(value, level)).count_of(cell)
-  } by {
-    grid.same_order(grid.widen(cell, level), window.first)
-    grid.same_order(window.last, grid.widen(cell, level))
-    mirrored_repeats(ends.highest.cells().reversed(), cell)
-    if grid.widen(cell, level) < window.first { low_stray_is_kept(ends, window, level, cell) }
-    if grid.widen(cell, level) > window.last { high_stray_is_kept(ends, window, level, cell) }
-    prove ends.highest.cells().reversed().count_of(-cell) == ends.highest.cells().count_of(-cell)
-    prove highest.count_of(cell) == ends.highest.cells().count_of(-cell)
-  }
-
-  permutation_size(below + above, ends.values().filter(value => not window.has(value, level)))
-  count_same(
-    ends.values(),
-    value => not window.has(value, level),
-    value => not number(window.first) <= bin_number(value, level) < number(window.last) + 1,
-  )
 }
 
 // If some values don't fit, then they don't with more values beside them.

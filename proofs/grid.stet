@@ -238,3 +238,17 @@ pub proof fn small_bins(cell: Int, level: Level, bin: Int) {
 pub proof fn values_compare(a: Cell, b: Cell) {
   claim (value_of(a) < value_of(b)) == (a < b) and (value_of(a) <= value_of(b)) == (a <= b)
 }
+
+pub proof fn edge_keeps_order(lower: Cell, higher: Cell, edge: F64) {
+  claim if lower <= higher and value_of(higher) < edge { value_of(lower) < edge }
+  claim if lower <= higher and value_of(lower) >= edge { value_of(higher) >= edge }
+
+  values_compare(lower, higher)
+}
+
+pub proof fn edges_keep_apart(below: Cell, above: Cell, low: F64, high: F64) {
+  require low < high
+  claim if value_of(below) < low and value_of(above) >= high { below < above }
+
+  values_compare(below, above)
+}

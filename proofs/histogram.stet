@@ -84,52 +84,54 @@ proof fn window_can_show(shown: Histogram, window: Window) {
   occupied_can_show(shown, window.last)
 }
 
-// With a step, the F64s between the window's outer edges are those whose readings are in it.
-proof fn edges_leave_out_the_same(shown: Histogram, window: Window, between_edges: Window) {
+// The values between the window's outer edges are those whose positions are in it.
+proof fn edges_leave_out_the_same(shown: Histogram, window: Window, low: F64, high: F64) {
   spec level = shown.tally.level
+  spec outside = shown.values().filter(value => is_outside(value, low, high))
 
   require window.suits(shown.positions(), level, shown.ends.budget)
   require window.is_best(shown.positions(), level, shown.ends.budget)
-  require shown.scale() is not none
-  require shown.starts_at(number(window.first), value_of(between_edges.first))
-  require Cell.of(between_edges.last + 1) is some(end)
-    and shown.starts_at(number(window.last) + 1, value_of(end))
+  require shown.starts_at(number(window.first), low), shown.starts_at(number(window.last) + 1, high)
 
-  claim between_edges.leaves_out_few(shown.values(), 0, shown.ends.budget)
-  claim ends.left_out(
-    shown.values(),
-    0,
-    number(between_edges.first),
-    number(between_edges.last) + 1,
-  ) == ends.left_out(shown.positions(), level, number(window.first), number(window.last) + 1)
-  claim shown.values().filter(value => not between_edges.has(value, 0))
+  claim low < high
+  claim outside.size
+    == ends.left_out(shown.positions(), level, number(window.first), number(window.last) + 1)
+  claim outside
     == shown.values().filter(value => not window.has(position_on(shown.scale(), value), level))
 
-  values_are_placed(shown)
+  (from, to) = (number(window.first), number(window.last) + 1)
   prove every value in shown.values() {
-    between_edges.has(value, 0) == window.has(position_on(shown.scale(), value), level)
-      and between_edges.has(value, 0) == (between_edges.first <= value <= between_edges.last)
+    is_outside(value, low, high) == not from <= shown.bin_for(value) < to
   } by {
-    edge_divides(shown, value_of(between_edges.first), number(window.first), value)
-    edge_divides(shown, value_of(between_edges.last + 1), number(window.last) + 1, value)
-    grid.values_compare(between_edges.first, value)
-    grid.same_order(value, between_edges.first)
-    grid.same_order(between_edges.last, value)
+    edge_divides(shown, low, from, value)
+    edge_divides(shown, high, to, value)
   }
 
-  prove ends.left_out(
+  values_are_left_out(shown, from, to)
+  count_same(
     shown.values(),
-    0,
-    number(between_edges.first),
-    number(between_edges.last) + 1,
-  ) == ends.left_out(shown.positions(), level, number(window.first), number(window.last) + 1)
-  values_are_counted(shown, number(window.first))
-  grid.same_order(window.first, window.last)
+    value => is_outside(value, low, high),
+    value => not from <= shown.bin_for(value) < to,
+  )
 
-  // The first bin holds a value, so there's an F64 between the edges.
-  if shown.values().first_where(value => shown.bin_for(value) == number(window.first))
-      is some(value) {
-    prove between_edges.has(value, 0)
+  grid.same_order(window.first, window.last)
+  edges_are_apart(shown, low, from, high, to)
+}
+
+proof fn values_are_left_out(shown: Histogram, from: Int, to: Int) {
+  claim ends.left_out(shown.positions(), shown.tally.level, from, to)
+    == shown.values().count(value => not from <= shown.bin_for(value) < to)
+}
+
+// A value in one bin is at or above its low edge, and below that of any later bin.
+proof fn edges_are_apart(shown: Histogram, low: F64, bin_at: Int, later_low: F64, later_at: Int) {
+  require shown.starts_at(bin_at, low), shown.starts_at(later_at, later_low), bin_at < later_at
+  claim shown.true_count(bin_at) <= 0 or low < later_low
+
+  values_are_counted(shown, bin_at)
+  if shown.values().first_where(value => shown.bin_for(value) == bin_at) is some(value) {
+    edge_divides(shown, low, bin_at, value)
+    edge_divides(shown, later_low, later_at, value)
   }
 }
 
@@ -251,18 +253,6 @@ proof fn edges_leave_out_strays(shown: Histogram, bins: [Bin], window: Window) {
   }
 }
 
-// A value in one bin is at or above its low edge, and below that of any later bin.
-proof fn starts_lower(shown: Histogram, bin: Bin, bin_at: Int, later: Bin, later_at: Int) {
-  require shown.shows(bin, bin_at), shown.shows(later, later_at), bin_at < later_at
-  claim bin.count <= 0 or bin.low < later.low
-
-  values_are_counted(shown, bin_at)
-  if shown.values().first_where(value => shown.bin_for(value) == bin_at) is some(value) {
-    edge_divides(shown, bin.low, bin_at, value)
-    edge_divides(shown, later.low, later_at, value)
-  }
-}
-
 proof fn edges_ascend(shown: Histogram, bins: [Bin], first: Int) {
   require every at, bin in bins { shown.shows(bin, first + at) }
   claim bins_ascend(bins)
@@ -270,7 +260,7 @@ proof fn edges_ascend(shown: Histogram, bins: [Bin], first: Int) {
   prove every j in 0..bins.size {
     every i in 0..j { bins[i].count <= 0 or bins[i].low < bins[j].low }
   } by {
-    starts_lower(shown, bins[i], first + i, bins[j], first + j)
+    edges_are_apart(shown, bins[i].low, first + i, bins[j].low, first + j)
   }
 }
 
@@ -309,7 +299,7 @@ proof fn occupied_ascend(shown: Histogram, cells: [Cell]) {
     every i in 0..j { bins[i].count <= 0 or bins[i].low < bins[j].low }
   } by {
     grid.same_order(cells[i], cells[j])
-    starts_lower(shown, bins[i], number(cells[i]), bins[j], number(cells[j]))
+    edges_are_apart(shown, bins[i].low, number(cells[i]), bins[j].low, number(cells[j]))
   }
 }
 
