@@ -64,9 +64,12 @@ pub fn Extremes.outside(self, low: F64, high: F64) -> List<Cell> {
     is_permutation(result, wanted) and result.size == wanted.size and grid.ascends(result)
   }
 
-  below = @lowest.list_cells().filter(value => value_of(value) < low)
-  highest: List<Cell> = @highest.list_cells().reversed().map(negated => -negated)
-  above = highest.filter(value => value_of(value) >= high)
+  var below = @lowest.list_cells()
+  below.retain(value => value_of(value) < low)
+  var above: List<Cell> = @highest.list_cells().map(negated => -negated)
+  above.reverse()
+  spec highest = above
+  above.retain(value => value_of(value) >= high)
   proof if low < high and wanted.size <= @max_strays() {
     strays_are_kept(self, low, high, below, highest, above)
     strays_ascend(self, low, high, below, highest, above)

@@ -14,8 +14,9 @@ pub module
 // A panic partway through a change would cost the caller its counts.
 must not panic
 
+import ./axis { Axis, Start, position_on }
 import ./ends { Budget, Ends, Window, fits }
-import ./extremes { Extremes, is_outside }
+import ./extremes { is_outside }
 import ./grid { Cell, Level, bin_number, is_edge, number, units, value_of }
 import ./lagging { LaggingTally }
 import ./readings { Scale, is_typed }
@@ -50,36 +51,25 @@ pub type Problem =
   | out_of_range
   | already_widened
 
-// Strays aren't rounded, so a histogram with a step also keeps its extremes as they were given.
-type Stepped { scale: Scale, unrounded: Extremes }
-
 // The tally counts every value, even the strays. Which values those are is only decided when the
 // histogram is read, so nothing has to move between the bins and the side list. Its level is that
 // of the bins that are shown.
 //
-// The tally and the ends are given each value's position on the grid. That's the value itself, or
-// with a step the number of its reading, so that a bin at level n covers 2^n readings.
+// The tally and the ends aren't given the values, but the positions that the axis gives them.
 pub type Histogram {
   // How many values have been accepted.
   pub readonly count: Int,
-  start_level: Level,
+  axis: Axis,
   tally: LaggingTally,
   ends: Ends,
-  stepped: Stepped?,
 }
   claim @count == @ends.values().size and @tally.values() == @ends.values()
-  claim @tally.max_strays == @ends.budget.max_strays
-  claim if @stepped is some(stepped) {
-    @start_level == 0
-      and stepped.unrounded.max_strays() == @ends.budget.max_strays
-      and every value in stepped.unrounded.values() { stepped.scale.reading_of(value) is not none }
-      and @ends.values()
-        == stepped.unrounded.values().map(value => position_on(stepped.scale, value))
-  }
+  claim @tally.max_strays == @ends.budget.max_strays and @axis.agrees_with(@ends.extremes)
 
   // The bins are wide enough, and they've only widened as far as they had to.
-  claim @tally.level >= @start_level and fits(@ends.values(), @tally.level, @ends.budget)
-  claim @tally.level == @start_level or not fits(@ends.values(), @tally.level - 1, @ends.budget)
+  claim @tally.level >= @axis.start_level and fits(@ends.values(), @tally.level, @ends.budget)
+  claim @tally.level == @axis.start_level
+    or not fits(@ends.values(), @tally.level - 1, @ends.budget)
 
 // For whole numbers, pass a `start_width` of 1.0, or there may be empty bins between them.
 pub fn Histogram.new(
@@ -90,18 +80,11 @@ pub fn Histogram.new(
   claim never panics
   claim terminates
   claim result.count == 0 and result.ends.budget == Budget { max_bins, max_strays }
-  claim result.start_level == grid.level_of(start_width) and result.width() == start_width
+  claim result.axis.start_level == grid.level_of(start_width) and result.width() == start_width
   claim result.step() is none
 
   start_level = grid.level_of(start_width) else panic("every Width has a level")
-  proof ends.empty_list_fits(start_level, Budget { max_bins, max_strays })
-  Histogram {
-    count: 0,
-    start_level,
-    tally: LaggingTally.new(start_level, max_strays),
-    ends: Ends.new(Budget { max_bins, max_strays }),
-    stepped: none,
-  }
+  Histogram.empty(:at_level(start_level), Budget { max_bins, max_strays })
 }
 
 // For an instrument whose readings are the multiples of `step`. Each bin starts out covering one
@@ -114,15 +97,7 @@ pub fn Histogram.with_step(step: Step, max_bins: BinCount = 64, max_strays: Size
 
   scale = Scale.new(readings.millionths_of(step) else panic("every Step is a count of millionths"))
   proof readings.typed_is_unique(step, scale.multiple(1), 2 * scale.millionths)
-  budget = Budget { max_bins, max_strays }
-  proof ends.empty_list_fits(0, budget)
-  Histogram {
-    count: 0,
-    start_level: 0,
-    tally: LaggingTally.new(0, max_strays),
-    ends: Ends.new(budget),
-    stepped: Stepped { scale, unrounded: Extremes.new(max_strays) },
-  }
+  Histogram.empty(:one_step(scale), Budget { max_bins, max_strays })
 }
 
 // The step that it was made with, if it has one.
@@ -135,7 +110,7 @@ pub fn Histogram.step(self) -> F64? {
     result is none
   }
 
-  (try @stepped).scale.multiple(1)
+  @axis.step()
 }
 
 // The bin budget that it has now.
@@ -155,11 +130,11 @@ pub fn Histogram.set_max_bins(edit self, max_bins: BinCount) fails Problem {
   claim never panics
   claim terminates
   claim fails
-    == (old @tally.level > @start_level and fits(@positions(), old @tally.level - 1, budget))
+    == (old @tally.level > @axis.start_level and fits(@positions(), old @tally.level - 1, budget))
   claim if fails { (fails :already_widened) and identical(self, old self) }
   claim if succeeds { @max_bins() == max_bins and @ends.budget == budget }
   claim @count == old @count and @values() == old @values()
-  claim @start_level == old @start_level and @scale() == old @scale()
+  claim @axis.start_level == old @axis.start_level and @scale() == old @scale()
   claim if max_bins <= old @max_bins() { succeeds and @tally.level >= old @tally.level }
   claim if max_bins >= old @max_bins() { @tally.level == old @tally.level }
   claim if max_bins == old @max_bins() { identical(self, old self) }
@@ -168,7 +143,7 @@ pub fn Histogram.set_max_bins(edit self, max_bins: BinCount) fails Problem {
 
   var resized = copy @ends
   resized.set_max_bins(max_bins)
-  level = resized.refit(@start_level)
+  level = resized.refit(@axis.start_level)
   proof levels_compare(self, budget, level)
   if level < @tally.level { fail :already_widened }
 
@@ -197,14 +172,10 @@ pub fn Histogram.add(edit self, value: F64) fails Problem {
   claim @has_settings_of(old self)
 
   cell = grid.cell_of(value) else fail :not_finite
-  position: Cell = if @stepped is some(stepped) {
-    stepped.scale.reading_of(cell) else fail :out_of_range
-  } else {
-    cell
-  }
-
+  position = @axis.position_of(cell) else fail :out_of_range
   @count = @count.checked_add(1) else fail :too_many_values
-  if edit @stepped is some(stepped) { _ = stepped.unrounded.offer(cell) }
+
+  @axis.remember(cell)
   proof ends.parts_fit(@ends.values(), [position], @tally.level - 1, @ends.budget)
   if @ends.offer(position) { @tally.widen_soon(@ends.refit(@tally.level)) }
   @tally.add(position)
@@ -225,12 +196,10 @@ pub fn Histogram.merge(edit self, other: Histogram) fails Problem {
   // With other settings, it may have forgotten strays or narrow bins that this one would show.
   if not @has_settings_of(other) { fail :different_settings }
   @count = @count.checked_add(other.count) else fail :too_many_values
-  if edit @stepped is some(ours) and other.stepped is some(theirs) {
-    ours.unrounded.merge(theirs.unrounded)
-  }
 
   wider = max(@tally.level, other.tally.level)
   proof ends.parts_fit(@ends.values(), other.positions(), wider - 1, @ends.budget)
+  @axis.merge(other.axis)
   @ends.merge(other.ends)
   @tally.merge(other.tally, @ends.refit(wider))
 }
@@ -247,8 +216,7 @@ pub fn Histogram.width(self) -> F64 {
   }
 
   proof level_is_in_range(self)
-  if @stepped is some(stepped) { return stepped.scale.multiple(1 << @tally.level) }
-  grid.width_at(@tally.level)
+  @axis.width_at(@tally.level)
 }
 
 // The bins in ascending order, from the first that holds a value to the last, including the empty
@@ -294,9 +262,8 @@ pub fn Histogram.readings_in(self, bin: Bin) -> Readings? {
   claim terminates
   claim if @step() is none { result is none }
 
-  scale = (try @stepped).scale
-  (lowest, highest) = try scale.between(bin.low, bin.high)
-  Readings { lowest: scale.multiple(lowest), highest: scale.multiple(highest) }
+  (lowest, highest) = try @axis.readings_between(bin.low, bin.high)
+  Readings { lowest, highest }
 }
 
 // The values that are in no bin, in ascending order.
@@ -326,10 +293,9 @@ pub fn Histogram.strays(self) -> List<F64> {
 
   window = @ends.window_at(@tally.level) else return []
   proof window_can_show(self, window)
-  (low, high) = (@bin_of(window.first, 0).low, @bin_of(window.last, 0).high)
+  (low, high) = (@low_edge(window.first), @high_edge(window.last))
   proof edges_leave_out_the_same(self, window, low, high)
-  extremes = if @stepped is some(stepped) { stepped.unrounded } else { @ends.extremes }
-  cells = extremes.outside(low, high)
+  cells = @axis.values_outside(@ends.extremes, low, high)
 
   // The cells ascend, so their values do.
   proof grid.values_keep_order(cells)
@@ -349,21 +315,26 @@ pub fn Histogram.fullest_bins(self, limit: Size = 1) -> List<Bin> {
   fullest(@occupied_bins(), limit)
 }
 
+fn Histogram.empty(start: Start, budget: Budget) -> Histogram {
+  axis = Axis.new(start, budget.max_strays)
+  tally = LaggingTally.new(axis.start_level, budget.max_strays)
+  proof ends.empty_list_fits(axis.start_level, budget)
+  Histogram { count: 0, axis, tally, ends: Ends.new(budget) }
+}
+
 fn Histogram.has_settings_of(self, other: Histogram) -> Bool {
   // The claims about merging rely on this function, so each setting is spelled out here.
   claim result
     == (@ends.budget.max_bins == other.ends.budget.max_bins
       and @ends.budget.max_strays == other.ends.budget.max_strays
-      and grid.width_at(@start_level) == grid.width_at(other.start_level)
+      and grid.width_at(@axis.start_level) == grid.width_at(other.axis.start_level)
       and @step() == other.step())
 
   proof if @scale() is some(ours) and other.scale() is some(theirs) {
     readings.step_decides(ours, theirs)
   }
 
-  @ends.budget == other.ends.budget
-    and @start_level == other.start_level
-    and @stepped?.scale == other.stepped?.scale
+  @ends.budget == other.ends.budget and @axis.starts_like(other.axis)
 }
 
 Problem is Shown {

@@ -4,7 +4,7 @@ part of histogram
 
 // A histogram's values fit at no narrower width that it could have had.
 internal proof fn no_narrower_width_fits(shown: Histogram, level: Level) {
-  require shown.start_level <= level < shown.tally.level
+  require shown.axis.start_level <= level < shown.tally.level
   claim not fits(shown.positions(), level, shown.ends.budget)
 
   ends.wider_bins_fit(shown.positions(), level, shown.tally.level - 1, shown.ends.budget)
@@ -16,9 +16,7 @@ internal proof fn storage_is_bounded(shown: Histogram) {
 
   claim shown.tally.stored() <= max(budget.max_bins, budget.max_strays) + budget.max_strays
   claim shown.ends.extremes.stored() <= 2 * (budget.max_strays + 1)
-  claim if shown.stepped is some(stepped) {
-    stepped.unrounded.stored() <= 2 * (budget.max_strays + 1)
-  }
+  claim shown.axis.stored() <= 2 * (budget.max_strays + 1)
 
   if shown.ends.window_at(shown.tally.level) is some(window) {
     grid.same_order(window.first, window.last)
@@ -115,7 +113,7 @@ internal fn changing_is_starting_over(shown: Histogram, other: Histogram) -> His
     fails Problem {
   proved require is_permutation(shown.values(), other.values())
   proved require shown.ends.budget.max_strays == other.ends.budget.max_strays
-  proved require shown.start_level == other.start_level and shown.scale() == other.scale()
+  proved require shown.axis.start_level == other.axis.start_level and shown.scale() == other.scale()
   claim fails == (other.tally.level < shown.tally.level)
   claim if succeeds { result.has_settings_of(other) and show_alike(result, other) }
 
@@ -168,7 +166,7 @@ fn filled(
     result.values() == values.map(cell_or_zero)
       and result.ends.budget == Budget { max_bins, max_strays }
       and result.scale() == scale_for(step)
-      and (step is not none or result.start_level == grid.level_of(start_width))
+      and (step is not none or result.axis.start_level == grid.level_of(start_width))
   }
 
   var histogram = if step is some(given) {

@@ -39,22 +39,32 @@ fn Histogram.bins_in(self, window: Window) -> List<Bin> {
   bins
 }
 
-fn Histogram.bin_of(self, cell: Cell, count: Int) -> Bin {
+// This and the two edges are inlined, so that the edges of a bin share their work.
+inline fn Histogram.bin_of(self, cell: Cell, count: Int) -> Bin {
   proved require @can_show(cell)
-  claim result.count == count
-  claim @starts_at(number(cell), result.low) and @starts_at(number(cell) + 1, result.high)
+  claim if count == @true_count(number(cell)) { @shows(result, number(cell)) }
+
+  Bin { low: @low_edge(cell), high: @high_edge(cell), count }
+}
+
+// Any bins just below this one that have no cell start there too.
+inline fn Histogram.low_edge(self, cell: Cell) -> F64 {
+  proved require @can_show(cell)
+  claim @starts_at(number(cell), result)
+  claim every bin_at in number(cell - 1) + 1..number(cell) { @starts_at(bin_at, result) }
 
   proof grid.small_number(cell)
-  if @stepped is some(stepped) {
-    return Bin {
-      low: value_of(stepped.scale.edge_below(cell, @tally.level)),
-      high: value_of(stepped.scale.edge_below(cell + 1, @tally.level)),
-      count,
-    }
-  }
-
+  proof grid.small_number(cell - 1)
   proof grid.same_order(cell - 1, cell)
-  Bin { low: grid.lower_edge(cell, @tally.level), high: grid.upper_edge(cell, @tally.level), count }
+  @axis.low_edge(cell, @tally.level)
+}
+
+inline fn Histogram.high_edge(self, cell: Cell) -> F64 {
+  proved require @can_show(cell)
+  claim @starts_at(number(cell) + 1, result)
+
+  proof grid.small_number(cell)
+  @axis.high_edge(cell, @tally.level)
 }
 
 // The bins that hold a value, in ascending order. It doesn't filter `bins()`, since a large budget

@@ -3,18 +3,12 @@
 part of histogram
 
 // Every value that has been accepted, which only proofs can see.
-spec fn Histogram.values(self) -> [Cell] {
-  if @stepped is some(stepped) { stepped.unrounded.values() } else { @ends.values() }
-}
+spec fn Histogram.values(self) -> [Cell] { @axis.values_at(@positions()) }
 
 // Where each of those values is on the grid.
 spec fn Histogram.positions(self) -> [Cell] { @ends.values() }
 
-spec fn Histogram.scale(self) -> Scale? { @stepped?.scale }
-
-spec fn position_on(scale: Scale?, value: Cell) -> Cell {
-  if scale is some(known) { known.reading_of(value) else 0 } else { value }
-}
+spec fn Histogram.scale(self) -> Scale? { @axis.scale() }
 
 // Whether there's a step, and this finite value is beyond the number that typing 10^15 steps gives.
 spec fn is_out_of_range(scale: Scale?, value: F64) -> Bool {

@@ -41,6 +41,10 @@ proof fn mirrored_repeats(cells: [Cell], cell: Cell) {
   claim cells.map(negated => -negated).count_of(cell) == cells.count_of(-cell)
 }
 
+proof fn reversed_repeats(cells: [Cell], cell: Cell) {
+  claim cells.reversed().count_of(cell) == cells.count_of(cell)
+}
+
 // The lists that `Extremes.outside` builds have each stray as often as it was offered.
 proof fn strays_are_kept(
   extremes: Extremes,
@@ -54,7 +58,7 @@ proof fn strays_are_kept(
 
   require low < high, extremes.has_few_outside(low, high)
   require below == extremes.lowest.cells().filter(value => value_of(value) < low)
-  require highest == extremes.highest.cells().reversed().map(negated => -negated)
+  require highest == extremes.highest.cells().map(negated => -negated).reversed()
   require above == highest.filter(value => value_of(value) >= high)
 
   claim is_permutation(below + above, wanted) and below.size + above.size == wanted.size
@@ -62,10 +66,10 @@ proof fn strays_are_kept(
   kept = extremes.highest.cells()
   prove every cell: Cell { (below + above).count_of(cell) == wanted.count_of(cell) } by {
     grid.edges_keep_apart(cell, cell, low, high)
-    mirrored_repeats(kept.reversed(), cell)
+    mirrored_repeats(kept, cell)
+    reversed_repeats(kept.map(negated => -negated), cell)
     if value_of(cell) < low { low_stray_is_kept(extremes, low, high, cell) }
     if value_of(cell) >= high { high_stray_is_kept(extremes, low, high, cell) }
-    prove kept.reversed().count_of(-cell) == kept.count_of(-cell)
     prove highest.count_of(cell) == kept.count_of(-cell)
   }
 
@@ -82,7 +86,7 @@ proof fn strays_ascend(
 ) {
   require low < high
   require below == extremes.lowest.cells().filter(value => value_of(value) < low)
-  require highest == extremes.highest.cells().reversed().map(negated => -negated)
+  require highest == extremes.highest.cells().map(negated => -negated).reversed()
   require above == highest.filter(value => value_of(value) >= high)
   claim grid.ascends(below + above)
 

@@ -40,16 +40,17 @@ proof fn levels_compare(shown: Histogram, budget: Budget, level: Level) {
   spec present = shown.tally.level
 
   require budget.max_strays == shown.ends.budget.max_strays
-  require level >= shown.start_level, fits(values, level, budget)
-  require level == shown.start_level or not fits(values, level - 1, budget)
+  require level >= shown.axis.start_level, fits(values, level, budget)
+  require level == shown.axis.start_level or not fits(values, level - 1, budget)
 
-  claim (level < present) == (present > shown.start_level and fits(values, present - 1, budget))
+  claim (level < present)
+    == (present > shown.axis.start_level and fits(values, present - 1, budget))
   claim if budget.max_bins <= shown.max_bins() { level >= present }
   claim if budget.max_bins >= shown.max_bins() { level <= present }
 
   if level < present {
     ends.wider_bins_fit(values, level, present - 1, budget)
-  } else if present > shown.start_level {
+  } else if present > shown.axis.start_level {
     ends.wider_bins_fit(values, present - 1, level - 1, budget)
   }
 
