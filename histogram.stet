@@ -247,10 +247,7 @@ pub fn Histogram.bins(self) -> List<Bin> {
 
   window = @ends.window_at(@tally.level) else return []
   bins = @bins_in(window)
-  proof counts_add_up(self, bins, number(window.first))
-  proof edges_hold_the_counts(self, bins, number(window.first))
-  proof edges_leave_out_strays(self, bins, window)
-  proof edges_ascend(self, bins, number(window.first))
+  proof listed_bins_are_right(self, bins, window)
   bins
 }
 

@@ -6,34 +6,22 @@ part of histogram
 fn Histogram.bins_in(self, window: Window) -> List<Bin> {
   proved require window.suits(@positions(), @tally.level, @ends.budget)
   proved require window.is_best(@positions(), @tally.level, @ends.budget)
-  claim result.size == number(window.last) - number(window.first) + 1
-  claim every at, bin in result { @shows(bin, number(window.first) + at) }
-  claim identical(
-    result.filter(bin => bin.count > 0),
-    @occupied_between(window.first, window.last + 1),
-  )
+  claim @lists(result, window.first, window.last + 1)
 
-  proof window_can_show(self, window)
   tally = @tally.caught_up().tally()
   var bins = List<Bin>()
   for cell in window.first..window.last + 1 {
-    invariant bins.size
-      == if cell == window.first { 0 } else { number(cell - 1) + 1 - number(window.first) }
-    invariant every at, bin in bins { @shows(bin, number(window.first) + at) }
-    invariant identical(bins.filter(bin => bin.count > 0), @occupied_between(window.first, cell))
+    invariant @lists(bins, window.first, cell)
 
-    proof empty_between(self, cell)
-    proof grid.same_order(cell - 1, cell)
-    proof grid.same_order(window.last, cell)
-    count = tally.count_in(cell)
-    prove count == @true_count(number(cell))
-    bin = @bin_of(cell, count)
-    prove @shows(bin, number(cell)) and identical(bin, @true_bin(cell))
+    proof cell_is_in_reach(self, window, cell)
+    spec before = bins
+    bin = @bin_of(cell, tally.count_in(cell))
 
     // Where bins are narrower than the gaps between F64s, most can't hold one, and have no cell.
     index = grid.distance(window.first, cell) else panic("a window is within the bin budget")
     bins.grow_to(index, Bin { low: bin.low, high: bin.low, count: 0 })
     bins.push(bin)
+    proof one_more_is_listed(self, before, bins, window.first, cell, bin)
   }
 
   bins

@@ -47,6 +47,13 @@ spec fn Histogram.can_show(self, bin_at: Int) -> Bool {
   @scale() is none or readings.has_bin(bin_at, @tally.level)
 }
 
+// Whether `bins` is every bin from that of the cell `from` to that of the last cell before `to`.
+spec fn Histogram.lists(self, bins: [Bin], from: Int, to: Int) -> Bool {
+  bins.size == (if to == from { 0 } else { number(to - 1) + 1 - number(from) })
+    and every at, bin in bins { @shows(bin, number(from) + at) }
+    and identical(bins.filter(bin => bin.count > 0), @occupied_between(from, to))
+}
+
 // The bins of the cells `from..to` that hold a value, found by looking at every one of them.
 spec fn Histogram.occupied_between(self, from: Int, to: Int) -> [Bin] {
   decreases to - from

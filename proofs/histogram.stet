@@ -194,6 +194,75 @@ proof fn empty_between(shown: Histogram, cell: Cell) {
   }
 }
 
+proof fn cell_is_in_reach(shown: Histogram, window: Window, cell: Cell) {
+  require window.suits(shown.positions(), shown.tally.level, shown.ends.budget)
+  require window.is_best(shown.positions(), shown.tally.level, shown.ends.budget)
+  require window.first <= cell <= window.last
+  claim shown.can_show(cell) and number(cell) - number(window.first) < shown.ends.budget.max_bins
+  claim number(cell - 1) < number(cell)
+
+  window_can_show(shown, window)
+  grid.same_order(cell - 1, cell)
+  grid.same_order(window.last, cell)
+}
+
+// One round of `bins_in`, which lists a cell's bin after any empty ones that have no cell.
+proof fn one_more_is_listed(
+  shown: Histogram,
+  before: [Bin],
+  after: [Bin],
+  first: Cell,
+  cell: Cell,
+  bin: Bin,
+) {
+  spec index = number(cell) - number(first)
+  spec empty = Bin { low: bin.low, high: bin.low, count: 0 }
+
+  require first <= cell, shown.lists(before, first, cell)
+  require shown.can_show(cell), identical(bin, shown.true_bin(cell))
+  require before.size <= index, after.size == index + 1
+  require identical(after[..before.size], before), identical(after[index], bin)
+  require every at in before.size..index { identical(after[at], empty) }
+
+  claim shown.lists(after, first, cell + 1)
+
+  empty_between(shown, cell)
+  gap = after[before.size..index]
+  prove identical(after, before + gap + [bin])
+  prove gap.filter(listed => listed.count > 0).size == 0
+  prove shown.shows(bin, number(cell))
+  prove every at in before.size..index { shown.shows(empty, number(first) + at) }
+}
+
+// What `bins` tells its caller follows from each bin being the grid's.
+proof fn listed_bins_are_right(shown: Histogram, bins: [Bin], window: Window) {
+  spec level = shown.tally.level
+
+  require bins.size == number(window.last) - number(window.first) + 1
+  require every at, bin in bins { shown.shows(bin, number(window.first) + at) }
+
+  claim bins_ascend(bins)
+  claim bins.sum(bin => bin.count)
+      + ends.left_out(shown.positions(), level, number(window.first), number(window.last) + 1)
+    == shown.count
+  claim every bin in bins {
+    bin.count == shown.values().count(value => bin.low <= value_of(value) < bin.high)
+  }
+
+  claim every bin in bins {
+    every value in shown.values() {
+      window.has(position_on(shown.scale(), value), level)
+        or value_of(value) < bin.low
+        or value_of(value) >= bin.high
+    }
+  }
+
+  edges_ascend(shown, bins, number(window.first))
+  counts_add_up(shown, bins, number(window.first))
+  edges_hold_the_counts(shown, bins, number(window.first))
+  edges_leave_out_strays(shown, bins, window)
+}
+
 proof fn counts_add_up(shown: Histogram, bins: [Bin], first: Int) {
   require every at, bin in bins { bin.count == shown.true_count(first + at) }
   claim bins.sum(bin => bin.count)
