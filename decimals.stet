@@ -34,7 +34,6 @@ pub spec fn rounds_to(amount: Int, cell: Int) -> Bool {
 
 // The greatest amount that's no more than this value once it's typed.
 pub fn last_amount_up_to(cell: Near) -> i128 {
-  claim never panics
   claim -(1 << 100) < result < 1 << 100
   claim rounds_to_at_most(result, cell) and not rounds_to_at_most(result + 1, cell)
 
@@ -53,7 +52,6 @@ pub fn last_amount_up_to(cell: Near) -> i128 {
 
 // The cell of the F64 that typing an amount gives.
 pub fn nearest(amount: Amount) -> Near {
-  claim never panics
   claim terminates
   claim rounds_to(amount, result)
 

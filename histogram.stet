@@ -5,13 +5,11 @@
 //     for time in [9000.0, 10.5, 11.0, 11.5, 13.5] { times.add(time) }
 //     expect times.bins().map(bin => bin.count) == [1, 2, 0, 1]
 //     expect times.strays() == [9000.0]
-//
-// In this package, a function that has a `proved require` is never `pub`. Every caller's release
-// would prove it again, which fails if a constant holds a histogram. slow/release.sh checks that.
 
 pub module
 
-// A panic partway through a change would cost the caller its counts.
+// A panic partway through a change would cost the caller its counts. This covers the whole package,
+// so only the public calls say `never panics` as well, for their callers to read.
 must not panic
 
 import ./axis { Axis, Start, position_on }
@@ -55,7 +53,7 @@ pub type Problem =
 // histogram is read, so nothing has to move between the bins and the side list. Its level is that
 // of the bins that are shown.
 //
-// The tally and the ends aren't given the values, but the positions that the axis gives them.
+// The axis gives each value a position on the grid, and the tally and the ends only see that.
 pub type Histogram {
   // How many values have been accepted.
   pub readonly count: Int,

@@ -67,7 +67,6 @@ pub spec fn Scale.has_in_range(self, value: Cell) -> Bool {
 
 // The reading that a value counts with, or none if it's out of range.
 pub fn Scale.reading_of(self, value: Cell) -> Reading? {
-  claim never panics
   claim (result is not none) == @has_in_range(value)
   claim if result is some(reading) {
     rounds_to_at_most((2 * reading - 1) * @millionths, value)

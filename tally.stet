@@ -7,9 +7,8 @@ part proofs/tally
 // Only bins that hold a value have an entry, so a far-off value costs no more than a near one.
 pub type Tally {
   pub readonly level: Level,
-  // This lets a plain `require` rule out overflow. A caller's release has to prove a
-  // `proved require` on `values` again, and Stet then refuses it `must not panic`. slow/release.sh
-  // checks that.
+  // How many values it has counted, so that a plain `require` can rule out overflow. AGENTS.md says
+  // why.
   pub readonly total: Int,
   counts: Map<Cell, Int>,
   // Every value that has been counted. Only proofs use it, and it takes no memory.
@@ -56,7 +55,6 @@ pub fn Tally.occupied(self) -> List<Cell> {
 pub fn Tally.add(edit self, value: Cell) {
   require @total < Int.max_value()
 
-  claim never panics
   claim @values == old @values + [value] and @level == old @level
 
   @counts.get_or_insert(grid.widen(value, @level), 0) += 1
@@ -68,7 +66,6 @@ pub fn Tally.add(edit self, value: Cell) {
 pub fn Tally.absorb(edit self, other: Tally) {
   require other.level <= @level, @total + other.total <= Int.max_value()
 
-  claim never panics
   claim @values == old @values + other.values and @level == old @level
 
   levels = @level - other.level
