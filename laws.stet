@@ -21,8 +21,6 @@ internal proof fn storage_is_bounded(shown: Histogram) {
   if shown.ends.window_at(shown.tally.level) is some(window) {
     grid.same_order(window.first, window.last)
     lagging.counts_are_few(shown.tally, number(window.first), number(window.last) + 1)
-  } else {
-    lagging.counts_are_few(shown.tally, 0, 0)
   }
 }
 
@@ -117,13 +115,6 @@ internal fn changing_is_starting_over(shown: Histogram, other: Histogram) -> His
   claim fails == (other.tally.level < shown.tally.level)
   claim if succeeds { result.has_settings_of(other) and show_alike(result, other) }
 
-  proof values_are_placed(other)
-  proof ends.reordered_fit(
-    other.positions(),
-    shown.positions(),
-    other.tally.level,
-    other.ends.budget,
-  )
   proof ends.reordered_fit(
     shown.positions(),
     other.positions(),

@@ -42,7 +42,6 @@ inline fn Histogram.low_edge(self, cell: Cell) -> F64 {
   claim every bin_at in number(cell - 1) + 1..number(cell) { @starts_at(bin_at, result) }
 
   proof grid.small_number(cell)
-  proof grid.small_number(cell - 1)
   proof grid.same_order(cell - 1, cell)
   @axis.low_edge(cell, @tally.level)
 }

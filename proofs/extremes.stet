@@ -21,6 +21,7 @@ proof fn high_stray_is_kept(extremes: Extremes, low: F64, high: F64, cell: Cell)
   require extremes.has_few_outside(low, high), value_of(cell) >= high
   claim extremes.highest.cells().count_of(-cell) == extremes.values().count_of(cell)
 
+  // Every value from a high stray up is a stray too.
   prove every value in extremes.values() { value < cell or is_outside(value, low, high) } by {
     grid.edge_keeps_order(cell, value, high)
   }
@@ -92,6 +93,8 @@ proof fn strays_ascend(
 
   prove grid.ascends(below)
   prove grid.ascends(highest)
+
+  // Both halves ascend, and the lower is below the higher.
   prove grid.ascends(above)
   prove every lower in below {
     every higher in above { lower <= higher }

@@ -167,6 +167,8 @@ proof fn start_is_edge(cell: Packed, level: Level) {
     // Without the two halves of `is_edge` spelled out, the search is too long for some builds.
     infinity = number(largest_cell + 1)
     prove number(start - 1) < max(-infinity, min(bin * (1 << level), infinity))
+
+    // This is the other half.
     prove max(-infinity, min(bin * (1 << level), infinity)) <= number(start)
   }
 }
@@ -242,13 +244,9 @@ pub proof fn values_compare(a: Cell, b: Cell) {
 pub proof fn edge_keeps_order(lower: Cell, higher: Cell, edge: F64) {
   claim if lower <= higher and value_of(higher) < edge { value_of(lower) < edge }
   claim if lower <= higher and value_of(lower) >= edge { value_of(higher) >= edge }
-
-  values_compare(lower, higher)
 }
 
 pub proof fn edges_keep_apart(below: Cell, above: Cell, low: F64, high: F64) {
   require low < high
   claim if value_of(below) < low and value_of(above) >= high { below < above }
-
-  values_compare(below, above)
 }

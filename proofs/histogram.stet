@@ -51,6 +51,7 @@ proof fn levels_compare(shown: Histogram, budget: Budget, level: Level) {
   if level < present {
     ends.wider_bins_fit(values, level, present - 1, budget)
   } else if present > shown.axis.start_level {
+    // Values that fit narrower bins than the present ones would fit at `level - 1` too.
     ends.wider_bins_fit(values, present - 1, level - 1, budget)
   }
 
@@ -228,7 +229,6 @@ proof fn one_more_is_listed(
 
   empty_between(shown, cell)
   gap = after[before.size..index]
-  prove identical(after, before + gap + [bin])
   prove gap.filter(listed => listed.count > 0).size == 0
   prove shown.shows(bin, number(cell))
   prove every at in before.size..index { shown.shows(empty, number(first) + at) }
@@ -377,9 +377,10 @@ proof fn same_positions(a: Histogram, b: Histogram) {
   require a.has_settings_of(b), is_permutation(a.values(), b.values())
   claim a.scale() == b.scale() and is_permutation(a.positions(), b.positions())
 
-  // Both place their values by the same scale, so their positions are only reordered too.
   values_are_placed(b)
   prove a.scale() == b.scale()
+
+  // Both place their values by the same scale, so their positions are only reordered too.
   permutation_map(a.values(), b.values(), value => position_on(a.scale(), value))
 }
 
@@ -468,7 +469,6 @@ proof fn same_occupied_between(a: Histogram, b: Histogram, from: Int, to: Int) {
         occupied_can_show(a, cell)
         edge_is_unique(a, a.true_bin(cell).low, b.true_bin(cell).low, number(cell))
         edge_is_unique(a, a.true_bin(cell).high, b.true_bin(cell).high, number(cell) + 1)
-        prove identical(a.true_bin(cell), b.true_bin(cell))
       }
     }
   }
